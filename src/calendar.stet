@@ -1,0 +1,32 @@
+// Runs of dates, and the days of the week that somebody works.
+import json { Json }
+import time { Date }
+
+pub type Weekday = mon | tue | wed | thu | fri | sat | sun
+
+pub Weekday is Json
+
+pub fn weekday_of(date: Date) -> Weekday { Weekday.all[date.weekday() - 1] }
+
+// The days of the week on which somebody works, in any order.
+pub type Week = List<Weekday> where not it.is_empty(), "must name at least one day"
+
+pub fn is_working_day(week: Week, date: Date) -> Bool { week.has(weekday_of(date)) }
+
+// Says whether there's a working day after one date and before another.
+pub fn has_working_day_between(week: Week, after: Date, before: Date) -> Bool {
+  claim result == any date: Date { after < date < before and is_working_day(week, date) }
+
+  for number in after.day_number() + 1..before.day_number() {
+    if is_working_day(week, Date.from_day_number(number)) { return true }
+  }
+
+  false
+}
+
+// A run of calendar days, which includes both ends.
+pub data Span { from: Date, to: Date } where from <= to, "ends before it starts"
+
+pub Span is Json
+
+pub fn Span.has(self, date: Date) -> Bool { @from <= date <= @to }
