@@ -1,0 +1,51 @@
+// One employee's record, and the working days that it shows they missed.
+import json { Json }
+import time { Date }
+import ./calendar { Span, Week, is_working_day, weekday_of }
+
+// A time when somebody is still sick, but back at work on the weekdays in `works`. They miss their
+// other working days, whether or not an absence covers the same dates.
+pub data PartialReturn { from: Date, to: Date, works: Week }
+  where from <= to, "ends before it starts"
+
+pub data Employee {
+  hired: Date,
+  works: Week,
+  absences: List<Span> = [],
+  partial_returns: List<PartialReturn> = [],
+}
+  where absences.all(absence => absence.from >= hired), "has an absence before the date of hire",
+    partial_returns.all(partial => partial.from >= hired),
+    "has a partial return before the date of hire"
+
+pub Employee is Json
+
+// Every run of dates on which the employee was sick, in no particular order.
+pub fn Employee.sickness(self) -> List<Span> {
+  claim every span in result { span.from >= @hired }
+
+  @absences + @partial_returns.map(partial => Span { from: partial.from, to: partial.to })
+}
+
+pub fn Employee.is_sick_on(self, date: Date) -> Bool {
+  @absences.any(absence => absence.from <= date <= absence.to)
+    or @partial_returns.any(partial => partial.from <= date <= partial.to)
+}
+
+pub fn Employee.has_missed(self, date: Date) -> Bool {
+  is_working_day(@works, date)
+    and @is_sick_on(date)
+    and not @partial_returns.any(
+      partial => partial.from <= date <= partial.to and partial.works.has(weekday_of(date))
+    )
+}
+
+// The working days that were missed in `span`, in order.
+pub fn Employee.missed_days(self, span: Span) -> List<Date> {
+  claim every date: Date { result.has(date) == (span.has(date) and @has_missed(date)) }
+  claim every i, later in result {
+    every earlier in result[..i] { earlier < later }
+  }
+
+  span.from.through(span.to).filter(date => @has_missed(date))
+}

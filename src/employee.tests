@@ -1,0 +1,55 @@
+import ./samples { date, march, monday_to_friday }
+
+fn missed_in_march(absences: List<Span>, partial_returns: List<PartialReturn> = []) -> List<Int> {
+  employee = Employee {
+    hired: date("2020-01-01"),
+    works: monday_to_friday,
+    absences,
+    partial_returns,
+  }
+
+  employee.missed_days(march(1, 31)).map(missed => Int(missed.day))
+}
+
+fn back_on(works: Week, span: Span) -> PartialReturn {
+  PartialReturn { from: span.from, to: span.to, works }
+}
+
+test "only working days are missed, and each of them once" {
+  expect missed_in_march([march(8, 9), march(4, 8)]) == [4, 5, 8, 9]
+  expect missed_in_march([march(6, 7)]).is_empty()
+}
+
+test "the days worked in a partial return aren't missed" {
+  expect missed_in_march([march(4, 16)], [back_on([:mon, :thu], march(8, 14))])
+    == [4, 5, 9, 10, 12, 15, 16]
+}
+
+test "a partial return needs no absence around it" {
+  expect missed_in_march([march(4, 5)], [back_on([:mon, :thu], march(8, 14))]) == [4, 5, 9, 10, 12]
+}
+
+test "where partial returns overlap, a day was worked if either says so" {
+  expect missed_in_march([], [back_on([:mon], march(1, 5)), back_on([:wed], march(1, 5))])
+    == [2, 4, 5]
+}
+
+fn refusal(fields: Str) -> Text {
+  _ = json.decode_strict<Employee>("\{\"hired\": \"2027-03-02\", {fields}}") catch e {
+    return "{e}"
+  }
+
+  "accepted"
+}
+
+test "a record that can't be right is refused" {
+  expect refusal(`"works": ["mon"]`) == "accepted"
+  expect refusal(`"works": []`) == `"works": must name at least one day`
+  expect refusal(`"works": ["mon"], "absences": [{"from": "2027-03-04", "to": "2027-03-03"}]`)
+    == `"absences[0]": ends before it starts`
+  expect refusal(`"works": ["mon"], "absences": [{"from": "2027-03-01", "to": "2027-03-03"}]`)
+    == "has an absence before the date of hire"
+  expect refusal(
+    `"works": ["mon"], "partial_returns": [{"from": "2027-03-01", "to": "2027-03-03", "works": ["mon"]}]`
+  ) == "has a partial return before the date of hire"
+}
