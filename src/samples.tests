@@ -1,8 +1,19 @@
 // Short ways to write the values that tests need. March 1, 2027 is a Monday.
 import time { Date }
 import ./calendar { Span, Week }
+import ./policy { Band, Policy }
 
 pub const monday_to_friday: Week = [:mon, :tue, :wed, :thu, :fri]
+
+pub const standard = Policy {
+  waiting_days: 2,
+  link_gap_days: 7,
+  rolling_months: 12,
+  bands: [
+    Band { from_months: 3, full_days: 4, half_days: 3 },
+    Band { from_months: 24, full_days: 10, half_days: 10 },
+  ],
+}
 
 pub fn date(text: Str) -> Date { Date.read(text) else panic("a test's date is valid") }
 

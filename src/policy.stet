@@ -1,0 +1,49 @@
+// The employer's sick pay policy.
+import json { Json }
+import time { Date }
+
+pub type Count = Int where it >= 0
+
+// A number of working days at each rate of pay.
+pub data Allowance { full_days: Count, half_days: Count }
+
+// The allowance of somebody who has at least `from_months` whole months of service.
+pub data Band { from_months: Count, full_days: Count, half_days: Count }
+
+pub data Policy {
+  waiting_days: Count,    // the unpaid working days at the start of a spell
+  link_gap_days: Count,   // the most calendar days between two absences of one spell
+  rolling_months: Count,  // how far back a new spell looks for allowance that was used
+  bands: List<Band>,
+}
+  where bands.all(band => bands.count(other => other.from_months == band.from_months) == 1),
+    "has two bands that start at the same length of service"
+
+pub Policy is Json
+
+// The allowance of the highest band that's been reached, or nothing before the lowest.
+pub fn Policy.allowance_after(self, service_months: Int) -> Allowance {
+  claim every band in @bands {
+    if band.from_months <= service_months
+        and not @bands.any(higher => band.from_months < higher.from_months <= service_months) {
+      result.full_days == band.full_days and result.half_days == band.half_days
+    }
+  }
+
+  claim if @bands.all(band => service_months < band.from_months) {
+    result.full_days == 0 and result.half_days == 0
+  }
+
+  reached = @bands.filter(band => band.from_months <= service_months)
+  highest = reached.max_by(band => band.from_months)
+    else return Allowance { full_days: 0, half_days: 0 }
+  Allowance { full_days: highest.full_days, half_days: highest.half_days }
+}
+
+const first_date = Date { year: 0, month: 1, day: 1 }
+
+// The first day that still counts against a spell that begins on `start`.
+pub fn Policy.window_start(self, start: Date) -> Date {
+  // A window that reaches back past the first date holds every date.
+  start.plus_months(-@rolling_months) else first_date
+}
