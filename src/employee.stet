@@ -22,7 +22,9 @@ pub Employee is Json
 
 // Every run of dates on which the employee was sick, in no particular order.
 pub fn Employee.sickness(self) -> List<Span> {
-  claim every span in result { span.from >= @hired }
+  claim every date: Date {
+    @is_sick_on(date) == any span in result { span.has(date) }
+  }
 
   @absences + @partial_returns.map(partial => Span { from: partial.from, to: partial.to })
 }

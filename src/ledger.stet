@@ -1,0 +1,178 @@
+// Works out an employee's spells, and the pay level of each day that they missed.
+import time { Date }
+import ./balance { Balance, Due, due_after, remains }
+import ./calendar { Span }
+import ./employee { Employee }
+import ./linking
+import ./policy { Allowance, Policy }
+
+pub data Day { date: Date, due: Due }
+
+// What a spell begins with, and why. It's all settled on the spell's first day.
+pub data Opening {
+  service_months: Int,
+  earned: Allowance,  // for that length of service
+  window_start: Date,
+  used: Allowance,  // by earlier spells, from `window_start` on
+  balance: Balance,
+}
+
+// A group of linked absences, and the working days that were missed in them.
+pub data Spell { span: Span, opening: Opening, days: List<Day>, left: Balance }
+
+fn days_used(spells: [Spell], due: Due, since: Date) -> Int {
+  spells.sum(spell => spell.days.count(day => day.due == due and day.date >= since))
+}
+
+// Says that `opening` is right for a spell that begins on `start`, after the `earlier` ones.
+pub spec fn opens_rightly(
+  policy: Policy,
+  hired: Date,
+  earlier: [Spell],
+  start: Date,
+  opening: Opening,
+) -> Bool {
+  opening.service_months == hired.months_until(start)
+    and opening.earned == policy.allowance_after(opening.service_months)
+    and opening.window_start == policy.window_start(start)
+    and opening.used.full_days == earlier.sum(
+      spell => spell.days.count(day => day.due == :full and day.date >= opening.window_start)
+    )
+    and opening.used.half_days == earlier.sum(
+      spell => spell.days.count(day => day.due == :half and day.date >= opening.window_start)
+    )
+    and opening.balance.waiting_days == policy.waiting_days
+    and opening.balance.full_days == max(opening.earned.full_days - opening.used.full_days, 0)
+    and opening.balance.half_days == max(opening.earned.half_days - opening.used.half_days, 0)
+}
+
+// What a spell would begin with on `start`, which is after all of the `earlier` ones.
+pub fn open(policy: Policy, hired: Date, earlier: [Spell], start: Date) -> Opening {
+  claim opens_rightly(policy, hired, earlier, start, result)
+
+  service_months = hired.months_until(start)
+  earned = policy.allowance_after(service_months)
+  window_start = policy.window_start(start)
+  used = Allowance {
+    full_days: days_used(earlier, :full, window_start),
+    half_days: days_used(earlier, :half, window_start),
+  }
+
+  // More may have been used than is earned, if an earlier band gave more than this one.
+  balance = Balance {
+    waiting_days: policy.waiting_days,
+    full_days: max(earned.full_days - used.full_days, 0),
+    half_days: max(earned.half_days - used.half_days, 0),
+  }
+
+  Opening { service_months, earned, window_start, used, balance }
+}
+
+// Says that a spell's days are paid in order from what it began with, and that the rest is left.
+pub spec fn drains_in_order(spell: Spell) -> Bool {
+  remains(spell.opening.balance, spell.days.size, spell.left)
+    and every at, day in spell.days { day.due == due_after(spell.opening.balance, at) }
+}
+
+// Says the same by counting: every day of the opening balance is either used or left.
+pub spec fn adds_up(start: Balance, days: [Day], left: Balance) -> Bool {
+  days.count(day => day.due == :waiting) + left.waiting_days == start.waiting_days
+    and days.count(day => day.due == :full) + left.full_days == start.full_days
+    and days.count(day => day.due == :half) + left.half_days == start.half_days
+}
+
+// Says that a spell lists each working day that was missed in its span, once and in order.
+pub spec fn lists_missed_days(employee: Employee, spell: Spell) -> Bool {
+  (every day in spell.days { spell.span.has(day.date) and employee.has_missed(day.date) })
+    and (every date: Date {
+      if spell.span.has(date) and employee.has_missed(date) {
+        any day in spell.days { day.date == date }
+      }
+    })
+    and every i, later in spell.days {
+      every earlier in spell.days[..i] { earlier.date < later.date }
+    }
+}
+
+fn pay(employee: Employee, span: Span, opening: Opening) -> Spell {
+  claim result.span == span and result.opening == opening
+  claim lists_missed_days(employee, result)
+  claim drains_in_order(result)
+  claim adds_up(opening.balance, result.days, result.left)
+
+  missed = employee.missed_days(span)
+  var days = List<Day>(), left = opening.balance
+  for at, date in missed {
+    invariant days.size == at and remains(opening.balance, at, left)
+    invariant every i, day in days {
+      day.date == missed[i] and day.due == due_after(opening.balance, i)
+    }
+
+    invariant adds_up(opening.balance, days, left)
+
+    days.push(Day { date, due: left.draw() })
+  }
+
+  Spell { span, opening, days, left }
+}
+
+// Returns the employee's spells, in date order.
+pub fn assess(policy: Policy, employee: Employee) -> List<Spell> {
+  // The spells are the groups of linked absences.
+  claim result.map(spell => spell.span)
+    == linking.join(employee.sickness(), policy.link_gap_days, employee.works)
+
+  // Every missed working day is listed, no other day is, and no day is listed twice.
+  claim every date: Date {
+    employee.has_missed(date) == any spell in result {
+      any day in spell.days { day.date == date }
+    }
+  }
+
+  claim every spell in result { lists_missed_days(employee, spell) }
+  claim every i, later in result {
+    every earlier in result[..i] { earlier.span.to < later.span.from }
+  }
+
+  // Each spell is paid from what was left on its first day.
+  claim every at, spell in result {
+    opens_rightly(policy, employee.hired, result[..at], spell.span.from, spell.opening)
+  }
+
+  claim every spell in result {
+    drains_in_order(spell) and adds_up(spell.opening.balance, spell.days, spell.left)
+  }
+
+  // Nobody waits longer than the policy says, or goes unpaid while their spell has allowance left.
+  claim every spell in result {
+    spell.days.count(day => day.due == :waiting) <= policy.waiting_days
+  }
+
+  claim every spell in result {
+    if spell.days.any(day => day.due == :exhausted) {
+      spell.left.full_days == 0 and spell.left.half_days == 0
+    }
+  }
+
+  spans = linking.join(employee.sickness(), policy.link_gap_days, employee.works)
+  prove every date: Date {
+    if employee.has_missed(date) {
+      any span in spans { span.has(date) }
+    }
+  }
+
+  var spells = List<Spell>()
+  for at, span in spans {
+    invariant spells.size == at and every i, spell in spells { spell.span == spans[i] }
+    invariant every spell in spells { lists_missed_days(employee, spell) }
+
+    opening = open(policy, employee.hired, spells, span.from)
+    spells.push(pay(employee, span, opening))
+  }
+
+  prove every span in spans {
+    any spell in spells { spell.span == span }
+  }
+
+  spells
+}

@@ -1,0 +1,81 @@
+import ./employee { PartialReturn }
+import ./samples { date, march, monday_to_friday, span, standard }
+
+// Under the standard policy, she has 4 days of full pay and 3 of half pay until March 10, 2028.
+fn ann(absences: List<Span>) -> Employee {
+  Employee { hired: date("2026-03-10"), works: monday_to_friday, absences }
+}
+
+table letter(due: Due) -> Str {
+  :waiting   => "w"
+  :full      => "F"
+  :half      => "h"
+  :exhausted => "-"
+}
+
+// A letter for each missed day, with a space between spells.
+fn levels(employee: Employee, policy: Policy = standard) -> Text {
+  assess(policy, employee).map(spell => spell.days.map(day => letter(day.due)).join("")).join(" ")
+}
+
+test "a spell waits, and then gets full pay, half pay and nothing" {
+  expect levels(ann([march(1, 15)])) == "wwFFFFhhh--"
+  expect levels(ann([])) == ""
+}
+
+test "waiting days are served once in a spell, even across a return to work" {
+  expect levels(ann([march(1, 1), march(4, 5), march(11, 12)])) == "wwFFF"
+}
+
+test "a new spell waits again, and gets what the last one left" {
+  spells = assess(standard, ann([march(1, 5), march(15, 23)]))
+  expect spells[1].opening.used == Allowance { full_days: 3, half_days: 0 }
+  expect spells[1].left == Balance { waiting_days: 0, full_days: 0, half_days: 0 }
+  expect levels(ann([march(1, 5), march(15, 23)])) == "wwFFF wwFhhh-"
+}
+
+test "days worked in a partial return cost nothing, and keep the spell open" {
+  phased = PartialReturn {
+    from: date("2027-03-04"),
+    to: date("2027-03-26"),
+    works: monday_to_friday,
+  }
+
+  expect levels(Employee { ..ann([march(1, 3), march(29, 30)]), partial_returns: [phased] })
+    == "wwFFF"
+}
+
+test "each used day comes back when it leaves the window" {
+  // Full pay is used on March 3, 4, 5 and 8.
+  first = march(1, 8)
+  expect levels(ann([first, span("2028-03-03", "2028-03-09")])) == "wwFFFF wwhhh"
+  expect levels(ann([first, span("2028-03-04", "2028-03-10")])) == "wwFFFF wwFhh"
+  expect levels(ann([first, span("2028-03-09", "2028-03-16")])) == "wwFFFF wwFFFF"
+}
+
+test "a spell keeps its allowance past an anniversary, and while old days leave the window" {
+  first = march(1, 11)
+  expect levels(ann([first, span("2028-03-01", "2028-03-06"), span("2028-03-13", "2028-03-14")]))
+    == "wwFFFFhhh ww----"
+  expect levels(ann([first, span("2028-03-13", "2028-03-20")])) == "wwFFFFhhh wwFFFF"
+}
+
+test "the higher band starts on the anniversary" {
+  expect levels(ann([span("2028-03-09", "2028-03-17")])) == "wwFFFFh"
+  expect levels(ann([span("2028-03-10", "2028-03-20")])) == "wwFFFFF"
+}
+
+test "sickness on days off begins a spell, but serves no waiting day" {
+  expect levels(ann([march(6, 7)])) == ""
+  expect assess(standard, ann([march(6, 7), march(10, 12)]))[0].span == march(6, 12)
+  expect levels(ann([march(6, 7), march(10, 12)])) == "wwF"
+}
+
+test "having used more than a lower band earns leaves nothing, and no debt" {
+  falling = Policy {
+    ..standard,
+    bands: [standard.bands[0], policy.Band { from_months: 12, full_days: 1, half_days: 3 }],
+  }
+
+  expect levels(ann([march(1, 8), march(22, 29)]), falling) == "wwFFFF wwhhh-"
+}
