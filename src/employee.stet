@@ -2,6 +2,8 @@
 import json { Json }
 import time { Date }
 import ./calendar { Span, Week, is_working_day, weekday_of }
+import ./evidence { Certificate }
+import ./linking
 
 // A time when somebody is still sick, but back at work on the weekdays in `works`. They miss their
 // other working days, whether or not an absence covers the same dates.
@@ -13,6 +15,7 @@ pub data Employee {
   works: Week,
   absences: List<Span> = [],
   partial_returns: List<PartialReturn> = [],
+  certificates: List<Certificate> = [],
 }
   where absences.all(absence => absence.from >= hired), "has an absence before the date of hire",
     partial_returns.all(partial => partial.from >= hired),
@@ -28,6 +31,9 @@ pub fn Employee.sickness(self) -> List<Span> {
 
   @absences + @partial_returns.map(partial => Span { from: partial.from, to: partial.to })
 }
+
+// The same dates in order, joined wherever there was no return to work between them.
+pub fn Employee.unbroken_absences(self) -> List<Span> { linking.join(@sickness(), 0, @works) }
 
 pub fn Employee.is_sick_on(self, date: Date) -> Bool {
   @absences.any(absence => absence.from <= date <= absence.to)

@@ -3,10 +3,24 @@ import time { Date }
 import ./balance { Balance, Due, due_after, remains }
 import ./calendar { Span }
 import ./employee { Employee }
+import ./evidence { Certificate, Evidence, evidence_for, is_covered, is_early_in }
 import ./linking
 import ./policy { Allowance, Policy }
 
-pub data Day { date: Date, due: Due }
+// What a missed day is paid. Only `full` and `half` pay anything.
+pub type Level = waiting | full | half | exhausted | uncertified
+
+// A day that's `uncertified` still takes what it's `due` from the allowance. That keeps its place,
+// so a late certificate can restore it without moving the pay of any other day.
+pub data Day { date: Date, level: Level, due: Due, evidence: Evidence }
+
+table level_of(due: Due, is_accepted: Bool) -> Level {
+  :waiting   | _     => :waiting
+  :exhausted | _     => :exhausted
+  _          | false => :uncertified
+  :full      | true  => :full
+  :half      | true  => :half
+}
 
 // What a spell begins with, and why. It's all settled on the spell's first day.
 pub data Opening {
@@ -94,11 +108,39 @@ pub spec fn lists_missed_days(employee: Employee, spell: Spell) -> Bool {
     }
 }
 
-fn pay(employee: Employee, span: Span, opening: Opening) -> Spell {
+// Says that a day gets what it's due, except that it's paid only if it needs no certificate or has
+// one that came in time.
+pub spec fn has_right_level(
+  policy: Policy,
+  unbroken: [Span],
+  certificates: [Certificate],
+  day: Day,
+) -> Bool {
+  is_backed = is_early_in(unbroken, day.date, policy.self_certified_days)
+    or is_covered(certificates, day.date, policy.certificate_limit_days)
+  match day.level {
+    :waiting => day.due == :waiting
+    :full => day.due == :full and is_backed
+    :half => day.due == :half and is_backed
+    :exhausted => day.due == :exhausted
+    :uncertified => day.due is :full | :half and not is_backed
+  }
+}
+
+fn pay(
+  policy: Policy,
+  employee: Employee,
+  unbroken: [Span],
+  span: Span,
+  opening: Opening,
+) -> Spell {
   claim result.span == span and result.opening == opening
   claim lists_missed_days(employee, result)
   claim drains_in_order(result)
   claim adds_up(opening.balance, result.days, result.left)
+  claim every day in result.days {
+    has_right_level(policy, unbroken, employee.certificates, day)
+  }
 
   missed = employee.missed_days(span)
   var days = List<Day>(), left = opening.balance
@@ -110,7 +152,9 @@ fn pay(employee: Employee, span: Span, opening: Opening) -> Spell {
 
     invariant adds_up(opening.balance, days, left)
 
-    days.push(Day { date, due: left.draw() })
+    due = left.draw()
+    evidence = evidence_for(policy, unbroken, employee.certificates, date)
+    days.push(Day { date, level: level_of(due, evidence.is_accepted), due, evidence })
   }
 
   Spell { span, opening, days, left }
@@ -143,6 +187,13 @@ pub fn assess(policy: Policy, employee: Employee) -> List<Spell> {
     drains_in_order(spell) and adds_up(spell.opening.balance, spell.days, spell.left)
   }
 
+  // A day is paid only if it's backed, and certificates play no part in the claims above.
+  claim every spell in result {
+    every day in spell.days {
+      has_right_level(policy, employee.unbroken_absences(), employee.certificates, day)
+    }
+  }
+
   // Nobody waits longer than the policy says, or goes unpaid while their spell has allowance left.
   claim every spell in result {
     spell.days.count(day => day.due == :waiting) <= policy.waiting_days
@@ -154,6 +205,7 @@ pub fn assess(policy: Policy, employee: Employee) -> List<Spell> {
     }
   }
 
+  unbroken = employee.unbroken_absences()
   spans = linking.join(employee.sickness(), policy.link_gap_days, employee.works)
   prove every date: Date {
     if employee.has_missed(date) {
@@ -167,12 +219,26 @@ pub fn assess(policy: Policy, employee: Employee) -> List<Spell> {
     invariant every spell in spells { lists_missed_days(employee, spell) }
 
     opening = open(policy, employee.hired, spells, span.from)
-    spells.push(pay(employee, span, opening))
+    spells.push(pay(policy, employee, unbroken, span, opening))
   }
 
-  prove every span in spans {
-    any spell in spells { spell.span == span }
-  }
+  proof all_listed(employee, spans, spells)
 
   spells
+}
+
+proof fn all_listed(employee: Employee, spans: [Span], spells: [Spell]) {
+  require every date: Date {
+    if employee.has_missed(date) {
+      any span in spans { span.has(date) }
+    }
+  }
+
+  require spells.size == spans.size, every at, span in spans { spells[at].span == span }
+  require every spell in spells { lists_missed_days(employee, spell) }
+  claim every date: Date {
+    employee.has_missed(date) == any spell in spells {
+      any day in spell.days { day.date == date }
+    }
+  }
 }

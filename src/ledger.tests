@@ -1,21 +1,22 @@
 import ./employee { PartialReturn }
-import ./samples { date, march, monday_to_friday, span, standard }
+import ./samples { certificate, date, march, monday_to_friday, span, standard }
 
 // Under the standard policy, she has 4 days of full pay and 3 of half pay until March 10, 2028.
 fn ann(absences: List<Span>) -> Employee {
   Employee { hired: date("2026-03-10"), works: monday_to_friday, absences }
 }
 
-table letter(due: Due) -> Str {
-  :waiting   => "w"
-  :full      => "F"
-  :half      => "h"
-  :exhausted => "-"
+table letter(level: Level) -> Str {
+  :waiting     => "w"
+  :full        => "F"
+  :half        => "h"
+  :exhausted   => "-"
+  :uncertified => "?"
 }
 
 // A letter for each missed day, with a space between spells.
 fn levels(employee: Employee, policy: Policy = standard) -> Text {
-  assess(policy, employee).map(spell => spell.days.map(day => letter(day.due)).join("")).join(" ")
+  assess(policy, employee).map(spell => spell.days.map(day => letter(day.level)).join("")).join(" ")
 }
 
 test "a spell waits, and then gets full pay, half pay and nothing" {
@@ -78,4 +79,23 @@ test "having used more than a lower band earns leaves nothing, and no debt" {
   }
 
   expect levels(ann([march(1, 8), march(22, 29)]), falling) == "wwFFFF wwhhh-"
+}
+
+const strict = Policy { ..standard, self_certified_days: 3 }
+
+test "a late certificate restores the days that it covers, and moves no others" {
+  away = ann([march(1, 12), march(22, 24)])
+  expect levels(away, strict) == "wwF??????- ww-"
+  late = Employee { ..away, certificates: [certificate(march(4, 10), "2027-03-13")] }
+  expect levels(late, strict) == "wwF??Fhh?- ww-"
+}
+
+test "self-certification starts again after a return to work, but not after a weekend" {
+  expect levels(ann([march(1, 4), march(8, 9)]), strict) == "wwF?FF"
+  expect levels(ann([march(1, 5), march(8, 9)]), strict) == "wwF????"
+}
+
+test "a partial return doesn't start self-certification again" {
+  phased = PartialReturn { from: date("2027-03-04"), to: date("2027-03-05"), works: [:thu] }
+  expect levels(Employee { ..ann([march(1, 3)]), partial_returns: [phased] }, strict) == "wwF?"
 }

@@ -14,6 +14,10 @@ pub data Policy {
   waiting_days: Count,    // the unpaid working days at the start of a spell
   link_gap_days: Count,   // the most calendar days between two absences of one spell
   rolling_months: Count,  // how far back a new spell looks for allowance that was used
+  // the calendar days at the start of an absence that need no certificate
+  self_certified_days: Count,
+  // the most calendar days after a missed day that its certificate may arrive
+  certificate_limit_days: Count,
   bands: List<Band>,
 }
   where bands.all(band => bands.count(other => other.from_months == band.from_months) == 1),

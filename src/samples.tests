@@ -1,6 +1,7 @@
 // Short ways to write the values that tests need. March 1, 2027 is a Monday.
 import time { Date }
 import ./calendar { Span, Week }
+import ./evidence { Certificate }
 import ./policy { Band, Policy }
 
 pub const monday_to_friday: Week = [:mon, :tue, :wed, :thu, :fri]
@@ -9,6 +10,8 @@ pub const standard = Policy {
   waiting_days: 2,
   link_gap_days: 7,
   rolling_months: 12,
+  self_certified_days: 31,
+  certificate_limit_days: 5,
   bands: [
     Band { from_months: 3, full_days: 4, half_days: 3 },
     Band { from_months: 24, full_days: 10, half_days: 10 },
@@ -22,4 +25,8 @@ pub fn span(from: Str, to: Str) -> Span { Span { from: date(from), to: date(to) 
 // The days from one day of March 2027 to another.
 pub fn march(from: Int, to: Int) -> Span {
   span("2027-03-{from.zero_pad(2)}", "2027-03-{to.zero_pad(2)}")
+}
+
+pub fn certificate(covers: Span, received: Str) -> Certificate {
+  Certificate { from: covers.from, to: covers.to, received: date(received) }
 }
