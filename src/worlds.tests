@@ -1,0 +1,75 @@
+// Generated policies and records. They're crowded into a few months, so that absences link, overlap
+// and drain each other's allowance.
+import time { Date }
+import ./calendar { Span, Week }
+import ./employee { Employee, PartialReturn }
+import ./evidence { Certificate }
+import ./policy { Band, Policy }
+import ./samples { date }
+
+pub type Offset = Int where 0 <= it <= 150
+pub type Few = Int where 0 <= it <= 3
+pub type Several = Int where 0 <= it <= 12
+
+// The dates run from the end of 2027 across a leap day.
+pub fn day_at(offset: Int) -> Date {
+  date("2027-12-29").plus_days(offset) else panic("a test's date is valid")
+}
+
+pub data Run { start: Offset, extra_days: Several }
+
+pub fn Run.span(self) -> Span {
+  Span { from: day_at(@start), to: day_at(@start + @extra_days) }
+}
+
+pub data Note { covers: Run, delay: Several }
+
+pub fn Note.certificate(self) -> Certificate {
+  span = @covers.span()
+  Certificate { from: span.from, to: span.to, received: day_at(@covers.start + @delay - 1) }
+}
+
+pub data World {
+  waiting_days: Few,
+  link_gap_days: Several,
+  rolling_months: Few,
+  self_certified_days: Several,
+  certificate_limit_days: Few,
+  bands: [(Several, Several); 3],
+  first_band_months: Few,
+  days_before: Several,
+  works: Week,
+  absences: List<Run>,
+  partial_returns: List<(Run, Week)>,
+  notes: List<Note>,
+}
+
+pub fn World.policy(self) -> Policy {
+  var bands = List<Band>()
+  for at, (full_days, half_days) in @bands {
+    bands.push(Band { from_months: @first_band_months + at * 2, full_days, half_days })
+  }
+
+  Policy {
+    waiting_days: @waiting_days,
+    link_gap_days: @link_gap_days,
+    rolling_months: @rolling_months,
+    self_certified_days: @self_certified_days,
+    certificate_limit_days: @certificate_limit_days,
+    bands,
+  }
+}
+
+pub fn World.employee(self) -> Employee {
+  Employee {
+    hired: day_at(-@days_before * 7),
+    works: @works,
+    absences: @absences.map(run => run.span()),
+    partial_returns: @partial_returns.map(((run, works)) => PartialReturn {
+      from: run.span().from,
+      to: run.span().to,
+      works,
+    }),
+    certificates: @notes.map(note => note.certificate()),
+  }
+}
