@@ -2,6 +2,9 @@
 import json { Json }
 import time { Date }
 
+pub const first_date = Date { year: 0, month: 1, day: 1 }
+pub const last_date = Date { year: 9999, month: 12, day: 31 }
+
 pub type Weekday = mon | tue | wed | thu | fri | sat | sun
 
 pub Weekday is Json

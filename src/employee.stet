@@ -57,3 +57,17 @@ pub fn Employee.missed_days(self, span: Span) -> List<Date> {
 
   span.from.through(span.to).filter(date => @has_missed(date))
 }
+
+// The record without any sickness from `date` on.
+pub fn Employee.before(self, date: Date) -> Employee {
+  eve = date.plus_days(-1) else return Employee { ..self, absences: [], partial_returns: [] }
+  Employee {
+    ..self,
+    absences: @absences
+      .filter(absence => absence.from <= eve)
+      .map(absence => Span { ..absence, to: min(absence.to, eve) }),
+    partial_returns: @partial_returns
+      .filter(partial => partial.from <= eve)
+      .map(partial => PartialReturn { ..partial, to: min(partial.to, eve) }),
+  }
+}

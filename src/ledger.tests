@@ -1,10 +1,5 @@
 import ./employee { PartialReturn }
-import ./samples { certificate, date, march, monday_to_friday, span, standard }
-
-// Under the standard policy, she has 4 days of full pay and 3 of half pay until March 10, 2028.
-fn ann(absences: List<Span>) -> Employee {
-  Employee { hired: date("2026-03-10"), works: monday_to_friday, absences }
-}
+import ./samples { ann, certificate, date, march, monday_to_friday, span, standard }
 
 table letter(level: Level) -> Str {
   :waiting     => "w"

@@ -20,7 +20,7 @@ spec fn follows_another(absences: [Span], absence: Span, gap_days: Int, week: We
   }
 }
 
-fn links(end: Date, start: Date, gap_days: Int, week: Week) -> Bool {
+pub fn links(end: Date, start: Date, gap_days: Int, week: Week) -> Bool {
   claim result == is_near(end, start, gap_days, week)
 
   time.days_between(end, start) - 1 <= gap_days or not has_working_day_between(week, end, start)

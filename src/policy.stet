@@ -1,6 +1,7 @@
 // The employer's sick pay policy.
 import json { Json }
 import time { Date }
+import ./calendar { first_date }
 
 pub type Count = Int where it >= 0
 
@@ -43,8 +44,6 @@ pub fn Policy.allowance_after(self, service_months: Int) -> Allowance {
     else return Allowance { full_days: 0, half_days: 0 }
   Allowance { full_days: highest.full_days, half_days: highest.half_days }
 }
-
-const first_date = Date { year: 0, month: 1, day: 1 }
 
 // The first day that still counts against a spell that begins on `start`.
 pub fn Policy.window_start(self, start: Date) -> Date {

@@ -1,6 +1,7 @@
 // Short ways to write the values that tests need. March 1, 2027 is a Monday.
 import time { Date }
 import ./calendar { Span, Week }
+import ./employee { Employee }
 import ./evidence { Certificate }
 import ./policy { Band, Policy }
 
@@ -29,4 +30,9 @@ pub fn march(from: Int, to: Int) -> Span {
 
 pub fn certificate(covers: Span, received: Str) -> Certificate {
   Certificate { from: covers.from, to: covers.to, received: date(received) }
+}
+
+// Under the standard policy, she has 4 days of full pay and 3 of half pay until March 10, 2028.
+pub fn ann(absences: List<Span>) -> Employee {
+  Employee { hired: date("2026-03-10"), works: monday_to_friday, absences }
 }

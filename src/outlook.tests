@@ -1,0 +1,80 @@
+import ./calendar { Span }
+import ./samples { ann, date, march, standard }
+import ./worlds { Offset, World, day_at }
+
+fn stage(from: Str, due: Due) -> Stage { Stage { from: date(from), due } }
+
+test "the last day that links continues the spell, and the next begins a new one" {
+  away = ann([march(1, 3)])
+  linked = outlook_on(standard, away, date("2027-03-11"))
+  expect linked.continues_spell_from == date("2027-03-01")
+  expect linked.left == Balance { waiting_days: 0, full_days: 3, half_days: 3 }
+  expect linked.stages
+    == [stage("2027-03-11", :full), stage("2027-03-16", :half), stage("2027-03-19", :exhausted)]
+
+  fresh = outlook_on(standard, away, date("2027-03-12"))
+  expect fresh.continues_spell_from is none
+  expect fresh.left == Balance { waiting_days: 2, full_days: 3, half_days: 3 }
+  expect fresh.stages[..2] == [stage("2027-03-12", :waiting), stage("2027-03-16", :full)]
+}
+
+test "sickness on or after the date isn't counted" {
+  midway = outlook_on(standard, ann([march(1, 12), march(29, 31)]), date("2027-03-05"))
+  expect midway == outlook_on(standard, ann([march(1, 4)]), date("2027-03-05"))
+  expect midway.left == Balance { waiting_days: 0, full_days: 2, half_days: 3 }
+}
+
+test "self-certification runs from the start of an absence that hasn't been broken" {
+  week = Policy { ..standard, self_certified_days: 7 }
+  away = ann([march(3, 5)])
+  expect outlook_on(week, away, date("2027-03-08")).certificate_needed_from == date("2027-03-10")
+  expect outlook_on(week, away, date("2027-03-09")).certificate_needed_from == date("2027-03-16")
+}
+
+test "there's no outlook before the date of hire" {
+  expect outlook_on(standard, ann([]), date("2026-03-09")) fails NotYetHired { .. }
+  expect outlook_on(standard, ann([]), date("2026-03-10")).left.full_days == 0
+}
+
+test "the ends of the calendar" {
+  last = outlook_on(standard, ann([]), date("9999-12-29"))
+  expect last.stages == [stage("9999-12-29", :waiting), stage("9999-12-31", :full)]
+  expect last.certificate_needed_from is none
+
+  first = date("0000-01-01")
+  oldest = Employee { ..ann([]), hired: first, absences: [Span { from: first, to: first }] }
+  expect outlook_on(standard, oldest, first).continues_spell_from is none
+}
+
+test "an absence gets what the outlook said that it would" (world: World, offset: Offset) {
+  policy = world.policy()
+  start = day_at(offset)
+  promised = outlook_on(policy, world.employee(), start)
+
+  // This is long enough to use up any of the worlds' allowances at one working day a week.
+  absence = Span { from: start, to: day_at(offset + 7 * 28) }
+  past = world.employee().before(start)
+  spells = ledger.assess(policy, Employee { ..past, absences: past.absences + [absence] })
+  spell = spells[spells.size - 1]
+  expect spell.span.from == (promised.continues_spell_from else start)
+  expect spell.opening == promised.opening
+
+  days = spell.days.filter(day => day.date >= start)
+  expect days.count(day => day.due == :waiting) == promised.left.waiting_days
+  expect days.count(day => day.due == :full) == promised.left.full_days
+  expect days.count(day => day.due == :half) == promised.left.half_days
+
+  var changes = days.map(day => Stage { from: day.date, due: day.due })
+  changes.dedup_by(change => change.due)
+  expect changes == promised.stages
+
+  needed_from = promised.certificate_needed_from else panic("the worlds end long before 9999")
+  expect days.all(day => (day.evidence == :self_certified) == (day.date < needed_from))
+}
+
+test "what happens later never changes an earlier day" (world: World, offset: Offset) {
+  date_asked = day_at(offset)
+  now = ledger.assess(world.policy(), world.employee()).flat_map(spell => spell.days)
+  then = ledger.assess(world.policy(), world.employee().before(date_asked))
+  expect then.flat_map(spell => spell.days) == now.filter(day => day.date < date_asked)
+}
