@@ -1,0 +1,78 @@
+// Words the library's answers for a payroll clerk.
+import time { Date }
+import unicode
+import ./balance { Balance }
+import ./calendar { weekday_of }
+import ./evidence { Evidence }
+import ./ledger { Day, Level, Opening, Spell }
+
+table level_name(level: Level) -> Str {
+  :waiting     => "waiting day"
+  :full        => "full pay"
+  :half        => "half pay"
+  :exhausted   => "unpaid"
+  :uncertified => "withheld"
+}
+
+table evidence_name(evidence: Evidence) -> Str {
+  :self_certified => "self-certified"
+  :certified      => "certified"
+  :restored       => "restored by a late certificate"
+  :too_late       => "certificate came too late"
+  :missing        => "no certificate"
+}
+
+fn remark(day: Day) -> Text {
+  match day.level {
+    :waiting => ""
+    :full | :half => evidence_name(day.evidence)
+    :exhausted => "no allowance left"
+    :uncertified => "{evidence_name(day.evidence)} (would be {day.due.name} pay)"
+  }
+}
+
+fn with_weekday(date: Date) -> Text { "{date} {weekday_of(date).name}" }
+
+fn balance_row(title: Str, balance: Balance) -> List<Text> {
+  [title, "{balance.waiting_days}", "{balance.full_days}", "{balance.half_days}"]
+}
+
+fn allowance_table(opening: Opening, left: Balance) -> Text {
+  service = opening.service_months.with_noun("month", "months")
+  rows: List<List<Text>> = [
+    ["", "Waiting", "Full", "Half"],
+    [
+      "Earned by {service} of service",
+      "",
+      "{opening.earned.full_days}",
+      "{opening.earned.half_days}",
+    ],
+    [
+      "Used earlier, since {opening.window_start}",
+      "",
+      "{opening.used.full_days}",
+      "{opening.used.half_days}",
+    ],
+    balance_row("At the start of the spell", opening.balance),
+    balance_row("Left", left),
+  ]
+
+  unicode.format_table(rows, [:left, :right, :right, :right])
+}
+
+fn spell_text(spell: Spell) -> Text {
+  rows: List<List<Text>> =
+    spell.days.map(day => [with_weekday(day.date), level_name(day.level), remark(day)])
+  days = if rows.is_empty() {
+    "No working days were missed.\n"
+  } else {
+    unicode.format_table(rows, [])
+  }
+
+  "Spell from {spell.span.from} to {spell.span.to}\n\n{days}\n{allowance_table(spell.opening, spell.left)}"
+}
+
+pub fn spells_text(spells: [Spell]) -> Text {
+  if spells.is_empty() { return "No absences.\n" }
+  spells.map(spell_text).join("\n")
+}
