@@ -3,8 +3,10 @@ import cli
 import io
 import json { Json }
 import system
+import time { Date }
 import ./employee { Employee }
 import ./ledger
+import ./outlook { outlook_on }
 import ./policy { Policy }
 import ./report
 
@@ -13,10 +15,12 @@ data Options { command: Command }
 
 type Command =
   | days(policy: cli.File, employee: cli.File)  // label each missed day with its pay level
+  // show what's left for an absence from DATE
+  | outlook(policy: cli.File, employee: cli.File, date: Date)
 
 Options is cli.Cli { command as "COMMAND" }
 
-// A file that can't be read, or that holds something that can't be right.
+// A file that can't be read, or input that can't be right.
 type BadInput { message: Text }
 
 // Unknown names are refused, since a misspelled "certificates" would silently cost somebody pay.
@@ -29,6 +33,15 @@ fn answer(options: Options) -> Text {
   match options.command {
     :days(policy_file, employee_file) => {
       report.spells_text(ledger.assess(load<Policy>(policy_file), load<Employee>(employee_file)))
+    }
+    :outlook(policy_file, employee_file, date) => {
+      policy = load<Policy>(policy_file)
+      employee = load<Employee>(employee_file)
+      found = outlook_on(policy, employee, date) catch e {
+        fail BadInput { message: "{date} is before the date of hire, {e.hired}" }
+      }
+
+      report.outlook_text(found)
     }
   }
 }

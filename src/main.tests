@@ -60,6 +60,56 @@ test "days says when there's nothing to list, or nothing left" with scenarios {
   })
 }
 
+test "outlook shows what's left, and what another absence would get" with scenarios {
+  expected = """
+    An absence starting on 2027-03-29 would continue the spell from 2027-03-01.
+
+                                    Waiting  Full  Half
+    Earned by 18 months of service              5     5
+    Used earlier, since 2026-03-01              0     0
+    At the start of the spell             3     5     5
+    Left                                  0     0     2
+
+    If it went on without a break:
+    Half pay            from 2027-03-29 mon
+    Unpaid              from 2027-03-31 wed
+    Certificate needed  from 2027-04-05 mon
+    """
+  with_tool(() => {
+    expect run_command("outlook policy ann 2027-03-29") == printed(expected)
+  })
+}
+
+test "outlook shows the allowance recovering" with scenarios {
+  expected = """
+    An absence starting on 2028-03-13 would begin a new spell.
+
+                                    Waiting  Full  Half
+    Earned by 30 months of service             20    20
+    Used earlier, since 2027-03-13              1     3
+    At the start of the spell             3    19    17
+    Left                                  3    19    17
+
+    If it went on without a break:
+    Waiting days        from 2028-03-13 mon
+    Full pay            from 2028-03-16 thu
+    Half pay            from 2028-04-12 wed
+    Unpaid              from 2028-05-05 fri
+    Certificate needed  from 2028-03-20 mon
+    """
+  with_tool(() => {
+    expect run_command("outlook policy ann 2028-03-13") == printed(expected)
+  })
+}
+
+test "outlook refuses a date that can't be right" with scenarios {
+  with_tool(() => {
+    expect run_command("outlook policy ann 2025-08-31")
+      == refused("2025-08-31 is before the date of hire, 2025-09-01")
+    expect run_command("outlook policy ann 2027-02-29").exit_code == 2
+  })
+}
+
 test "bad input is refused, and the message says where it is" with scenarios {
   with_tool(() => {
     expect run_command("days policy nobody") == refused("nobody: no such file or folder")

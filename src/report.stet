@@ -1,10 +1,11 @@
 // Words the library's answers for a payroll clerk.
 import time { Date }
 import unicode
-import ./balance { Balance }
+import ./balance { Balance, Due }
 import ./calendar { weekday_of }
 import ./evidence { Evidence }
 import ./ledger { Day, Level, Opening, Spell }
+import ./outlook { Outlook }
 
 table level_name(level: Level) -> Str {
   :waiting     => "waiting day"
@@ -12,6 +13,13 @@ table level_name(level: Level) -> Str {
   :half        => "half pay"
   :exhausted   => "unpaid"
   :uncertified => "withheld"
+}
+
+table stage_name(due: Due) -> Str {
+  :waiting   => "Waiting days"
+  :full      => "Full pay"
+  :half      => "Half pay"
+  :exhausted => "Unpaid"
 }
 
 table evidence_name(evidence: Evidence) -> Str {
@@ -75,4 +83,23 @@ fn spell_text(spell: Spell) -> Text {
 pub fn spells_text(spells: [Spell]) -> Text {
   if spells.is_empty() { return "No absences.\n" }
   spells.map(spell_text).join("\n")
+}
+
+pub fn outlook_text(outlook: Outlook) -> Text {
+  spell = if outlook.continues_spell_from is some(from) {
+    "continue the spell from {from}"
+  } else {
+    "begin a new spell"
+  }
+
+  var rows: List<List<Text>> =
+    outlook.stages.map(stage => [stage_name(stage.due), "from {with_weekday(stage.from)}"])
+  if outlook.certificate_needed_from is some(from) {
+    rows.push(["Certificate needed", "from {with_weekday(from)}"])
+  }
+
+  "An absence starting on {outlook.date} would {spell}.\n\n"
+    + allowance_table(outlook.opening, outlook.left)
+    + "\nIf it went on without a break:\n"
+    + unicode.format_table(rows, [])
 }
