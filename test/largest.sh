@@ -1,0 +1,37 @@
+#!/bin/sh
+# Runs the built program on the longest absence that dates allow, and on a crowded 50-year record.
+set -eu
+
+cat > policy.json <<'END'
+{"waiting_days": 0, "link_gap_days": 0, "rolling_months": 12, "self_certified_days": 0,
+ "certificate_limit_days": 5, "bands": [{"from_months": 0, "full_days": 100, "half_days": 50}]}
+END
+every_day='"works": ["mon", "tue", "wed", "thu", "fri", "sat", "sun"]'
+
+cat > longest.json <<END
+{"hired": "0000-01-01", $every_day, "absences": [{"from": "0000-01-01", "to": "9999-12-31"}]}
+END
+test "$("$PROGRAM" days policy.json longest.json | grep -c '^[0-9]')" = 3652425
+"$PROGRAM" outlook policy.json longest.json 9999-12-31 > out
+grep -q '^Unpaid  *from 9999-12-31' out
+
+# Prints a one-day span for 14 days of every month. With an argument, each is a certificate.
+spans() {
+  awk -v is_certificate="$#" 'BEGIN {
+    for (year = 1980; year < 2030; year++) for (month = 1; month <= 12; month++) for (day = 1; day < 28; day += 2) {
+      date = sprintf("\"%d-%02d-%02d\"", year, month, day)
+      printf "%s{\"from\": %s, \"to\": %s%s}", comma, date, date, is_certificate ? ", \"received\": " date : ""
+      comma = ","
+    }
+  }'
+}
+
+cat > crowded.json <<END
+{"hired": "1980-01-01", $every_day, "absences": [$(spans)], "certificates": [$(spans received)]}
+END
+"$PROGRAM" days policy.json crowded.json > out
+test "$(grep -c '^Spell' out)" = 8400
+test "$(grep -c '^1980.*full pay  *certified' out)" = 100
+test "$(grep -c '^1980.*half pay  *certified' out)" = 50
+"$PROGRAM" outlook policy.json crowded.json 2030-01-01 > out
+grep -q 'would begin a new spell' out
