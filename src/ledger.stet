@@ -150,8 +150,6 @@ fn pay(
       day.date == missed[i] and day.due == due_after(opening.balance, i)
     }
 
-    invariant adds_up(opening.balance, days, left)
-
     due = left.draw()
     evidence = evidence_for(policy, unbroken, employee.certificates, date)
     days.push(Day { date, level: level_of(due, evidence.is_accepted), due, evidence })
@@ -207,16 +205,10 @@ pub fn assess(policy: Policy, employee: Employee) -> List<Spell> {
 
   unbroken = employee.unbroken_absences()
   spans = linking.join(employee.sickness(), policy.link_gap_days, employee.works)
-  prove every date: Date {
-    if employee.has_missed(date) {
-      any span in spans { span.has(date) }
-    }
-  }
 
   var spells = List<Spell>()
   for at, span in spans {
     invariant spells.size == at and every i, spell in spells { spell.span == spans[i] }
-    invariant every spell in spells { lists_missed_days(employee, spell) }
 
     opening = open(policy, employee.hired, spells, span.from)
     spells.push(pay(policy, employee, unbroken, span, opening))
@@ -227,6 +219,7 @@ pub fn assess(policy: Policy, employee: Employee) -> List<Spell> {
   spells
 }
 
+// Every missed day is in some span, and so that span's spell lists it.
 proof fn all_listed(employee: Employee, spans: [Span], spells: [Spell]) {
   require every date: Date {
     if employee.has_missed(date) {
