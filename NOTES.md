@@ -24,3 +24,23 @@ SPEC.md is silent on these, and each one changes what somebody is paid.
 5. A late certificate restores only days that it covers, and only within the time limit. It changes
    no other day.
 6. What I'm told that another absence would get is what it gets when it happens.
+
+## Other rules
+- Absences may overlap and be in any order. Only the dates that they cover matter.
+- Absences with no working day between them are one unbroken absence, whatever the linking gap is.
+  Self-certification starts again only after a break, and a partial return isn't one.
+- Sickness on days off counts for linking, and can begin a spell. It serves no waiting day.
+- The dates of a partial return count as sickness, with or without an absence around them. Where two
+  overlap, a day was worked if either says so.
+- Waiting days need no certificate, and use no allowance.
+- Full-pay and half-pay days drain and recover separately. A spell never starts with less than none.
+- Service is counted in whole months. If a month lacks the day of hire, as February lacks the 31st,
+  that month of service is completed on the 1st of the next.
+- The rolling window starts on the same day of the month, `rolling_months` earlier, or on that month's
+  last day if it's too short. A day that was used on that date still counts.
+- Somebody who hasn't reached the lowest band has no allowance.
+- Where certificates overlap, the first to arrive counts. One may cover days after it arrives.
+- An employee has one working week for the whole record, and a public holiday is a day like any other.
+- An outlook ignores sickness on or after its date, and supposes that the absence is full-time.
+- These are refused: sickness or an outlook before the date of hire, dates that end before they start,
+  an empty `works`, a negative number, two bands that start together, and an unknown field.
