@@ -95,8 +95,9 @@ These are proved of `ledger.assess`, for every policy and record:
 - A day that's due pay gets it exactly when it's self-certified, or a certificate covers it and came
   within the limit. Certificates play no part in what a day is due.
 
-Those proofs share three definitions with the code, which are only tested: which days count as missed,
-which weekday a date is, and where the rolling window starts.
+Those proofs share some definitions with the code, which are only tested: which days count as missed,
+which weekday a date is, where the rolling window starts, and which absences count as unbroken for
+self-certification.
 
 These are only tested, on examples and generated records:
 - The spells and their days agree with a separate model that goes a day at a time.
