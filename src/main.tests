@@ -48,6 +48,49 @@ test "days labels each missed day" with scenarios {
   with_tool(() => { expect run_command("days policy ann") == printed(expected) })
 }
 
+test "days prints every spell, with each number in its own place" with scenarios {
+  expected = """
+    Spell from 2027-03-01 to 2027-03-22
+
+    2027-03-01 mon  waiting day
+    2027-03-08 mon  full pay     certified
+    2027-03-15 mon  full pay     certified
+    2027-03-22 mon  full pay     certified
+
+                                    Waiting  Full  Half
+    Earned by 86 months of service              7     9
+    Used earlier, since 2023-03-01              0     0
+    At the start of the spell             1     7     9
+    Left                                  0     4     9
+
+    Spell from 2030-03-04 to 2030-03-11
+
+    2030-03-04 mon  waiting day
+    2030-03-11 mon  withheld     no certificate (would be full pay)
+
+                                     Waiting  Full  Half
+    Earned by 122 months of service              7     9
+    Used earlier, since 2026-03-04               3     0
+    At the start of the spell              1     4     9
+    Left                                   0     3     9
+    """
+  with_tool(() => {
+    write_file(
+      "policy",
+      """
+        \{"waiting_days": 1, "link_gap_days": 56, "rolling_months": 48, "self_certified_days": 7,
+        "certificate_limit_days": 5, "bands": [\{"from_months": 0, "full_days": 7, "half_days": 9}]}
+        """,
+    )
+    write_bob("""
+      "absences": [\{"from": "2030-03-04", "to": "2030-03-11"},
+        \{"from": "2027-03-01", "to": "2027-03-22"}],
+      "certificates": [\{"from": "2027-03-08", "to": "2027-03-22", "received": "2027-03-08"}]
+      """)
+    expect run_command("days policy bob") == printed(expected)
+  })
+}
+
 test "days says when there's nothing to list, or nothing left" with scenarios {
   with_tool(() => {
     write_bob(`"absences": []`)
