@@ -1,4 +1,4 @@
-import ./samples { date, march, monday_to_friday }
+import ./samples { ann, date, days_after, march, monday_to_friday }
 
 fn missed_in_march(absences: List<Span>, partial_returns: List<PartialReturn> = []) -> List<Int> {
   employee = Employee {
@@ -32,6 +32,15 @@ test "a partial return needs no absence around it" {
 test "where partial returns overlap, a day was worked if either says so" {
   expect missed_in_march([], [back_on([:mon], march(1, 5)), back_on([:wed], march(1, 5))])
     == [2, 4, 5]
+}
+
+test "the days worked in a long partial return count up to its last week" {
+  weeks = each(4, 5, 8, 12, 26, 104)
+  monday = date("2027-03-01")
+  phased = Span { from: monday, to: days_after(monday, 7 * weeks - 1) }
+  sick = Span { from: monday, to: days_after(phased.to, 7) }
+  employee = Employee { ..ann([sick]), partial_returns: [back_on([:mon, :thu], phased)] }
+  expect employee.missed_days(sick).size == 3 * weeks + 5
 }
 
 fn refusal(fields: Str) -> Text {

@@ -49,6 +49,14 @@ test "each used day comes back when it leaves the window" {
   expect levels(ann([first, span("2028-03-09", "2028-03-16")])) == "wwFFFF wwFFFF"
 }
 
+test "a used day counts until the last day of a four-year window" {
+  four_years = Policy { ..standard, rolling_months: 48 }
+  used = ["2031-03-03", "2031-03-04", "2031-03-08", "2031-03-09"].map(
+    start => assess(four_years, ann([march(1, 8), span(start, start)]))[1].opening.used.full_days
+  )
+  expect used == [4, 3, 1, 0]
+}
+
 test "a spell keeps its allowance past an anniversary, and while old days leave the window" {
   first = march(1, 11)
   expect levels(ann([first, span("2028-03-01", "2028-03-06"), span("2028-03-13", "2028-03-14")]))

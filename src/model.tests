@@ -1,11 +1,15 @@
 // Checks the ledger against a clerk who goes through the calendar a day at a time, and against the
 // harms that the rules are there to prevent.
+import random
 import time { Date }
 import ./calendar { Span }
+import ./careers { Career, draw_certificate }
 import ./employee { Employee }
+import ./evidence { Certificate }
 import ./ledger { Day, Level, assess }
 import ./policy { Policy }
-import ./worlds { Note, World, day_at }
+import ./samples { days_after }
+import ./worlds { Note, World }
 
 // `rate` is what the day would get if it were certified.
 data Entry { date: Date, spell_began: Date, rate: Level, level: Level }
@@ -14,12 +18,16 @@ fn months_served(hired: Date, date: Date) -> Int {
   (date.year - hired.year) * 12 + date.month - hired.month - Int(date.day < hired.day)
 }
 
+fn months_before(date: Date, months: Int) -> Date {
+  date.plus_months(-months) else panic("a test's date is valid")
+}
+
 // This calls none of the library's functions.
 fn clerk(policy: Policy, employee: Employee) -> List<Entry> {
-  var entries = List<Entry>(), spell_began = day_at(0), absence_began = 0
+  var entries = List<Entry>(), spell_began = employee.hired, absence_began = 0
   var last_sick: Int? = none, came_back = true, full = 0, half = 0
-  for offset in 0..170 {
-    date = day_at(offset)
+  ends = employee.absences.map(away => away.to) + employee.partial_returns.map(back => back.to)
+  for offset, date in employee.hired.through(ends.max() else employee.hired) {
     is_shift = employee.works.any(weekday => Int(weekday) + 1 == date.weekday())
     partials = employee.partial_returns.filter(partial => partial.from <= date <= partial.to)
     if partials.is_empty() and not employee.absences.any(away => away.from <= date <= away.to) {
@@ -39,7 +47,7 @@ fn clerk(policy: Policy, employee: Employee) -> List<Entry> {
         }
       }
 
-      since = date.plus_months(-policy.rolling_months) else panic("a test's date is valid")
+      since = months_before(date, policy.rolling_months)
       full -= entries.count(entry => entry.rate == :full and entry.date >= since)
       half -= entries.count(entry => entry.rate == :half and entry.date >= since)
     }
@@ -58,7 +66,7 @@ fn clerk(policy: Policy, employee: Employee) -> List<Entry> {
     is_backed = offset - absence_began < policy.self_certified_days
       or employee.certificates.any(
         note => note.from <= date <= note.to
-          and note.received <= day_at(offset + policy.certificate_limit_days)
+          and note.received <= days_after(date, policy.certificate_limit_days)
       )
     level = if rate is :full | :half and not is_backed { Level.uncertified } else { rate }
     entries.push(Entry { date, spell_began, rate, level })
@@ -71,18 +79,24 @@ fn all_days(policy: Policy, employee: Employee) -> List<Day> {
   assess(policy, employee).flat_map(spell => spell.days)
 }
 
-test "the ledger agrees with a clerk" (world: World) {
-  spells = assess(world.policy(), world.employee())
+fn agrees_with_clerk(policy: Policy, employee: Employee) {
+  spells = assess(policy, employee)
   expect spells.flat_map(spell => spell.days.map(day => (day.date, spell.span.from, day.level)))
-    == clerk(world.policy(), world.employee())
-      .map(entry => (entry.date, entry.spell_began, entry.level))
+    == clerk(policy, employee).map(entry => (entry.date, entry.spell_began, entry.level))
 }
 
-test "another certificate changes only the days that it covers in time" (world: World, note: Note) {
-  policy = world.policy()
-  added = note.certificate()
-  before = all_days(policy, world.employee())
-  after = all_days(policy, World { ..world, notes: world.notes + [note] }.employee())
+test "the ledger agrees with a clerk" (world: World) {
+  agrees_with_clerk(world.policy(), world.employee())
+}
+
+test "the ledger agrees with a clerk over a career" (seed: u32) {
+  career = Career(seed)
+  agrees_with_clerk(career.policy, career.employee)
+}
+
+fn restores_only_what_it_covers(policy: Policy, employee: Employee, added: Certificate) {
+  before = all_days(policy, employee)
+  after = all_days(policy, Employee { ..employee, certificates: employee.certificates + [added] })
   expect after.map(day => (day.date, day.due)) == before.map(day => (day.date, day.due))
   for at, day in before {
     is_restored = day.level == :uncertified
@@ -92,12 +106,22 @@ test "another certificate changes only the days that it covers in time" (world: 
   }
 }
 
-test "no rolling window holds more paid days than the allowance" (world: World) {
-  policy = world.policy()
-  days = all_days(policy, world.employee())
-  for spell in assess(policy, world.employee()) {
+test "another certificate changes only the days that it covers in time" (world: World, note: Note) {
+  restores_only_what_it_covers(world.policy(), world.employee(), note.certificate())
+}
+
+test "another certificate changes no other day of a career" (seed: u32, choice: u32) {
+  career = Career(seed)
+  var rng = random.new(choice)
+  sick = career.employee.absences[rng.below(career.employee.absences.size)]
+  restores_only_what_it_covers(career.policy, career.employee, draw_certificate(edit rng, sick))
+}
+
+fn never_overpays(policy: Policy, employee: Employee) {
+  days = all_days(policy, employee)
+  for spell in assess(policy, employee) {
     for day in spell.days.filter(day => day.level is :full | :half) {
-      since = policy.window_start(day.date)
+      since = months_before(day.date, policy.rolling_months)
       paid = days.count(other => other.level == day.level and since <= other.date <= day.date)
       earned = spell.opening.earned
       expect paid <= if day.level == :full { earned.full_days } else { earned.half_days }
@@ -105,13 +129,30 @@ test "no rolling window holds more paid days than the allowance" (world: World) 
   }
 }
 
-test "pay doesn't depend on how absences are written down" (world: World) {
-  whole = world.employee()
+test "no rolling window holds more paid days than the allowance" (world: World) {
+  never_overpays(world.policy(), world.employee())
+}
+
+test "no rolling window of a career holds more paid days than the allowance" (seed: u32) {
+  career = Career(seed)
+  never_overpays(career.policy, career.employee)
+}
+
+fn pays_the_same_day_by_day(policy: Policy, whole: Employee) {
   dates = whole.absences.flat_map(absence => absence.from.through(absence.to))
   daily = Employee {
     ..whole,
     absences: dates.reversed().map(date => Span { from: date, to: date }),
   }
 
-  expect assess(world.policy(), daily) == assess(world.policy(), whole)
+  expect assess(policy, daily) == assess(policy, whole)
+}
+
+test "pay doesn't depend on how absences are written down" (world: World) {
+  pays_the_same_day_by_day(world.policy(), world.employee())
+}
+
+test "a career's pay doesn't depend on how absences are written down" (seed: u32) {
+  career = Career(seed)
+  pays_the_same_day_by_day(career.policy, career.employee)
 }

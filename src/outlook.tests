@@ -1,5 +1,7 @@
+import random
 import ./calendar { Span }
-import ./samples { ann, date, march, standard }
+import ./careers { Career }
+import ./samples { ann, date, days_after, march, standard }
 import ./worlds { Offset, World, day_at }
 
 fn stage(from: Str, due: Due) -> Stage { Stage { from: date(from), due } }
@@ -46,14 +48,11 @@ test "the ends of the calendar" {
   expect outlook_on(standard, oldest, first).continues_spell_from is none
 }
 
-test "an absence gets what the outlook said that it would" (world: World, offset: Offset) {
-  policy = world.policy()
-  start = day_at(offset)
-  promised = outlook_on(policy, world.employee(), start)
-
-  // This is long enough to use up any of the worlds' allowances at one working day a week.
-  absence = Span { from: start, to: day_at(offset + 7 * 28) }
-  past = world.employee().before(start)
+// The absence has to last for enough `weeks` to use up the allowance at one working day a week.
+fn keeps_its_promise(policy: Policy, employee: Employee, start: Date, weeks: Int) {
+  promised = outlook_on(policy, employee, start)
+  absence = Span { from: start, to: days_after(start, 7 * weeks) }
+  past = employee.before(start)
   spells = ledger.assess(policy, Employee { ..past, absences: past.absences + [absence] })
   spell = spells[spells.size - 1]
   expect spell.span.from == (promised.continues_spell_from else start)
@@ -72,9 +71,28 @@ test "an absence gets what the outlook said that it would" (world: World, offset
   expect days.all(day => (day.evidence == :self_certified) == (day.date < needed_from))
 }
 
-test "what happens later never changes an earlier day" (world: World, offset: Offset) {
-  date_asked = day_at(offset)
-  now = ledger.assess(world.policy(), world.employee()).flat_map(spell => spell.days)
-  then = ledger.assess(world.policy(), world.employee().before(date_asked))
+test "an absence gets what the outlook said that it would" (world: World, offset: Offset) {
+  keeps_its_promise(world.policy(), world.employee(), day_at(offset), weeks: 28)
+}
+
+test "an absence in a career gets what the outlook said" (seed: u32, choice: u32) {
+  career = Career(seed)
+  var rng = random.new(choice)
+  keeps_its_promise(career.policy, career.employee, career.draw_date(edit rng), weeks: 401)
+}
+
+fn leaves_the_past_alone(policy: Policy, employee: Employee, date_asked: Date) {
+  now = ledger.assess(policy, employee).flat_map(spell => spell.days)
+  then = ledger.assess(policy, employee.before(date_asked))
   expect then.flat_map(spell => spell.days) == now.filter(day => day.date < date_asked)
+}
+
+test "what happens later never changes an earlier day" (world: World, offset: Offset) {
+  leaves_the_past_alone(world.policy(), world.employee(), day_at(offset))
+}
+
+test "what happens later in a career never changes an earlier day" (seed: u32, choice: u32) {
+  career = Career(seed)
+  var rng = random.new(choice)
+  leaves_the_past_alone(career.policy, career.employee, career.draw_date(edit rng))
 }

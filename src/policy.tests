@@ -30,3 +30,10 @@ test "the window goes back by calendar months" {
   endless = Policy { ..standard, rolling_months: Int.max_value() }
   expect endless.window_start(date("2027-03-01")) == date("0000-01-01")
 }
+
+test "a window of several years goes back all of them" {
+  starts = [18, 24, 36, 48].map(
+    months => Policy { ..standard, rolling_months: months }.window_start(date("2028-02-29"))
+  )
+  expect starts == ["2026-08-29", "2026-02-28", "2025-02-28", "2024-02-29"].map(text => date(text))
+}

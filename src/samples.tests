@@ -21,6 +21,10 @@ pub const standard = Policy {
 
 pub fn date(text: Str) -> Date { Date.read(text) else panic("a test's date is valid") }
 
+pub fn days_after(start: Date, days: Int) -> Date {
+  start.plus_days(days) else panic("a test's date is valid")
+}
+
 pub fn span(from: Str, to: Str) -> Span { Span { from: date(from), to: date(to) } }
 
 // The days from one day of March 2027 to another.

@@ -5,16 +5,14 @@ import ./calendar { Span, Week }
 import ./employee { Employee, PartialReturn }
 import ./evidence { Certificate }
 import ./policy { Band, Policy }
-import ./samples { date }
+import ./samples { date, days_after }
 
 pub type Offset = Int where 0 <= it <= 150
 pub type Few = Int where 0 <= it <= 3
 pub type Several = Int where 0 <= it <= 12
 
 // The dates run from the end of 2027 across a leap day.
-pub fn day_at(offset: Int) -> Date {
-  date("2027-12-29").plus_days(offset) else panic("a test's date is valid")
-}
+pub fn day_at(offset: Int) -> Date { days_after(date("2027-12-29"), offset) }
 
 pub data Run { start: Offset, extra_days: Several }
 
