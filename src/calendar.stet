@@ -9,12 +9,29 @@ pub type Weekday = mon | tue | wed | thu | fri | sat | sun
 
 pub Weekday is Json
 
-pub fn weekday_of(date: Date) -> Weekday { Weekday.all[date.weekday() - 1] }
+pub fn weekday_of(date: Date) -> Weekday {
+  // Day number 0 is January 1, 1970, which was a Thursday.
+  claim date.day_number().floor_mod(7) == match result {
+    :thu => 0
+    :fri => 1
+    :sat => 2
+    :sun => 3
+    :mon => 4
+    :tue => 5
+    :wed => 6
+  }
+
+  Weekday.all[date.weekday() - 1]
+}
 
 // The days of the week on which somebody works, in any order.
 pub type Week = List<Weekday> where not it.is_empty(), "must name at least one day"
 
-pub fn is_working_day(week: Week, date: Date) -> Bool { week.has(weekday_of(date)) }
+pub fn is_working_day(week: Week, date: Date) -> Bool {
+  claim result == any weekday in week { weekday == weekday_of(date) }
+
+  week.has(weekday_of(date))
+}
 
 // Says whether there's a working day after one date and before another.
 pub fn has_working_day_between(week: Week, after: Date, before: Date) -> Bool {
@@ -32,4 +49,8 @@ pub data Span { from: Date, to: Date } where from <= to, "ends before it starts"
 
 pub Span is Json
 
-pub fn Span.has(self, date: Date) -> Bool { @from <= date <= @to }
+pub fn Span.has(self, date: Date) -> Bool {
+  claim result == not (date < @from or @to < date)
+
+  @from <= date <= @to
+}

@@ -36,11 +36,28 @@ pub fn Employee.sickness(self) -> List<Span> {
 pub fn Employee.unbroken_absences(self) -> List<Span> { linking.join(@sickness(), 0, @works) }
 
 pub fn Employee.is_sick_on(self, date: Date) -> Bool {
+  claim result
+    == not ((every absence in @absences { date < absence.from or absence.to < date })
+      and every partial in @partial_returns { date < partial.from or partial.to < date })
+
   @absences.any(absence => absence.from <= date <= absence.to)
     or @partial_returns.any(partial => partial.from <= date <= partial.to)
 }
 
 pub fn Employee.has_missed(self, date: Date) -> Bool {
+  spec weekday = weekday_of(date)
+  spec was_back = any partial in @partial_returns {
+    partial.from <= date
+      and date <= partial.to
+      and any worked in partial.works { worked == weekday }
+  }
+
+  // Nobody is marked sick on a day off, a day that they were well, or a day that they worked.
+  claim if not @works.has(weekday) or not @is_sick_on(date) or was_back { not result }
+
+  // Every other day of sickness counts.
+  claim if @works.has(weekday) and @is_sick_on(date) and not was_back { result }
+
   is_working_day(@works, date)
     and @is_sick_on(date)
     and not @partial_returns.any(

@@ -47,6 +47,16 @@ pub fn Policy.allowance_after(self, service_months: Int) -> Allowance {
 
 // The first day that still counts against a spell that begins on `start`.
 pub fn Policy.window_start(self, start: Date) -> Date {
+  // A date counts if it's in a later month than the one `rolling_months` ago, or if it's in that
+  // month and is either its last day or no earlier in it than `start` is in its own.
+  claim every date: Date {
+    months_ago = (start.year - date.year) * 12 + start.month - date.month
+    (date >= result)
+      == (months_ago < @rolling_months
+        or months_ago == @rolling_months
+          and (date.day >= start.day or date.day == time.days_in_month(date.year, date.month)))
+  }
+
   // A window that reaches back past the first date holds every date.
   start.plus_months(-@rolling_months) else first_date
 }
