@@ -1,9 +1,12 @@
 // One employee's record, and the working days that it shows they missed.
+part proofs/employee
+
 import json { Json }
 import time { Date }
 import ./calendar { Span, Week, is_working_day, weekday_of }
-import ./evidence { Certificate }
+import ./evidence { Certificate, is_early_in }
 import ./linking
+import ./policy { Count }
 
 // A time when somebody is still sick, but back at work on the weekdays in `works`. They miss their
 // other working days, whether or not an absence covers the same dates.
@@ -32,8 +35,121 @@ pub fn Employee.sickness(self) -> List<Span> {
   @absences + @partial_returns.map(partial => Span { from: partial.from, to: partial.to })
 }
 
-// The same dates in order, joined wherever there was no return to work between them.
-pub fn Employee.unbroken_absences(self) -> List<Span> { linking.join(@sickness(), 0, @works) }
+// Says that `groups` has the dates of sickness in order, joined wherever they're near each other.
+pub spec fn Employee.is_grouped(self, groups: [Span], gap_days: Int) -> Bool {
+  (every date: Date {
+    if @is_sick_on(date) {
+      any group in groups { group.has(date) }
+    }
+  })
+    and (every group in groups { @is_sick_on(group.from) and @is_sick_on(group.to) })
+    and (every i, later in groups {
+      every earlier in groups[..i] {
+        earlier.to < later.from and not linking.is_near(earlier.to, later.from, gap_days, @works)
+      }
+    })
+    and every group in groups {
+      every date: Date {
+        if group.from < date <= group.to { @is_linked_up_to(date, gap_days) }
+      }
+    }
+}
+
+// Says that some sickness before the date is near some that's on or after it.
+pub spec fn Employee.is_linked_up_to(self, date: Date, gap_days: Int) -> Bool {
+  any before: Date {
+    any after: Date {
+      before < date <= after
+        and @is_sick_on(before)
+        and @is_sick_on(after)
+        and linking.is_near(before, after, gap_days, @works)
+    }
+  }
+}
+
+pub fn Employee.linked_absences(self, gap_days: Count) -> List<Span> {
+  claim @is_grouped(result, gap_days)
+
+  sickness = @sickness()
+  groups = linking.join(sickness, gap_days, @works)
+  prove every group in groups {
+    every date: Date {
+      if group.from < date <= group.to { @is_linked_up_to(date, gap_days) }
+    }
+  } by {
+    bridge_links(self, sickness, date, gap_days)
+  }
+
+  groups
+}
+
+// Says that the employee was well on a working day after one date and before another.
+pub spec fn Employee.came_back_between(self, after: Date, before: Date) -> Bool {
+  any date: Date {
+    after < date < before and is_working_day(@works, date) and not @is_sick_on(date)
+  }
+}
+
+// Says that a day of sickness needs no certificate: the employee has come back to work since any
+// sickness that was `days` or more calendar days before it.
+pub spec fn Employee.is_self_certified(self, date: Date, days: Int) -> Bool {
+  every earlier: Date {
+    if @is_sick_on(earlier) and earlier.day_number() + days <= date.day_number() {
+      @came_back_between(earlier, date)
+    }
+  }
+}
+
+// The dates of sickness in order, joined wherever there was no return to work between them.
+pub fn Employee.unbroken_absences(self) -> List<Span> {
+  // Two days of sickness are in one absence exactly when there was no return between them.
+  claim every first: Date {
+    every second: Date {
+      if first <= second and @is_sick_on(first) and @is_sick_on(second) {
+        result.any(absence => absence.has(first) and absence.has(second))
+          == not @came_back_between(first, second)
+      }
+    }
+  }
+
+  claim every absence in result { @is_sick_on(absence.from) and @is_sick_on(absence.to) }
+  claim every i, later in result {
+    every earlier in result[..i] { earlier.to < later.from }
+  }
+
+  // So the first days of each are the ones that need no certificate.
+  claim every date: Date {
+    every days: Count {
+      if @is_sick_on(date) {
+        is_early_in(result, date, days) == @is_self_certified(date, days)
+      }
+    }
+  }
+
+  groups = @linked_absences(0)
+  prove every first: Date {
+    every second: Date {
+      if first <= second and @is_sick_on(first) and @is_sick_on(second) {
+        groups.any(absence => absence.has(first) and absence.has(second))
+          == not @came_back_between(first, second)
+      }
+    }
+  } by {
+    breaks_at_returns(self, groups, first, second)
+  }
+
+  prove every date: Date {
+    every days: Count {
+      if @is_sick_on(date) {
+        is_early_in(groups, date, days) == @is_self_certified(date, days)
+      }
+    }
+  } by {
+    early_days_are_self_certified(self, groups, date, days)
+  }
+
+  groups
+}
 
 pub fn Employee.is_sick_on(self, date: Date) -> Bool {
   claim result

@@ -3,7 +3,7 @@ import time { Date }
 import ./balance { Balance, Due, due_after, remains }
 import ./calendar { Span }
 import ./employee { Employee }
-import ./evidence { Certificate, Evidence, evidence_for, is_covered, is_early_in }
+import ./evidence { Evidence, evidence_for, is_covered, is_early_in }
 import ./linking
 import ./policy { Allowance, Policy }
 
@@ -110,14 +110,9 @@ pub spec fn lists_missed_days(employee: Employee, spell: Spell) -> Bool {
 
 // Says that a day gets what it's due, except that it's paid only if it needs no certificate or has
 // one that came in time.
-pub spec fn has_right_level(
-  policy: Policy,
-  unbroken: [Span],
-  certificates: [Certificate],
-  day: Day,
-) -> Bool {
-  is_backed = is_early_in(unbroken, day.date, policy.self_certified_days)
-    or is_covered(certificates, day.date, policy.certificate_limit_days)
+pub spec fn has_right_level(policy: Policy, employee: Employee, day: Day) -> Bool {
+  is_backed = employee.is_self_certified(day.date, policy.self_certified_days)
+    or is_covered(employee.certificates, day.date, policy.certificate_limit_days)
   match day.level {
     :waiting => day.due == :waiting
     :full => day.due == :full and is_backed
@@ -134,25 +129,36 @@ fn pay(
   span: Span,
   opening: Opening,
 ) -> Spell {
+  proved require every date: Date {
+    if employee.is_sick_on(date) {
+      is_early_in(unbroken, date, policy.self_certified_days)
+        == employee.is_self_certified(date, policy.self_certified_days)
+    }
+  }
+
   claim result.span == span and result.opening == opening
   claim lists_missed_days(employee, result)
   claim drains_in_order(result)
   claim adds_up(opening.balance, result.days, result.left)
-  claim every day in result.days {
-    has_right_level(policy, unbroken, employee.certificates, day)
-  }
+  claim every day in result.days { has_right_level(policy, employee, day) }
 
   missed = employee.missed_days(span)
   var days = List<Day>(), left = opening.balance
   for at, date in missed {
     invariant days.size == at and remains(opening.balance, at, left)
+    invariant every day in days { has_right_level(policy, employee, day) }
     invariant every i, day in days {
       day.date == missed[i] and day.due == due_after(opening.balance, i)
     }
 
     due = left.draw()
     evidence = evidence_for(policy, unbroken, employee.certificates, date)
-    days.push(Day { date, level: level_of(due, evidence.is_accepted), due, evidence })
+    day = Day { date, level: level_of(due, evidence.is_accepted), due, evidence }
+    prove employee.is_sick_on(date)
+    prove is_early_in(unbroken, date, policy.self_certified_days)
+      == employee.is_self_certified(date, policy.self_certified_days)
+    prove has_right_level(policy, employee, day)
+    days.push(day)
   }
 
   Spell { span, opening, days, left }
@@ -187,9 +193,7 @@ pub fn assess(policy: Policy, employee: Employee) -> List<Spell> {
 
   // A day is paid only if it's backed, and certificates play no part in the claims above.
   claim every spell in result {
-    every day in spell.days {
-      has_right_level(policy, employee.unbroken_absences(), employee.certificates, day)
-    }
+    every day in spell.days { has_right_level(policy, employee, day) }
   }
 
   // Nobody waits longer than the policy says, or goes unpaid while their spell has allowance left.
@@ -204,7 +208,7 @@ pub fn assess(policy: Policy, employee: Employee) -> List<Spell> {
   }
 
   unbroken = employee.unbroken_absences()
-  spans = linking.join(employee.sickness(), policy.link_gap_days, employee.works)
+  spans = employee.linked_absences(policy.link_gap_days)
 
   var spells = List<Spell>()
   for at, span in spans {

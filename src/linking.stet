@@ -20,6 +20,16 @@ spec fn follows_another(absences: [Span], absence: Span, gap_days: Int, week: We
   }
 }
 
+// Says that the step to a date from the day before is inside an absence, or between two that are
+// near each other.
+pub spec fn is_bridged(absences: [Span], date: Date, gap_days: Int, week: Week) -> Bool {
+  absences.any(absence => absence.from < date <= absence.to) or any first in absences {
+    any second in absences {
+      first.to < date <= second.from and is_near(first.to, second.from, gap_days, week)
+    }
+  }
+}
+
 pub fn links(end: Date, start: Date, gap_days: Int, week: Week) -> Bool {
   claim result == is_near(end, start, gap_days, week)
 
@@ -48,6 +58,12 @@ pub fn join(absences: [Span], gap_days: Int, week: Week) -> List<Span> {
       or follows_another(absences, absence, gap_days, week)
   }
 
+  claim every group in result {
+    every date: Date {
+      if group.from < date <= group.to { is_bridged(absences, date, gap_days, week) }
+    }
+  }
+
   in_order = absences.sorted_by(span => span.from)
   var joined = List<Span>()
   for at, absence in in_order {
@@ -57,6 +73,12 @@ pub fn join(absences: [Span], gap_days: Int, week: Week) -> List<Span> {
     invariant every done in in_order[..at] {
       joined.any(group => group.from == done.from)
         or follows_another(absences, done, gap_days, week)
+    }
+
+    invariant every group in joined {
+      every date: Date {
+        if group.from < date <= group.to { is_bridged(absences, date, gap_days, week) }
+      }
     }
 
     if joined.last() is some(last) and links(last.to, absence.from, gap_days, week) {

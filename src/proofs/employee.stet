@@ -1,0 +1,80 @@
+// Why the groups with no linking gap are the absences that no return to work breaks.
+part of employee
+
+proof fn no_return_inside(employee: Employee, groups: [Span], group: Span) {
+  require employee.is_grouped(groups, 0), groups.has(group)
+  claim not employee.came_back_between(group.from, group.to)
+}
+
+proof fn return_before(employee: Employee, groups: [Span], at: Int) {
+  require employee.is_grouped(groups, 0), 1 <= at < groups.size
+  claim employee.came_back_between(groups[at - 1].to, groups[at].from)
+
+  prove not linking.is_near(groups[at - 1].to, groups[at].from, 0, employee.works)
+  prove every date: Date {
+    if groups[at - 1].to < date < groups[at].from {
+      every group in groups { not group.has(date) }
+    }
+  }
+}
+
+proof fn breaks_at_returns(employee: Employee, groups: [Span], first: Date, second: Date) {
+  require employee.is_grouped(groups, 0)
+  require first <= second, employee.is_sick_on(first), employee.is_sick_on(second)
+  claim groups.any(group => group.has(first) and group.has(second))
+    == not employee.came_back_between(first, second)
+
+  if groups.find_where(group => group.has(first)) is some(i)
+      and groups.find_where(group => group.has(second)) is some(j) {
+    if i == j {
+      no_return_inside(employee, groups, groups[i])
+    } else {
+      prove i < j
+      return_before(employee, groups, j)
+      prove first <= groups[j - 1].to
+      prove employee.came_back_between(first, second)
+    }
+  }
+}
+
+proof fn early_days_are_self_certified(employee: Employee, groups: [Span], date: Date, days: Int) {
+  require employee.is_grouped(groups, 0), employee.is_sick_on(date), days >= 0
+  claim is_early_in(groups, date, days) == employee.is_self_certified(date, days)
+
+  if groups.find_where(group => group.has(date)) is some(at) {
+    start = groups[at].from
+    prove every i, group in groups { group.has(date) == (i == at) }
+    prove is_early_in(groups, date, days) == (date.day_number() < start.day_number() + days)
+    breaks_at_returns(employee, groups, start, date)
+    prove every earlier: Date {
+      if earlier < start and employee.is_sick_on(earlier) {
+        employee.came_back_between(earlier, date)
+      }
+    } by {
+      breaks_at_returns(employee, groups, earlier, date)
+    }
+  }
+}
+
+proof fn bridge_links(employee: Employee, sickness: [Span], date: Date, gap_days: Int) {
+  require every span in sickness {
+    every day: Date {
+      if span.has(day) { employee.is_sick_on(day) }
+    }
+  }
+
+  require linking.is_bridged(sickness, date, gap_days, employee.works), gap_days >= 0
+  claim employee.is_linked_up_to(date, gap_days)
+
+  if sickness.first_where(span => span.from < date <= span.to) is some(span) {
+    eve = Date.from_day_number(date.day_number() - 1)
+    prove span.has(eve) and span.has(date)
+    prove employee.is_sick_on(eve) and employee.is_sick_on(date) and eve < date
+    prove linking.is_near(eve, date, gap_days, employee.works)
+  } else {
+    prove every span in sickness { span.has(span.from) and span.has(span.to) }
+    prove every span in sickness {
+      employee.is_sick_on(span.from) and employee.is_sick_on(span.to)
+    }
+  }
+}
