@@ -191,6 +191,16 @@ pub fn Employee.missed_days(self, span: Span) -> List<Date> {
   span.from.through(span.to).filter(date => @has_missed(date))
 }
 
+// Says that two records tell the same story, however they're written, up to the day whose number is
+// `cut`. They may differ from that day on, and in their certificates.
+pub spec fn Employee.agrees_before(self, other: Employee, cut: Int) -> Bool {
+  @hired == other.hired and @works == other.works and every date: Date {
+    if date.day_number() < cut {
+      @is_sick_on(date) == other.is_sick_on(date) and @has_missed(date) == other.has_missed(date)
+    }
+  }
+}
+
 // The record without any sickness from `date` on.
 pub fn Employee.before(self, date: Date) -> Employee {
   eve = date.plus_days(-1) else return Employee { ..self, absences: [], partial_returns: [] }

@@ -1,4 +1,6 @@
 // Works out an employee's spells, and the pay level of each day that they missed.
+part proofs/past
+
 import time { Date }
 import ./balance { Balance, Due, due_after, remains }
 import ./calendar { Span }
@@ -38,6 +40,11 @@ fn days_used(spells: [Spell], due: Due, since: Date) -> Int {
   spells.sum(spell => spell.days.count(day => day.due == due and day.date >= since))
 }
 
+// How many of the spells' days were due `due`, from the date `since` on.
+pub spec fn count_due(spells: [Spell], due: Due, since: Date) -> Int {
+  spells.sum(spell => spell.days.count(day => day.due == due and day.date >= since))
+}
+
 // Says that `opening` is right for a spell that begins on `start`, after the `earlier` ones.
 pub spec fn opens_rightly(
   policy: Policy,
@@ -49,12 +56,8 @@ pub spec fn opens_rightly(
   opening.service_months == hired.months_until(start)
     and opening.earned == policy.allowance_after(opening.service_months)
     and opening.window_start == policy.window_start(start)
-    and opening.used.full_days == earlier.sum(
-      spell => spell.days.count(day => day.due == :full and day.date >= opening.window_start)
-    )
-    and opening.used.half_days == earlier.sum(
-      spell => spell.days.count(day => day.due == :half and day.date >= opening.window_start)
-    )
+    and opening.used.full_days == count_due(earlier, :full, opening.window_start)
+    and opening.used.half_days == count_due(earlier, :half, opening.window_start)
     and opening.balance.waiting_days == policy.waiting_days
     and opening.balance.full_days == max(opening.earned.full_days - opening.used.full_days, 0)
     and opening.balance.half_days == max(opening.earned.half_days - opening.used.half_days, 0)
@@ -164,6 +167,18 @@ fn pay(
   Spell { span, opening, days, left }
 }
 
+// Says that the spells follow all of the rules above, which is what the laws about two ledgers
+// need.
+pub spec fn is_ledger(policy: Policy, employee: Employee, spells: [Spell]) -> Bool {
+  employee.is_grouped(spells.map(spell => spell.span), policy.link_gap_days)
+    and every at, spell in spells {
+      lists_missed_days(employee, spell)
+        and opens_rightly(policy, employee.hired, spells[..at], spell.span.from, spell.opening)
+        and drains_in_order(spell)
+        and every day in spell.days { has_right_level(policy, employee, day) }
+    }
+}
+
 // Returns the employee's spells, in date order.
 pub fn assess(policy: Policy, employee: Employee) -> List<Spell> {
   // The spells are the groups of linked absences.
@@ -207,6 +222,8 @@ pub fn assess(policy: Policy, employee: Employee) -> List<Spell> {
     }
   }
 
+  claim is_ledger(policy, employee, result)
+
   unbroken = employee.unbroken_absences()
   spans = employee.linked_absences(policy.link_gap_days)
 
@@ -218,9 +235,31 @@ pub fn assess(policy: Policy, employee: Employee) -> List<Spell> {
     spells.push(pay(policy, employee, unbroken, span, opening))
   }
 
+  prove spells.map(spell => spell.span) == spans
   proof all_listed(employee, spans, spells)
 
   spells
+}
+
+pub spec fn is_paid_alike(a: Day, b: Day) -> Bool {
+  a.date == b.date and a.due == b.due and a.level == b.level
+}
+
+// A day's pay depends only on the sickness up to it, and not on how that's written down.
+pub proof fn the_past_is_settled(policy: Policy, one: Employee, two: Employee, through: Date) {
+  require one.agrees_before(two, through.day_number() + 1), one.certificates == two.certificates
+
+  spec a = assess(policy, one)
+  spec b = assess(policy, two)
+  claim every at, spell in a {
+    every nth, day in spell.days {
+      if day.date <= through {
+        at < b.size and nth < b[at].days.size and is_paid_alike(day, b[at].days[nth])
+      }
+    }
+  } by {
+    Pair { policy, one, a, two, b, cut: through.day_number() + 1 }.same_day(at, nth)
+  }
 }
 
 // Every missed day is in some span, and so that span's spell lists it.

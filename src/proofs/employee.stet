@@ -78,3 +78,44 @@ proof fn bridge_links(employee: Employee, sickness: [Span], date: Date, gap_days
     }
   }
 }
+
+// Says that the employee was sick on the date, and that no earlier sickness is near it.
+pub spec fn Employee.begins_group(self, date: Date, gap_days: Int) -> Bool {
+  @is_sick_on(date) and every earlier: Date {
+    if earlier < date and @is_sick_on(earlier) {
+      not linking.is_near(earlier, date, gap_days, @works)
+    }
+  }
+}
+
+pub proof fn Employee.groups_begin(self, groups: [Span], gap_days: Int, date: Date) {
+  require @is_grouped(groups, gap_days)
+  claim groups.any(group => group.from == date) == @begins_group(date, gap_days)
+
+  if groups.find_where(group => group.has(date)) is some(at) {
+    if groups[at].from == date {
+      prove every earlier: Date {
+        if earlier < date and @is_sick_on(earlier) {
+          not linking.is_near(earlier, date, gap_days, @works)
+        }
+      } by {
+        if groups.find_where(group => group.has(earlier)) is some(i) {
+          prove i < at
+          prove not linking.is_near(groups[i].to, date, gap_days, @works)
+        }
+      }
+    } else {
+      prove @is_linked_up_to(date, gap_days)
+      prove not @begins_group(date, gap_days)
+    }
+  }
+}
+
+pub proof fn Employee.certifies_alike(self, other: Employee, cut: Int, date: Date, days: Int) {
+  require @agrees_before(other, cut), date.day_number() < cut, days >= 0
+  claim @is_self_certified(date, days) == other.is_self_certified(date, days)
+
+  prove every earlier: Date {
+    @came_back_between(earlier, date) == other.came_back_between(earlier, date)
+  }
+}

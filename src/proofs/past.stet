@@ -1,0 +1,276 @@
+// Why two records that agree before some day have the same ledger up to it.
+part of ledger
+
+// Two records, and their ledgers `a` and `b`. `cut` is the number of the first day on which they
+// may differ, which can be after the last date.
+pub spec data Pair {
+  policy: Policy,
+  one: Employee,
+  a: [Spell],
+  two: Employee,
+  b: [Spell],
+  cut: Int,
+}
+
+pub spec fn Pair.agrees(self) -> Bool {
+  is_ledger(@policy, @one, @a) and is_ledger(@policy, @two, @b) and @one.agrees_before(@two, @cut)
+}
+
+pub spec fn Pair.swapped(self) -> Pair { Pair { ..self, one: @two, a: @b, two: @one, b: @a } }
+
+// Two rising lists with the same dates before the cut have them in the same places.
+proof fn same_place(xs: [Date], ys: [Date], cut: Int, at: Int) {
+  require rises(xs), rises(ys), 0 <= at < xs.size, xs[at].day_number() < cut
+  require every date: Date {
+    if date.day_number() < cut { xs.has(date) == ys.has(date) }
+  }
+
+  decreases at
+  claim at < ys.size and ys[at] == xs[at]
+
+  if at > 0 { same_place(xs, ys, cut, at - 1) }
+  prove ys.has(xs[at])
+  if ys.find(xs[at]) is some(found) {
+    prove found >= at
+    prove ys[at] <= xs[at]
+    prove xs.has(ys[at])
+  }
+}
+
+spec fn rises(dates: [Date]) -> Bool {
+  every i, later in dates {
+    every earlier in dates[..i] { earlier < later }
+  }
+}
+
+// Each spell starts in the same place in both ledgers.
+proof fn Pair.same_start(self, at: Int) {
+  require @agrees(), 0 <= at < @a.size, @a[at].span.from.day_number() < @cut
+  claim at < @b.size and @b[at].span.from == @a[at].span.from
+
+  xs = @a.map(spell => spell.span.from)
+  ys = @b.map(spell => spell.span.from)
+  prove every date: Date {
+    if date.day_number() < @cut { xs.has(date) == ys.has(date) }
+  } by {
+    starts_where_unlinked(@policy, @one, @a, date)
+    starts_where_unlinked(@policy, @two, @b, date)
+    prove @one.begins_group(date, @policy.link_gap_days)
+      == @two.begins_group(date, @policy.link_gap_days)
+  }
+
+  in_order(@policy, @one, @a)
+  in_order(@policy, @two, @b)
+  same_place(xs, ys, @cut, at)
+}
+
+proof fn in_order(policy: Policy, employee: Employee, spells: [Spell]) {
+  require is_ledger(policy, employee, spells)
+  claim every i, later in spells {
+    every earlier in spells[..i] { earlier.span.to < later.span.from }
+  }
+
+  claim rises(spells.map(spell => spell.span.from))
+}
+
+proof fn starts_where_unlinked(policy: Policy, employee: Employee, spells: [Spell], date: Date) {
+  require is_ledger(policy, employee, spells)
+  claim spells.map(spell => spell.span.from).has(date)
+    == employee.begins_group(date, policy.link_gap_days)
+
+  groups = spells.map(spell => spell.span)
+  employee.groups_begin(groups, policy.link_gap_days, date)
+  prove spells.map(spell => spell.span.from).has(date) == groups.any(group => group.from == date)
+}
+
+// A day of sickness is in the last spell that has begun by then.
+proof fn is_in_last_begun(
+  policy: Policy,
+  employee: Employee,
+  spells: [Spell],
+  at: Int,
+  date: Date,
+) {
+  require is_ledger(policy, employee, spells), 0 <= at < spells.size, employee.is_sick_on(date)
+  claim spells[at].span.has(date)
+    == (spells[at].span.from <= date and (at + 1 == spells.size or date < spells[at + 1].span.from))
+
+  in_order(policy, employee, spells)
+  prove any spell in spells { spell.span.has(date) }
+}
+
+proof fn Pair.same_spell(self, at: Int, date: Date) {
+  require @agrees(),
+    0 <= at < @a.size,
+    date.day_number() < @cut,
+    @one.is_sick_on(date),
+    @a[at].span.has(date)
+  claim at < @b.size and @b[at].span.has(date)
+
+  @same_start(at)
+  is_in_last_begun(@policy, @one, @a, at, date)
+  is_in_last_begun(@policy, @two, @b, at, date)
+  if at + 1 < @b.size and @b[at + 1].span.from <= date { @swapped().same_start(at + 1) }
+}
+
+proof fn dates_of(employee: Employee, spell: Spell) {
+  require lists_missed_days(employee, spell)
+  claim rises(spell.days.map(day => day.date))
+  claim every date: Date {
+    spell.days.map(day => day.date).has(date)
+      == (spell.span.has(date) and employee.has_missed(date))
+  }
+}
+
+proof fn Pair.same_date(self, at: Int, nth: Int) {
+  require @agrees(),
+    0 <= at < @a.size,
+    0 <= nth < @a[at].days.size,
+    @a[at].days[nth].date.day_number() < @cut
+  claim at < @b.size and nth < @b[at].days.size and @b[at].days[nth].date == @a[at].days[nth].date
+
+  prove @a[at].span.has(@a[at].days[nth].date)
+
+  @same_start(at)
+  dates_of(@one, @a[at])
+  dates_of(@two, @b[at])
+  xs = @a[at].days.map(day => day.date)
+  ys = @b[at].days.map(day => day.date)
+  prove every date: Date {
+    if date.day_number() < @cut { xs.has(date) == ys.has(date) }
+  } by {
+    if xs.has(date) { @same_spell(at, date) }
+    if ys.has(date) { @swapped().same_spell(at, date) }
+  }
+
+  same_place(xs, ys, @cut, nth)
+}
+
+// Says that two spells take the same from the allowance on the same dates.
+spec fn draws_alike(a: Spell, b: Spell) -> Bool {
+  a.days.size == b.days.size
+    and every nth, day in a.days { b.days[nth].date == day.date and b.days[nth].due == day.due }
+}
+
+proof fn same_count(a: [Day], b: [Day], due: Due, since: Date) {
+  require a.size == b.size,
+    every nth, day in a { b[nth].date == day.date and b[nth].due == day.due }
+  decreases a.size
+  claim a.count(day => day.due == due and day.date >= since)
+    == b.count(day => day.due == due and day.date >= since)
+
+  if a.size > 0 { same_count(a[..a.size - 1], b[..b.size - 1], due, since) }
+}
+
+proof fn same_use(a: [Spell], b: [Spell], due: Due, since: Date) {
+  require a.size == b.size, every at, spell in a { draws_alike(spell, b[at]) }
+  decreases a.size
+  claim count_due(a, due, since) == count_due(b, due, since)
+
+  if a.size > 0 {
+    last = a.size - 1
+    same_use(a[..last], b[..last], due, since)
+    same_count(a[last].days, b[last].days, due, since)
+  }
+}
+
+proof fn opens_alike(
+  policy: Policy,
+  hired: Date,
+  a: [Spell],
+  b: [Spell],
+  start: Date,
+  first: Opening,
+  second: Opening,
+) {
+  require a.size == b.size, every at, spell in a { draws_alike(spell, b[at]) }
+  require opens_rightly(policy, hired, a, start, first),
+    opens_rightly(policy, hired, b, start, second)
+  claim first == second
+
+  same_use(a, b, :full, first.window_start)
+  same_use(a, b, :half, first.window_start)
+}
+
+// A spell that's over before the cut in both ledgers is the same in both.
+proof fn Pair.same_draws(self, at: Int) {
+  require @agrees(), 0 <= at < @a.size, at < @b.size, @a[at].opening == @b[at].opening
+  require @a[at].span.to.day_number() < @cut, @b[at].span.to.day_number() < @cut
+  claim draws_alike(@a[at], @b[at])
+
+  prove every day in @a[at].days { day.date.day_number() < @cut }
+  prove every day in @b[at].days { day.date.day_number() < @cut }
+  prove every nth in 0..@a[at].days.size {
+    nth < @b[at].days.size and @b[at].days[nth].date == @a[at].days[nth].date
+  } by {
+    @same_date(at, nth)
+  }
+
+  if @a[at].days.size < @b[at].days.size { @swapped().same_date(at, @a[at].days.size) }
+
+  prove @a[at].days.size == @b[at].days.size
+  prove drains_in_order(@a[at]) and drains_in_order(@b[at])
+}
+
+// The first `count` spells are over before the cut, so both ledgers have used the same by then.
+proof fn Pair.same_history(self, count: Int) {
+  require @agrees(), 0 <= count <= @a.size, count <= @b.size
+  require every at in 0..count {
+    @a[at].span.to.day_number() < @cut and @b[at].span.to.day_number() < @cut
+  }
+
+  decreases count
+  claim every at in 0..count { draws_alike(@a[at], @b[at]) }
+
+  if count > 0 {
+    last = count - 1
+    @same_history(last)
+    @same_start(last)
+    opens_alike(
+      @policy,
+      @one.hired,
+      @a[..last],
+      @b[..last],
+      @a[last].span.from,
+      @a[last].opening,
+      @b[last].opening,
+    )
+    @same_draws(last)
+  }
+}
+
+proof fn Pair.same_opening(self, at: Int) {
+  require @agrees(), 0 <= at < @a.size, @a[at].span.from.day_number() < @cut
+  claim at < @b.size and @b[at].span.from == @a[at].span.from and @b[at].opening == @a[at].opening
+
+  @same_start(at)
+  in_order(@policy, @one, @a)
+  in_order(@policy, @two, @b)
+  @same_history(at)
+  opens_alike(
+    @policy,
+    @one.hired,
+    @a[..at],
+    @b[..at],
+    @a[at].span.from,
+    @a[at].opening,
+    @b[at].opening,
+  )
+}
+
+proof fn Pair.same_day(self, at: Int, nth: Int) {
+  require @agrees(), @one.certificates == @two.certificates
+  require 0 <= at < @a.size, 0 <= nth < @a[at].days.size, @a[at].days[nth].date.day_number() < @cut
+  claim at < @b.size
+    and nth < @b[at].days.size
+    and is_paid_alike(@a[at].days[nth], @b[at].days[nth])
+
+  day = @a[at].days[nth]
+  prove @a[at].span.has(day.date)
+  @same_date(at, nth)
+  @same_opening(at)
+  prove drains_in_order(@a[at]) and drains_in_order(@b[at])
+  prove @b[at].days[nth].due == day.due
+  @one.certifies_alike(@two, @cut, day.date, @policy.self_certified_days)
+  prove has_right_level(@policy, @one, day) and has_right_level(@policy, @two, @b[at].days[nth])
+}
