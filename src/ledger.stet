@@ -3,9 +3,9 @@ part proofs/past
 
 import time { Date }
 import ./balance { Balance, Due, due_after, remains }
-import ./calendar { Span }
+import ./calendar { Span, last_date }
 import ./employee { Employee }
-import ./evidence { Evidence, evidence_for, is_covered, is_early_in }
+import ./evidence { Certificate, Evidence, evidence_for, is_covered, is_early_in }
 import ./linking
 import ./policy { Allowance, Policy }
 
@@ -260,6 +260,72 @@ pub proof fn the_past_is_settled(policy: Policy, one: Employee, two: Employee, t
   } by {
     Pair { policy, one, a, two, b, cut: through.day_number() + 1 }.same_day(at, nth)
   }
+}
+
+// Says that two spells take the same from the allowance on the same dates.
+pub spec fn draws_alike(a: Spell, b: Spell) -> Bool {
+  a.days.size == b.days.size
+    and every nth, day in a.days { b.days[nth].date == day.date and b.days[nth].due == day.due }
+}
+
+// A certificate restores the withheld days that it covers in time. It changes no other day's pay,
+// and no spell's dates or allowance. `sent` is the same record, with `added` anywhere in its list.
+pub proof fn a_certificate_changes_no_other_day(
+  policy: Policy,
+  employee: Employee,
+  sent: Employee,
+  added: Certificate,
+) {
+  require sent == Employee { ..employee, certificates: sent.certificates }
+  require every certificate: Certificate {
+    sent.certificates.has(certificate)
+      == (employee.certificates.has(certificate) or certificate == added)
+  }
+
+  spec before = assess(policy, employee)
+  spec after = assess(policy, sent)
+  claim after.size == before.size and every at, spell in before {
+    after[at].span == spell.span
+      and after[at].opening == spell.opening
+      and after[at].left == spell.left
+      and draws_alike(spell, after[at])
+      and every nth, day in spell.days {
+        is_changed_rightly(policy, added, day, after[at].days[nth].level)
+      }
+  }
+
+  pair = Pair {
+    policy,
+    one: employee,
+    a: before,
+    two: sent,
+    b: after,
+    cut: last_date.day_number() + 1,
+  }
+
+  prove employee.agrees_before(sent, pair.cut)
+  pair.same_throughout()
+  prove every at, spell in before {
+    every nth, day in spell.days {
+      is_changed_rightly(policy, added, day, after[at].days[nth].level)
+    }
+  } by {
+    employee.certifies_alike(sent, pair.cut, day.date, policy.self_certified_days)
+    covered_with(
+      employee.certificates, sent.certificates, added, day.date, policy.certificate_limit_days,
+    )
+    prove has_right_level(policy, employee, day)
+      and has_right_level(policy, sent, after[at].days[nth])
+  }
+}
+
+// Says that `level` is what the day should get once the certificate has arrived.
+pub spec fn is_changed_rightly(policy: Policy, added: Certificate, day: Day, level: Level) -> Bool {
+  is_restored = day.level == :uncertified
+    and added.from <= day.date <= added.to
+    and added.received.day_number() - day.date.day_number() <= policy.certificate_limit_days
+  if not is_restored { return level == day.level }
+  if day.due == :full { level == :full } else { level == :half }
 }
 
 // Every missed day is in some span, and so that span's spell lists it.

@@ -146,12 +146,6 @@ proof fn Pair.same_date(self, at: Int, nth: Int) {
   same_place(xs, ys, @cut, nth)
 }
 
-// Says that two spells take the same from the allowance on the same dates.
-spec fn draws_alike(a: Spell, b: Spell) -> Bool {
-  a.days.size == b.days.size
-    and every nth, day in a.days { b.days[nth].date == day.date and b.days[nth].due == day.due }
-}
-
 proof fn same_count(a: [Day], b: [Day], due: Due, since: Date) {
   require a.size == b.size,
     every nth, day in a { b[nth].date == day.date and b[nth].due == day.due }
@@ -273,4 +267,45 @@ proof fn Pair.same_day(self, at: Int, nth: Int) {
   prove @b[at].days[nth].due == day.due
   @one.certifies_alike(@two, @cut, day.date, @policy.self_certified_days)
   prove has_right_level(@policy, @one, day) and has_right_level(@policy, @two, @b[at].days[nth])
+}
+
+// With the cut after the last date, the ledgers differ at most in what certificates decide.
+proof fn Pair.same_throughout(self) {
+  require @agrees(), @cut > last_date.day_number()
+  claim @a.size == @b.size and every at, spell in @a {
+    @b[at].span == spell.span
+      and @b[at].opening == spell.opening
+      and @b[at].left == spell.left
+      and draws_alike(spell, @b[at])
+  }
+
+  if @a.size > @b.size { @same_start(@b.size) }
+  if @b.size > @a.size { @swapped().same_start(@a.size) }
+  @same_history(@a.size)
+  prove every at, spell in @a {
+    @b[at].span == spell.span and @b[at].opening == spell.opening and @b[at].left == spell.left
+  } by {
+    @same_opening(at)
+    prove @one.is_sick_on(spell.span.to) and @two.is_sick_on(@b[at].span.to)
+    @same_spell(at, spell.span.to)
+    @swapped().same_spell(at, @b[at].span.to)
+    prove drains_in_order(spell) and drains_in_order(@b[at]) and draws_alike(spell, @b[at])
+  }
+}
+
+proof fn covered_with(
+  before: [Certificate],
+  after: [Certificate],
+  added: Certificate,
+  date: Date,
+  limit: Int,
+) {
+  require every certificate: Certificate {
+    after.has(certificate) == (before.has(certificate) or certificate == added)
+  }
+
+  claim is_covered(after, date, limit)
+    == (is_covered(before, date, limit) or is_covered([added], date, limit))
+
+  prove after.has(added)
 }
