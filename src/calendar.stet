@@ -44,6 +44,17 @@ pub fn has_working_day_between(week: Week, after: Date, before: Date) -> Bool {
   false
 }
 
+// The number of working days from `start` up to, but not including, the day numbered `end`.
+pub spec fn working_days(week: Week, start: Date, end: Int) -> Int {
+  decreases end - start.day_number()
+  claim result >= 0
+
+  if end <= start.day_number() { return 0 }
+  is_worked =
+    end <= last_date.day_number() + 1 and is_working_day(week, Date.from_day_number(end - 1))
+  working_days(week, start, end - 1) + Int(is_worked)
+}
+
 // A run of calendar days, which includes both ends.
 pub data Span { from: Date, to: Date } where from <= to, "ends before it starts"
 

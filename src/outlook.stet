@@ -1,7 +1,9 @@
 // The allowance that's left on a date, and what an absence that started then would get.
+part proofs/outlook
+
 import time { Date }
-import ./balance { Balance, Due }
-import ./calendar { Week, is_working_day, last_date }
+import ./balance { Balance, Due, due_after, remains }
+import ./calendar { Week, is_working_day, last_date, working_days }
 import ./employee { Employee }
 import ./ledger { Opening }
 import ./linking
@@ -9,6 +11,26 @@ import ./policy { Policy }
 
 // The first working day on which an unbroken absence would be due something different.
 pub data Stage { from: Date, due: Due }
+
+// What the stages say that a working day would be due: the same as the last one that has begun.
+pub spec fn due_on(stages: [Stage], date: Date) -> Due? {
+  last = stages.last() else return none
+  if last.from <= date { last.due } else { due_on(stages[..stages.size - 1], date) }
+}
+
+// Says that the stages show how `balance` drains if every working day from `start` on is missed,
+// and that each of them is a change, on a working day.
+pub spec fn shows_draining(stages: [Stage], balance: Balance, week: Week, start: Date) -> Bool {
+  (every date: Date {
+    if date >= start and is_working_day(week, date) {
+      due_on(stages, date) == due_after(balance, working_days(week, start, date.day_number()))
+    }
+  })
+    and (every stage in stages { stage.from >= start and is_working_day(week, stage.from) })
+    and every i in 1..stages.size {
+      stages[i - 1].from < stages[i].from and stages[i - 1].due != stages[i].due
+    }
+}
 
 pub data Outlook {
   date: Date,
@@ -25,6 +47,9 @@ pub data NotYetHired { hired: Date }
 // would have been given on that morning.
 pub fn outlook_on(policy: Policy, employee: Employee, date: Date) -> Outlook {
   claim fails == (date < employee.hired)
+  claim if succeeds {
+    result.date == date and shows_draining(result.stages, result.left, employee.works, date)
+  }
 
   if date < employee.hired { fail NotYetHired { hired: employee.hired } }
   so_far = employee.before(date)
@@ -50,13 +75,48 @@ pub fn outlook_on(policy: Policy, employee: Employee, date: Date) -> Outlook {
 }
 
 fn stages(balance: Balance, week: Week, start: Date) -> List<Stage> {
+  claim shows_draining(result, balance, week, start)
+
   var found = List<Stage>(), left = balance
   for number in start.day_number()..=last_date.day_number() {
+    invariant remains(balance, working_days(week, start, number), left)
+    invariant every stage in found {
+      stage.from >= start and stage.from.day_number() < number and is_working_day(week, stage.from)
+    }
+
+    invariant every i in 1..found.size {
+      found[i - 1].from < found[i].from and found[i - 1].due != found[i].due
+    }
+
+    invariant every day: Date {
+      if day >= start and day.day_number() < number and is_working_day(week, day) {
+        due_on(found, day) == due_after(balance, working_days(week, start, day.day_number()))
+      }
+    }
+
     date = Date.from_day_number(number)
+    prove working_days(week, start, number + 1)
+      == working_days(week, start, number) + Int(is_working_day(week, date))
     if not is_working_day(week, date) { continue }
     due = left.draw()
+    prove due == due_after(balance, working_days(week, start, number))
+    spec had = found
     if found.last()?.due != due { found.push(Stage { from: date, due }) }
-    if due == :exhausted { break }
+    prove every day: Date {
+      due_on(found, day) == if day >= date { some(due) } else { due_on(had, day) }
+    }
+
+    if due == :exhausted {
+      prove every day: Date {
+        if day >= date {
+          working_days(week, start, day.day_number()) >= working_days(week, start, number)
+        }
+      } by {
+        more_days_by_later(week, start, number, day.day_number())
+      }
+
+      break
+    }
   }
 
   found
