@@ -112,10 +112,7 @@ pub fn Employee.unbroken_absences(self) -> List<Span> {
     }
   }
 
-  claim every absence in result { @is_sick_on(absence.from) and @is_sick_on(absence.to) }
-  claim every i, later in result {
-    every earlier in result[..i] { earlier.to < later.from }
-  }
+  claim @is_grouped(result, 0)
 
   // So the first days of each are the ones that need no certificate.
   claim every date: Date {
@@ -135,7 +132,7 @@ pub fn Employee.unbroken_absences(self) -> List<Span> {
       }
     }
   } by {
-    breaks_at_returns(self, groups, first, second)
+    @breaks_at_returns(groups, first, second)
   }
 
   prove every date: Date {
@@ -201,8 +198,22 @@ pub spec fn Employee.agrees_before(self, other: Employee, cut: Int) -> Bool {
   }
 }
 
+// Says that `later` is the same record up to `date`, and has the employee sick on that day.
+pub spec fn Employee.falls_sick(self, later: Employee, date: Date) -> Bool {
+  @agrees_before(later, date.day_number()) and later.is_sick_on(date)
+}
+
+// Says that this record is the same as `whole` up to `date`, and has no sickness from then on.
+pub spec fn Employee.is_cut_from(self, whole: Employee, date: Date) -> Bool {
+  @agrees_before(whole, date.day_number()) and every later: Date {
+    if later >= date { not @is_sick_on(later) }
+  }
+}
+
 // The record without any sickness from `date` on.
 pub fn Employee.before(self, date: Date) -> Employee {
+  claim result.is_cut_from(self, date) and result.certificates == @certificates
+
   eve = date.plus_days(-1) else return Employee { ..self, absences: [], partial_returns: [] }
   Employee {
     ..self,

@@ -3,9 +3,9 @@ part proofs/outlook
 
 import time { Date }
 import ./balance { Balance, Due, due_after, remains }
-import ./calendar { Week, is_working_day, last_date, working_days }
+import ./calendar { Span, Week, is_working_day, last_date, working_days }
 import ./employee { Employee }
-import ./ledger { Opening }
+import ./ledger { Opening, Pair, Spell, is_ledger }
 import ./linking
 import ./policy { Policy }
 
@@ -41,6 +41,46 @@ pub data Outlook {
   certificate_needed_from: Date?,  // none if that's after the year 9999
 }
 
+// Says that the spell is the one that the outlook described: it began when and with what was said,
+// and it had what was said to be left when the outlook's date came.
+pub spec fn Outlook.describes(self, spell: Spell) -> Bool {
+  @continues_spell_from == (if spell.span.from < @date { some(spell.span.from) } else { none })
+    and @opening == spell.opening
+    and remains(spell.opening.balance, spell.days.count(day => day.date < @date), @left)
+}
+
+pub spec fn Outlook.asks_for_certificate(self, day: Date) -> Bool {
+  @certificate_needed_from is some(from) and from <= day
+}
+
+// Says that whatever else happens from the outlook's date on, sickness on that day is in the spell
+// that it describes.
+pub spec fn Outlook.foretells_spell(self, policy: Policy, employee: Employee) -> Bool {
+  every later: Employee {
+    every spells: List<Spell> {
+      if employee.falls_sick(later, @date) and is_ledger(policy, later, spells) {
+        every spell in spells {
+          if spell.span.has(@date) { @describes(spell) }
+        }
+      }
+    }
+  }
+}
+
+// Says that until the employee comes back, a day needs a certificate exactly if the outlook asks
+// for one.
+pub spec fn Outlook.foretells_certificates(self, policy: Policy, employee: Employee) -> Bool {
+  every later: Employee {
+    every day: Date {
+      if employee.falls_sick(later, @date)
+          and day >= @date
+          and not later.came_back_between(@date, day) {
+        @asks_for_certificate(day) == not later.is_self_certified(day, policy.self_certified_days)
+      }
+    }
+  }
+}
+
 pub data NotYetHired { hired: Date }
 
 // Only sickness before `date` is counted, so the answer for a past date is the one that a clerk
@@ -51,6 +91,9 @@ pub fn outlook_on(policy: Policy, employee: Employee, date: Date) -> Outlook {
     result.date == date and shows_draining(result.stages, result.left, employee.works, date)
   }
 
+  claim if succeeds { result.foretells_spell(policy, employee) }
+  claim if succeeds { result.foretells_certificates(policy, employee) }
+
   if date < employee.hired { fail NotYetHired { hired: employee.hired } }
   so_far = employee.before(date)
   spells = ledger.assess(policy, so_far)
@@ -60,11 +103,11 @@ pub fn outlook_on(policy: Policy, employee: Employee, date: Date) -> Outlook {
   opening = linked?.opening else ledger.open(policy, employee.hired, spells, date)
   left = linked?.left else opening.balance
 
-  ongoing = so_far.unbroken_absences()
-    .last_where(absence => linking.links(absence.to, date, 0, employee.works))
+  unbroken = so_far.unbroken_absences()
+  ongoing = unbroken.last_where(absence => linking.links(absence.to, date, 0, employee.works))
   first_uncovered = (ongoing?.from else date).plus_days(policy.self_certified_days)
 
-  Outlook {
+  outlook = Outlook {
     date,
     continues_spell_from: linked?.span.from,
     opening,
@@ -72,6 +115,18 @@ pub fn outlook_on(policy: Policy, employee: Employee, date: Date) -> Outlook {
     stages: stages(left, employee.works, date),
     certificate_needed_from: first_uncovered.map(first => max(first, date)),
   }
+
+  proof spell_is_foretold(outlook, policy, employee, so_far, spells)
+  proof certificates_are_foretold(
+    outlook,
+    policy,
+    employee,
+    so_far,
+    unbroken,
+    ongoing?.from else date,
+  )
+
+  outlook
 }
 
 fn stages(balance: Balance, week: Week, start: Date) -> List<Stage> {

@@ -18,21 +18,21 @@ proof fn return_before(employee: Employee, groups: [Span], at: Int) {
   }
 }
 
-proof fn breaks_at_returns(employee: Employee, groups: [Span], first: Date, second: Date) {
-  require employee.is_grouped(groups, 0)
-  require first <= second, employee.is_sick_on(first), employee.is_sick_on(second)
+pub proof fn Employee.breaks_at_returns(self, groups: [Span], first: Date, second: Date) {
+  require @is_grouped(groups, 0)
+  require first <= second, @is_sick_on(first), @is_sick_on(second)
   claim groups.any(group => group.has(first) and group.has(second))
-    == not employee.came_back_between(first, second)
+    == not @came_back_between(first, second)
 
   if groups.find_where(group => group.has(first)) is some(i)
       and groups.find_where(group => group.has(second)) is some(j) {
     if i == j {
-      no_return_inside(employee, groups, groups[i])
+      no_return_inside(self, groups, groups[i])
     } else {
       prove i < j
-      return_before(employee, groups, j)
+      return_before(self, groups, j)
       prove first <= groups[j - 1].to
-      prove employee.came_back_between(first, second)
+      prove @came_back_between(first, second)
     }
   }
 }
@@ -45,13 +45,13 @@ proof fn early_days_are_self_certified(employee: Employee, groups: [Span], date:
     start = groups[at].from
     prove every i, group in groups { group.has(date) == (i == at) }
     prove is_early_in(groups, date, days) == (date.day_number() < start.day_number() + days)
-    breaks_at_returns(employee, groups, start, date)
+    employee.breaks_at_returns(groups, start, date)
     prove every earlier: Date {
       if earlier < start and employee.is_sick_on(earlier) {
         employee.came_back_between(earlier, date)
       }
     } by {
-      breaks_at_returns(employee, groups, earlier, date)
+      employee.breaks_at_returns(groups, earlier, date)
     }
   }
 }

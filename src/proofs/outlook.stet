@@ -8,3 +8,166 @@ proof fn more_days_by_later(week: Week, start: Date, end: Int, later: Int) {
 
   if end < later { more_days_by_later(week, start, end, later - 1) }
 }
+
+// Says that the outlook carries on from the last of the spells that's near its date, or else opens
+// a new one.
+spec fn Outlook.follows(self, policy: Policy, so_far: Employee, spells: [Spell]) -> Bool {
+  if spells.last_where(
+    spell => linking.is_near(spell.span.to, @date, policy.link_gap_days, so_far.works)
+  ) is some(spell) {
+    @continues_spell_from == spell.span.from and @opening == spell.opening and @left == spell.left
+  } else {
+    @continues_spell_from is none
+      and ledger.opens_rightly(policy, so_far.hired, spells, @date, @opening)
+      and @left == @opening.balance
+  }
+}
+
+proof fn describes_spell(outlook: Outlook, pair: Pair, at: Int) {
+  require pair.resumes(outlook.date, at), outlook.follows(pair.policy, pair.one, pair.a)
+  claim outlook.describes(pair.b[at])
+
+  pair.links_alike(outlook.date, at)
+  if pair.b[at].span.from < outlook.date {
+    pair.continues_spell(outlook.date, at)
+    prove outlook.left == pair.a[at].left and ledger.drains_in_order(pair.a[at])
+  } else {
+    pair.begins_spell(outlook.date, at, outlook.opening)
+  }
+}
+
+proof fn spell_is_foretold(
+  outlook: Outlook,
+  policy: Policy,
+  employee: Employee,
+  so_far: Employee,
+  spells: [Spell],
+) {
+  require so_far.is_cut_from(employee, outlook.date), is_ledger(policy, so_far, spells)
+  require outlook.follows(policy, so_far, spells)
+  claim outlook.foretells_spell(policy, employee)
+
+  prove every later: Employee {
+    every then: List<Spell> {
+      if employee.falls_sick(later, outlook.date) and is_ledger(policy, later, then) {
+        every spell in then {
+          if spell.span.has(outlook.date) { outlook.describes(spell) }
+        }
+      }
+    }
+  } by {
+    pair = Pair {
+      policy,
+      one: so_far,
+      a: spells,
+      two: later,
+      b: then,
+      cut: outlook.date.day_number(),
+    }
+
+    prove so_far.agrees_before(later, pair.cut)
+    prove every at, spell in then {
+      if spell.span.has(outlook.date) { outlook.describes(spell) }
+    } by {
+      describes_spell(outlook, pair, at)
+    }
+  }
+}
+
+// Says that `start` is the first day of the last absence that runs up to `date`, or else is `date`.
+spec fn starts_unbroken(unbroken: [Span], date: Date, start: Date, week: Week) -> Bool {
+  start
+    == (unbroken.last_where(absence => linking.is_near(absence.to, date, 0, week))?.from else date)
+}
+
+// Self-certification runs from `start`, since the employee came back after all earlier sickness,
+// and hasn't since.
+proof fn self_certifies_from(
+  so_far: Employee,
+  unbroken: [Span],
+  later: Employee,
+  date: Date,
+  start: Date,
+  day: Date,
+  days: Int,
+) {
+  require so_far.is_grouped(unbroken, 0), starts_unbroken(unbroken, date, start, so_far.works)
+  require so_far.falls_sick(later, date),
+    every after: Date {
+      if after >= date { not so_far.is_sick_on(after) }
+    }
+
+  require day >= date, not later.came_back_between(date, day), days >= 0
+  claim later.is_self_certified(day, days) == (day.day_number() < start.day_number() + days)
+
+  prove every absence in unbroken { absence.to < date }
+
+  if unbroken.find_last_where(absence => linking.is_near(absence.to, date, 0, so_far.works))
+      is some(at) {
+    prove start == unbroken[at].from
+      and so_far.is_sick_on(start)
+      and so_far.is_sick_on(unbroken[at].to)
+    so_far.breaks_at_returns(unbroken, start, unbroken[at].to)
+    prove not so_far.came_back_between(start, unbroken[at].to)
+    prove not later.came_back_between(start, day)
+    prove every earlier: Date {
+      if earlier < start and later.is_sick_on(earlier) { later.came_back_between(earlier, day) }
+    } by {
+      so_far.breaks_at_returns(unbroken, earlier, start)
+      prove every absence in unbroken { not (absence.has(earlier) and absence.has(start)) }
+      prove so_far.came_back_between(earlier, start)
+    }
+  } else {
+    prove start == date
+    prove every earlier: Date {
+      if earlier < start and later.is_sick_on(earlier) { later.came_back_between(earlier, day) }
+    } by {
+      prove any absence in unbroken { absence.has(earlier) }
+      last = unbroken[unbroken.size - 1]
+      prove every sick: Date {
+        if so_far.is_sick_on(sick) { sick <= last.to }
+      }
+
+      prove not linking.is_near(last.to, date, 0, so_far.works)
+      prove later.came_back_between(last.to, date)
+    }
+  }
+
+  prove later.is_sick_on(start)
+}
+
+proof fn certificates_are_foretold(
+  outlook: Outlook,
+  policy: Policy,
+  employee: Employee,
+  so_far: Employee,
+  unbroken: [Span],
+  start: Date,
+) {
+  require so_far.is_cut_from(employee, outlook.date), so_far.is_grouped(unbroken, 0)
+  require starts_unbroken(unbroken, outlook.date, start, so_far.works)
+  require every day: Date {
+    if day >= outlook.date {
+      outlook.asks_for_certificate(day)
+        == (day.day_number() >= start.day_number() + policy.self_certified_days)
+    }
+  }
+
+  claim outlook.foretells_certificates(policy, employee)
+
+  prove every later: Employee {
+    every day: Date {
+      if employee.falls_sick(later, outlook.date)
+          and day >= outlook.date
+          and not later.came_back_between(outlook.date, day) {
+        outlook.asks_for_certificate(day)
+          == not later.is_self_certified(day, policy.self_certified_days)
+      }
+    }
+  } by {
+    prove so_far.agrees_before(later, outlook.date.day_number())
+    self_certifies_from(
+      so_far, unbroken, later, outlook.date, start, day, policy.self_certified_days,
+    )
+  }
+}

@@ -309,3 +309,101 @@ proof fn covered_with(
 
   prove after.has(added)
 }
+
+// The first record stops before `date`, and the second has sickness on that day, in its spell `at`.
+pub spec fn Pair.resumes(self, date: Date, at: Int) -> Bool {
+  @agrees()
+    and @cut == date.day_number()
+    and (every day: Date {
+      if day >= date { not @one.is_sick_on(day) }
+    })
+    and @two.is_sick_on(date)
+    and 0 <= at < @b.size
+    and @b[at].span.has(date)
+}
+
+proof fn Pair.stops_before(self, date: Date, at: Int) {
+  require @resumes(date, at)
+  claim every spell in @a { spell.span.to < date }
+  claim @a.size == at + Int(@b[at].span.from < date)
+
+  prove every spell in @a { @one.is_sick_on(spell.span.to) }
+
+  in_order(@policy, @two, @b)
+  count = at + Int(@b[at].span.from < date)
+  if @a.size > count { @same_start(count) }
+  if @a.size < count { @swapped().same_start(@a.size) }
+}
+
+// The spell began earlier exactly if one of the first ledger's is near the date.
+pub proof fn Pair.links_alike(self, date: Date, at: Int) {
+  require @resumes(date, at)
+  claim if @b[at].span.from < date {
+    @a.size == at + 1 and linking.is_near(@a[at].span.to, date, @policy.link_gap_days, @one.works)
+  } else {
+    every spell in @a {
+      not linking.is_near(spell.span.to, date, @policy.link_gap_days, @one.works)
+    }
+  }
+
+  @stops_before(date, at)
+  in_order(@policy, @one, @a)
+  in_order(@policy, @two, @b)
+  starts_where_unlinked(@policy, @two, @b, date)
+  if @b[at].span.from < date {
+    prove every spell in @b { spell.span.from != date }
+    prove not @two.begins_group(date, @policy.link_gap_days)
+    prove every day: Date {
+      if day < date and @two.is_sick_on(day) { day <= @a[at].span.to }
+    } by {
+      prove any spell in @a { spell.span.has(day) }
+    }
+  } else {
+    prove @b.map(spell => spell.span.from)[at] == date
+    prove @two.begins_group(date, @policy.link_gap_days)
+    prove every spell in @a {
+      @one.is_sick_on(spell.span.to) and @two.is_sick_on(spell.span.to)
+    }
+  }
+}
+
+pub proof fn Pair.continues_spell(self, date: Date, at: Int) {
+  require @resumes(date, at), @b[at].span.from < date
+  claim at < @a.size and @a[at].span.from == @b[at].span.from and @a[at].opening == @b[at].opening
+  claim @b[at].days.count(day => day.date < date) == @a[at].days.size
+
+  @stops_before(date, at)
+  @same_opening(at)
+  prove every day in @a[at].days { @a[at].span.has(day.date) }
+  if @a[at].days.size > 0 { @same_date(at, @a[at].days.size - 1) }
+  prove every nth, day in @b[at].days { (day.date < date) == (nth < @a[at].days.size) } by {
+    if nth < @a[at].days.size { @same_date(at, nth) }
+    if day.date < date { @swapped().same_date(at, nth) }
+  }
+
+  counts_earlier(@b[at].days, date, @a[at].days.size)
+}
+
+proof fn counts_earlier(days: [Day], date: Date, count: Int) {
+  require 0 <= count <= days.size, every nth, day in days { (day.date < date) == (nth < count) }
+  decreases days.size
+  claim days.count(day => day.date < date) == count
+
+  if days.size > 0 {
+    counts_earlier(days[..days.size - 1], date, min(count, days.size - 1))
+  }
+}
+
+pub proof fn Pair.begins_spell(self, date: Date, at: Int, opening: Opening) {
+  require @resumes(date, at),
+    @b[at].span.from == date,
+    opens_rightly(@policy, @one.hired, @a, date, opening)
+  claim @b[at].opening == opening and @b[at].days.count(day => day.date < date) == 0
+
+  @stops_before(date, at)
+  in_order(@policy, @two, @b)
+  @same_history(at)
+  opens_alike(@policy, @one.hired, @a, @b[..at], date, opening, @b[at].opening)
+  prove every day in @b[at].days { @b[at].span.has(day.date) }
+  counts_earlier(@b[at].days, date, 0)
+}
