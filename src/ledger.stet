@@ -45,6 +45,8 @@ pub spec fn count_due(spells: [Spell], due: Due, since: Date) -> Int {
   spells.sum(spell => spell.days.count(day => day.due == due and day.date >= since))
 }
 
+pub spec fn days_before(days: [Day], date: Date) -> Int { days.count(day => day.date < date) }
+
 // Says that `opening` is right for a spell that begins on `start`, after the `earlier` ones.
 pub spec fn opens_rightly(
   policy: Policy,

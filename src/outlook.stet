@@ -5,7 +5,8 @@ import time { Date }
 import ./balance { Balance, Due, due_after, remains }
 import ./calendar { Span, Week, is_working_day, last_date, working_days }
 import ./employee { Employee }
-import ./ledger { Opening, Pair, Spell, is_ledger }
+import ./evidence { is_covered }
+import ./ledger { Day, Level, Opening, Pair, Spell, days_before, is_ledger }
 import ./linking
 import ./policy { Policy }
 
@@ -46,7 +47,7 @@ pub data Outlook {
 pub spec fn Outlook.describes(self, spell: Spell) -> Bool {
   @continues_spell_from == (if spell.span.from < @date { some(spell.span.from) } else { none })
     and @opening == spell.opening
-    and remains(spell.opening.balance, spell.days.count(day => day.date < @date), @left)
+    and remains(spell.opening.balance, days_before(spell.days, @date), @left)
 }
 
 pub spec fn Outlook.asks_for_certificate(self, day: Date) -> Bool {
@@ -127,6 +128,68 @@ pub fn outlook_on(policy: Policy, employee: Employee, date: Date) -> Outlook {
   )
 
   outlook
+}
+
+// Says that the day is due what the outlook's stages say, and that its pay is withheld only if the
+// outlook asked for a certificate and none came in time.
+pub spec fn Outlook.is_kept_on(self, policy: Policy, later: Employee, day: Day) -> Bool {
+  is_unbacked = @asks_for_certificate(day.date)
+    and not is_covered(later.certificates, day.date, policy.certificate_limit_days)
+  due_on(@stages, day.date) == day.due
+    and day.level == match day.due {
+      :waiting => Level.waiting
+      :exhausted => Level.exhausted
+      :full => if is_unbacked { Level.uncertified } else { Level.full }
+      :half => if is_unbacked { Level.uncertified } else { Level.half }
+    }
+}
+
+// Says that the spell holds all of the absence, and pays it as the outlook said.
+pub spec fn Outlook.is_kept_by(
+  self,
+  policy: Policy,
+  later: Employee,
+  absence: Span,
+  spell: Spell,
+) -> Bool {
+  spell.span.has(absence.from)
+    and spell.span.has(absence.to)
+    and @describes(spell)
+    and every day in spell.days {
+      if absence.has(day.date) { @is_kept_on(policy, later, day) }
+    }
+}
+
+// Says that the employee was sick for all of `absence`, and worked on none of its days.
+pub spec fn is_away_throughout(employee: Employee, absence: Span) -> Bool {
+  every date: Date {
+    if absence.has(date) {
+      employee.is_sick_on(date)
+        and employee.has_missed(date) == is_working_day(employee.works, date)
+    }
+  }
+}
+
+// A full-time absence gets what the outlook for its first day said. `later` is any record that has
+// the absence and the same past, with whatever certificates and whatever sickness afterward.
+pub proof fn an_absence_gets_its_outlook(
+  policy: Policy,
+  employee: Employee,
+  later: Employee,
+  absence: Span,
+) {
+  require employee.agrees_before(later, absence.from.day_number()),
+    is_away_throughout(later, absence)
+
+  claim if outlook_on(policy, employee, absence.from) returns told
+      and ledger.assess(policy, later) returns spells {
+    any spell in spells { told.is_kept_by(policy, later, absence, spell) }
+  }
+
+  if outlook_on(policy, employee, absence.from) returns told
+      and ledger.assess(policy, later) returns spells {
+    promise_is_kept(told, policy, employee, later, absence, spells)
+  }
 }
 
 fn stages(balance: Balance, week: Week, start: Date) -> List<Stage> {

@@ -171,3 +171,109 @@ proof fn certificates_are_foretold(
     )
   }
 }
+
+// If the spell ended during the absence, the next day would begin another that's near it.
+proof fn stays_in_spell(
+  policy: Policy,
+  employee: Employee,
+  spells: [Spell],
+  at: Int,
+  absence: Span,
+) {
+  require is_ledger(policy, employee, spells), is_away_throughout(employee, absence)
+  require 0 <= at < spells.size, spells[at].span.has(absence.from)
+  claim spells[at].span.has(absence.to)
+
+  groups = spells.map(spell => spell.span)
+  if groups[at].to < absence.to {
+    next = Date.from_day_number(groups[at].to.day_number() + 1)
+    prove absence.has(next) and employee.is_sick_on(next)
+    if groups.find_where(group => group.has(next)) is some(other) {
+      prove other > at
+      prove linking.is_near(groups[at].to, groups[other].from, policy.link_gap_days, employee.works)
+    }
+  }
+}
+
+// The spell lists one more day for each working day of the absence.
+proof fn listed_before(employee: Employee, spell: Spell, absence: Span, date: Date) {
+  require ledger.lists_missed_days(employee, spell), is_away_throughout(employee, absence)
+  require spell.span.has(absence.from), spell.span.has(absence.to), absence.has(date)
+  decreases date.day_number() - absence.from.day_number()
+  claim days_before(spell.days, date)
+    == days_before(spell.days, absence.from)
+      + working_days(employee.works, absence.from, date.day_number())
+
+  if date > absence.from {
+    eve = Date.from_day_number(date.day_number() - 1)
+    listed_before(employee, spell, absence, eve)
+    prove absence.has(eve) and spell.span.has(eve)
+    prove spell.days.any(day => day.date == eve) == is_working_day(employee.works, eve)
+    one_more_day(spell.days, eve, date)
+  }
+}
+
+spec fn is_in_order(days: [Day]) -> Bool {
+  every i, later in days {
+    every earlier in days[..i] { earlier.date < later.date }
+  }
+}
+
+proof fn one_more_day(days: [Day], eve: Date, date: Date) {
+  require is_in_order(days), date.day_number() == eve.day_number() + 1
+  decreases days.size
+  claim days_before(days, date) == days_before(days, eve) + Int(days.any(day => day.date == eve))
+
+  if days.size > 0 { one_more_day(days[..days.size - 1], eve, date) }
+}
+
+proof fn place_in_spell(employee: Employee, spell: Spell, absence: Span, nth: Int) {
+  require ledger.lists_missed_days(employee, spell), is_away_throughout(employee, absence)
+  require spell.span.has(absence.from), spell.span.has(absence.to)
+  require 0 <= nth < spell.days.size, absence.has(spell.days[nth].date)
+  claim nth
+    == days_before(spell.days, absence.from)
+      + working_days(employee.works, absence.from, spell.days[nth].date.day_number())
+
+  listed_before(employee, spell, absence, spell.days[nth].date)
+  ledger.counts_earlier(spell.days, spell.days[nth].date, nth)
+}
+
+proof fn promise_is_kept(
+  told: Outlook,
+  policy: Policy,
+  employee: Employee,
+  later: Employee,
+  absence: Span,
+  spells: [Spell],
+) {
+  require employee.agrees_before(later, absence.from.day_number()),
+    is_away_throughout(later, absence)
+  require told.date == absence.from,
+    shows_draining(told.stages, told.left, employee.works, absence.from)
+  require told.foretells_spell(policy, employee), told.foretells_certificates(policy, employee)
+  require is_ledger(policy, later, spells)
+  claim any spell in spells { told.is_kept_by(policy, later, absence, spell) }
+
+  prove absence.has(absence.from) and later.is_sick_on(absence.from)
+  prove employee.falls_sick(later, absence.from)
+  prove any spell in spells { spell.span.has(absence.from) }
+
+  if spells.find_where(spell => spell.span.has(absence.from)) is some(at) {
+    spell = spells[at]
+    prove told.describes(spell)
+    stays_in_spell(policy, later, spells, at, absence)
+    prove every nth, day in spell.days {
+      if absence.has(day.date) { told.is_kept_on(policy, later, day) }
+    } by {
+      place_in_spell(later, spell, absence, nth)
+      prove ledger.drains_in_order(spell) and ledger.has_right_level(policy, later, day)
+      prove due_on(told.stages, day.date) == day.due
+      prove not later.came_back_between(absence.from, day.date)
+      prove told.asks_for_certificate(day.date)
+        == not later.is_self_certified(day.date, policy.self_certified_days)
+    }
+
+    prove told.is_kept_by(policy, later, absence, spell)
+  }
+}

@@ -370,7 +370,7 @@ pub proof fn Pair.links_alike(self, date: Date, at: Int) {
 pub proof fn Pair.continues_spell(self, date: Date, at: Int) {
   require @resumes(date, at), @b[at].span.from < date
   claim at < @a.size and @a[at].span.from == @b[at].span.from and @a[at].opening == @b[at].opening
-  claim @b[at].days.count(day => day.date < date) == @a[at].days.size
+  claim days_before(@b[at].days, date) == @a[at].days.size
 
   @stops_before(date, at)
   @same_opening(at)
@@ -384,10 +384,10 @@ pub proof fn Pair.continues_spell(self, date: Date, at: Int) {
   counts_earlier(@b[at].days, date, @a[at].days.size)
 }
 
-proof fn counts_earlier(days: [Day], date: Date, count: Int) {
+pub proof fn counts_earlier(days: [Day], date: Date, count: Int) {
   require 0 <= count <= days.size, every nth, day in days { (day.date < date) == (nth < count) }
   decreases days.size
-  claim days.count(day => day.date < date) == count
+  claim days_before(days, date) == count
 
   if days.size > 0 {
     counts_earlier(days[..days.size - 1], date, min(count, days.size - 1))
@@ -398,7 +398,7 @@ pub proof fn Pair.begins_spell(self, date: Date, at: Int, opening: Opening) {
   require @resumes(date, at),
     @b[at].span.from == date,
     opens_rightly(@policy, @one.hired, @a, date, opening)
-  claim @b[at].opening == opening and @b[at].days.count(day => day.date < date) == 0
+  claim @b[at].opening == opening and days_before(@b[at].days, date) == 0
 
   @stops_before(date, at)
   in_order(@policy, @two, @b)
