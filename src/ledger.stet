@@ -1,5 +1,5 @@
 // Works out an employee's spells, and the pay level of each day that they missed.
-part proofs/past
+part proofs/past, proofs/window
 
 import time { Date }
 import ./balance { Balance, Due, due_after, remains }
@@ -241,6 +241,36 @@ pub fn assess(policy: Policy, employee: Employee) -> List<Spell> {
   proof all_listed(employee, spans, spells)
 
   spells
+}
+
+pub spec fn paid_between(days: [Day], level: Level, since: Date, until: Date) -> Int {
+  days.count(day => day.level == level and since <= day.date <= until)
+}
+
+// Says that if the day is paid, the rolling window that ends on it has no more days at that rate
+// than `earned`.
+pub spec fn is_within_allowance(
+  policy: Policy,
+  spells: [Spell],
+  earned: Allowance,
+  day: Day,
+) -> Bool {
+  since = policy.window_start(day.date)
+  paid = spells.sum(spell => paid_between(spell.days, day.level, since, day.date))
+  (day.level != :full or paid <= earned.full_days)
+    and (day.level != :half or paid <= earned.half_days)
+}
+
+// However the absences fall into spells, nobody is paid for more days than their service earned.
+pub proof fn no_window_is_overpaid(policy: Policy, employee: Employee) {
+  spec spells = assess(policy, employee)
+  claim every at, spell in spells {
+    every nth, day in spell.days {
+      is_within_allowance(policy, spells, spell.opening.earned, day)
+    }
+  } by {
+    window_is_bounded(policy, employee, spells, at, nth)
+  }
 }
 
 pub spec fn is_paid_alike(a: Day, b: Day) -> Bool {
