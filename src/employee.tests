@@ -62,3 +62,18 @@ test "a record that can't be right is refused" {
     `"works": ["mon"], "partial_returns": [{"from": "2027-03-01", "to": "2027-03-03", "works": ["mon"]}]`
   ) == "has a partial return before the date of hire"
 }
+
+test "partial returns and certificates that can't be right are refused too" {
+  backward = `"from": "2027-03-04", "to": "2027-03-03"`
+  forward = `"from": "2027-03-02", "to": "2027-03-02"`
+  expect refusal(one_entry("partial_returns", forward + `, "works": ["mon"]`)) == "accepted"
+  expect refusal(one_entry("partial_returns", backward + `, "works": ["mon"]`))
+    == `"partial_returns[0]": ends before it starts`
+  expect refusal(one_entry("partial_returns", forward + `, "works": []`))
+    == `"partial_returns[0].works": must name at least one day`
+  expect refusal(one_entry("certificates", forward + `, "received": "2027-03-02"`)) == "accepted"
+  expect refusal(one_entry("certificates", backward + `, "received": "2027-03-04"`))
+    == `"certificates[0]": ends before it starts`
+}
+
+fn one_entry(list: Str, fields: Str) -> Text { "\"works\": [\"mon\"], \"{list}\": [\{{fields}}]" }

@@ -69,6 +69,13 @@ test "the higher band starts on the anniversary" {
   expect levels(ann([span("2028-03-10", "2028-03-20")])) == "wwFFFFF"
 }
 
+test "a month that lacks the day of hire is completed on the 1st of the next" {
+  months = ["2027-02-28", "2027-03-01", "2027-03-30", "2027-03-31"].map(
+    start => open(standard, date("2027-01-31"), [], date(start)).service_months
+  )
+  expect months == [0, 1, 1, 2]
+}
+
 test "sickness on days off begins a spell, but serves no waiting day" {
   expect levels(ann([march(6, 7)])) == ""
   expect assess(standard, ann([march(6, 7), march(10, 12)]))[0].span == march(6, 12)

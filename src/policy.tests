@@ -24,6 +24,26 @@ test "two bands can't start together" {
   expect false
 }
 
+test "no number in a policy may be negative" {
+  field = each(
+    "waiting_days",
+    "link_gap_days",
+    "rolling_months",
+    "self_certified_days",
+    "certificate_limit_days",
+    "from_months",
+    "full_days",
+    "half_days",
+  )
+  text = json.encode(standard).replace("\"{field}\":", "\"{field}\":-")
+  _ = json.decode_strict<Policy>(text) catch e {
+    expect "{e}".ends_with("{field}\": must be at least 0")
+    return
+  }
+
+  expect false
+}
+
 test "the window goes back by calendar months" {
   expect standard.window_start(date("2027-03-01")) == date("2026-03-01")
   expect standard.window_start(date("2028-02-29")) == date("2027-02-28")
