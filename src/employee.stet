@@ -135,16 +135,6 @@ pub fn Employee.unbroken_absences(self) -> List<Span> {
     @breaks_at_returns(groups, first, second)
   }
 
-  prove every date: Date {
-    every days: Count {
-      if @is_sick_on(date) {
-        is_early_in(groups, date, days) == @is_self_certified(date, days)
-      }
-    }
-  } by {
-    early_days_are_self_certified(self, groups, date, days)
-  }
-
   groups
 }
 

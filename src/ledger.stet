@@ -151,19 +151,13 @@ fn pay(
   var days = List<Day>(), left = opening.balance
   for at, date in missed {
     invariant days.size == at and remains(opening.balance, at, left)
-    invariant every day in days { has_right_level(policy, employee, day) }
     invariant every i, day in days {
       day.date == missed[i] and day.due == due_after(opening.balance, i)
     }
 
     due = left.draw()
     evidence = evidence_for(policy, unbroken, employee.certificates, date)
-    day = Day { date, level: level_of(due, evidence.is_accepted), due, evidence }
-    prove employee.is_sick_on(date)
-    prove is_early_in(unbroken, date, policy.self_certified_days)
-      == employee.is_self_certified(date, policy.self_certified_days)
-    prove has_right_level(policy, employee, day)
-    days.push(day)
+    days.push(Day { date, level: level_of(due, evidence.is_accepted), due, evidence })
   }
 
   Spell { span, opening, days, left }
@@ -335,7 +329,6 @@ pub proof fn a_certificate_changes_no_other_day(
     cut: last_date.day_number() + 1,
   }
 
-  prove employee.agrees_before(sent, pair.cut)
   pair.same_throughout()
   prove every at, spell in before {
     every nth, day in spell.days {

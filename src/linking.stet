@@ -75,6 +75,7 @@ pub fn join(absences: [Span], gap_days: Int, week: Week) -> List<Span> {
         or follows_another(absences, done, gap_days, week)
     }
 
+    // A group only grows across an absence, or across a gap that links.
     invariant every group in joined {
       every date: Date {
         if group.from < date <= group.to { is_bridged(absences, date, gap_days, week) }

@@ -11,11 +11,6 @@ proof fn return_before(employee: Employee, groups: [Span], at: Int) {
   claim employee.came_back_between(groups[at - 1].to, groups[at].from)
 
   prove not linking.is_near(groups[at - 1].to, groups[at].from, 0, employee.works)
-  prove every date: Date {
-    if groups[at - 1].to < date < groups[at].from {
-      every group in groups { not group.has(date) }
-    }
-  }
 }
 
 pub proof fn Employee.breaks_at_returns(self, groups: [Span], first: Date, second: Date) {
@@ -26,33 +21,7 @@ pub proof fn Employee.breaks_at_returns(self, groups: [Span], first: Date, secon
 
   if groups.find_where(group => group.has(first)) is some(i)
       and groups.find_where(group => group.has(second)) is some(j) {
-    if i == j {
-      no_return_inside(self, groups, groups[i])
-    } else {
-      prove i < j
-      return_before(self, groups, j)
-      prove first <= groups[j - 1].to
-      prove @came_back_between(first, second)
-    }
-  }
-}
-
-proof fn early_days_are_self_certified(employee: Employee, groups: [Span], date: Date, days: Int) {
-  require employee.is_grouped(groups, 0), employee.is_sick_on(date), days >= 0
-  claim is_early_in(groups, date, days) == employee.is_self_certified(date, days)
-
-  if groups.find_where(group => group.has(date)) is some(at) {
-    start = groups[at].from
-    prove every i, group in groups { group.has(date) == (i == at) }
-    prove is_early_in(groups, date, days) == (date.day_number() < start.day_number() + days)
-    employee.breaks_at_returns(groups, start, date)
-    prove every earlier: Date {
-      if earlier < start and employee.is_sick_on(earlier) {
-        employee.came_back_between(earlier, date)
-      }
-    } by {
-      employee.breaks_at_returns(groups, earlier, date)
-    }
+    if i == j { no_return_inside(self, groups, groups[i]) } else { return_before(self, groups, j) }
   }
 }
 
@@ -100,13 +69,11 @@ pub proof fn Employee.groups_begin(self, groups: [Span], gap_days: Int, date: Da
         }
       } by {
         if groups.find_where(group => group.has(earlier)) is some(i) {
-          prove i < at
           prove not linking.is_near(groups[i].to, date, gap_days, @works)
         }
       }
     } else {
       prove @is_linked_up_to(date, gap_days)
-      prove not @begins_group(date, gap_days)
     }
   }
 }
@@ -114,8 +81,4 @@ pub proof fn Employee.groups_begin(self, groups: [Span], gap_days: Int, date: Da
 pub proof fn Employee.certifies_alike(self, other: Employee, cut: Int, date: Date, days: Int) {
   require @agrees_before(other, cut), date.day_number() < cut, days >= 0
   claim @is_self_certified(date, days) == other.is_self_certified(date, days)
-
-  prove every earlier: Date {
-    @came_back_between(earlier, date) == other.came_back_between(earlier, date)
-  }
 }

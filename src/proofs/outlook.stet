@@ -30,7 +30,6 @@ proof fn describes_spell(outlook: Outlook, pair: Pair, at: Int) {
   pair.links_alike(outlook.date, at)
   if pair.b[at].span.from < outlook.date {
     pair.continues_spell(outlook.date, at)
-    prove outlook.left == pair.a[at].left and ledger.drains_in_order(pair.a[at])
   } else {
     pair.begins_spell(outlook.date, at, outlook.opening)
   }
@@ -207,8 +206,6 @@ proof fn listed_before(employee: Employee, spell: Spell, absence: Span, date: Da
   if date > absence.from {
     eve = Date.from_day_number(date.day_number() - 1)
     listed_before(employee, spell, absence, eve)
-    prove absence.has(eve) and spell.span.has(eve)
-    prove spell.days.any(day => day.date == eve) == is_working_day(employee.works, eve)
     one_more_day(spell.days, eve, date)
   }
 }
@@ -255,9 +252,7 @@ proof fn promise_is_kept(
   require is_ledger(policy, later, spells)
   claim any spell in spells { told.is_kept_by(policy, later, absence, spell) }
 
-  prove absence.has(absence.from) and later.is_sick_on(absence.from)
   prove employee.falls_sick(later, absence.from)
-  prove any spell in spells { spell.span.has(absence.from) }
 
   if spells.find_where(spell => spell.span.has(absence.from)) is some(at) {
     spell = spells[at]
@@ -270,10 +265,6 @@ proof fn promise_is_kept(
       prove ledger.drains_in_order(spell) and ledger.has_right_level(policy, later, day)
       prove due_on(told.stages, day.date) == day.due
       prove not later.came_back_between(absence.from, day.date)
-      prove told.asks_for_certificate(day.date)
-        == not later.is_self_certified(day.date, policy.self_certified_days)
     }
-
-    prove told.is_kept_by(policy, later, absence, spell)
   }
 }

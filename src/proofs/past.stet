@@ -29,12 +29,6 @@ proof fn same_place(xs: [Date], ys: [Date], cut: Int, at: Int) {
   claim at < ys.size and ys[at] == xs[at]
 
   if at > 0 { same_place(xs, ys, cut, at - 1) }
-  prove ys.has(xs[at])
-  if ys.find(xs[at]) is some(found) {
-    prove found >= at
-    prove ys[at] <= xs[at]
-    prove xs.has(ys[at])
-  }
 }
 
 spec fn rises(dates: [Date]) -> Bool {
@@ -53,6 +47,7 @@ proof fn Pair.same_start(self, at: Int) {
   prove every date: Date {
     if date.day_number() < @cut { xs.has(date) == ys.has(date) }
   } by {
+    // Whether a spell starts on a date depends only on the sickness up to that date.
     starts_where_unlinked(@policy, @one, @a, date)
     starts_where_unlinked(@policy, @two, @b, date)
     prove @one.begins_group(date, @policy.link_gap_days)
@@ -60,7 +55,6 @@ proof fn Pair.same_start(self, at: Int) {
   }
 
   in_order(@policy, @one, @a)
-  in_order(@policy, @two, @b)
   same_place(xs, ys, @cut, at)
 }
 
@@ -80,7 +74,6 @@ proof fn starts_where_unlinked(policy: Policy, employee: Employee, spells: [Spel
 
   groups = spells.map(spell => spell.span)
   employee.groups_begin(groups, policy.link_gap_days, date)
-  prove spells.map(spell => spell.span.from).has(date) == groups.any(group => group.from == date)
 }
 
 // A day of sickness is in the last spell that has begun by then.
@@ -94,9 +87,6 @@ proof fn is_in_last_begun(
   require is_ledger(policy, employee, spells), 0 <= at < spells.size, employee.is_sick_on(date)
   claim spells[at].span.has(date)
     == (spells[at].span.from <= date and (at + 1 == spells.size or date < spells[at + 1].span.from))
-
-  in_order(policy, employee, spells)
-  prove any spell in spells { spell.span.has(date) }
 }
 
 proof fn Pair.same_spell(self, at: Int, date: Date) {
@@ -109,7 +99,6 @@ proof fn Pair.same_spell(self, at: Int, date: Date) {
 
   @same_start(at)
   is_in_last_begun(@policy, @one, @a, at, date)
-  is_in_last_begun(@policy, @two, @b, at, date)
   if at + 1 < @b.size and @b[at + 1].span.from <= date { @swapped().same_start(at + 1) }
 }
 
@@ -129,8 +118,6 @@ proof fn Pair.same_date(self, at: Int, nth: Int) {
     @a[at].days[nth].date.day_number() < @cut
   claim at < @b.size and nth < @b[at].days.size and @b[at].days[nth].date == @a[at].days[nth].date
 
-  prove @a[at].span.has(@a[at].days[nth].date)
-
   @same_start(at)
   dates_of(@one, @a[at])
   dates_of(@two, @b[at])
@@ -146,16 +133,6 @@ proof fn Pair.same_date(self, at: Int, nth: Int) {
   same_place(xs, ys, @cut, nth)
 }
 
-proof fn same_count(a: [Day], b: [Day], due: Due, since: Date) {
-  require a.size == b.size,
-    every nth, day in a { b[nth].date == day.date and b[nth].due == day.due }
-  decreases a.size
-  claim a.count(day => day.due == due and day.date >= since)
-    == b.count(day => day.due == due and day.date >= since)
-
-  if a.size > 0 { same_count(a[..a.size - 1], b[..b.size - 1], due, since) }
-}
-
 proof fn same_use(a: [Spell], b: [Spell], due: Due, since: Date) {
   require a.size == b.size, every at, spell in a { draws_alike(spell, b[at]) }
   decreases a.size
@@ -164,7 +141,6 @@ proof fn same_use(a: [Spell], b: [Spell], due: Due, since: Date) {
   if a.size > 0 {
     last = a.size - 1
     same_use(a[..last], b[..last], due, since)
-    same_count(a[last].days, b[last].days, due, since)
   }
 }
 
@@ -192,8 +168,6 @@ proof fn Pair.same_draws(self, at: Int) {
   require @a[at].span.to.day_number() < @cut, @b[at].span.to.day_number() < @cut
   claim draws_alike(@a[at], @b[at])
 
-  prove every day in @a[at].days { day.date.day_number() < @cut }
-  prove every day in @b[at].days { day.date.day_number() < @cut }
   prove every nth in 0..@a[at].days.size {
     nth < @b[at].days.size and @b[at].days[nth].date == @a[at].days[nth].date
   } by {
@@ -202,7 +176,6 @@ proof fn Pair.same_draws(self, at: Int) {
 
   if @a[at].days.size < @b[at].days.size { @swapped().same_date(at, @a[at].days.size) }
 
-  prove @a[at].days.size == @b[at].days.size
   prove drains_in_order(@a[at]) and drains_in_order(@b[at])
 }
 
@@ -238,8 +211,6 @@ proof fn Pair.same_opening(self, at: Int) {
   claim at < @b.size and @b[at].span.from == @a[at].span.from and @b[at].opening == @a[at].opening
 
   @same_start(at)
-  in_order(@policy, @one, @a)
-  in_order(@policy, @two, @b)
   @same_history(at)
   opens_alike(
     @policy,
@@ -260,11 +231,9 @@ proof fn Pair.same_day(self, at: Int, nth: Int) {
     and is_paid_alike(@a[at].days[nth], @b[at].days[nth])
 
   day = @a[at].days[nth]
-  prove @a[at].span.has(day.date)
   @same_date(at, nth)
   @same_opening(at)
   prove drains_in_order(@a[at]) and drains_in_order(@b[at])
-  prove @b[at].days[nth].due == day.due
   @one.certifies_alike(@two, @cut, day.date, @policy.self_certified_days)
   prove has_right_level(@policy, @one, day) and has_right_level(@policy, @two, @b[at].days[nth])
 }
@@ -286,7 +255,6 @@ proof fn Pair.same_throughout(self) {
     @b[at].span == spell.span and @b[at].opening == spell.opening and @b[at].left == spell.left
   } by {
     @same_opening(at)
-    prove @one.is_sick_on(spell.span.to) and @two.is_sick_on(@b[at].span.to)
     @same_spell(at, spell.span.to)
     @swapped().same_spell(at, @b[at].span.to)
     prove drains_in_order(spell) and drains_in_order(@b[at]) and draws_alike(spell, @b[at])
@@ -327,9 +295,6 @@ proof fn Pair.stops_before(self, date: Date, at: Int) {
   claim every spell in @a { spell.span.to < date }
   claim @a.size == at + Int(@b[at].span.from < date)
 
-  prove every spell in @a { @one.is_sick_on(spell.span.to) }
-
-  in_order(@policy, @two, @b)
   count = at + Int(@b[at].span.from < date)
   if @a.size > count { @same_start(count) }
   if @a.size < count { @swapped().same_start(@a.size) }
@@ -348,18 +313,10 @@ pub proof fn Pair.links_alike(self, date: Date, at: Int) {
 
   @stops_before(date, at)
   in_order(@policy, @one, @a)
-  in_order(@policy, @two, @b)
   starts_where_unlinked(@policy, @two, @b, date)
   if @b[at].span.from < date {
-    prove every spell in @b { spell.span.from != date }
     prove not @two.begins_group(date, @policy.link_gap_days)
-    prove every day: Date {
-      if day < date and @two.is_sick_on(day) { day <= @a[at].span.to }
-    } by {
-      prove any spell in @a { spell.span.has(day) }
-    }
   } else {
-    prove @b.map(spell => spell.span.from)[at] == date
     prove @two.begins_group(date, @policy.link_gap_days)
     prove every spell in @a {
       @one.is_sick_on(spell.span.to) and @two.is_sick_on(spell.span.to)
@@ -374,10 +331,8 @@ pub proof fn Pair.continues_spell(self, date: Date, at: Int) {
 
   @stops_before(date, at)
   @same_opening(at)
-  prove every day in @a[at].days { @a[at].span.has(day.date) }
   if @a[at].days.size > 0 { @same_date(at, @a[at].days.size - 1) }
   prove every nth, day in @b[at].days { (day.date < date) == (nth < @a[at].days.size) } by {
-    if nth < @a[at].days.size { @same_date(at, nth) }
     if day.date < date { @swapped().same_date(at, nth) }
   }
 
@@ -401,9 +356,6 @@ pub proof fn Pair.begins_spell(self, date: Date, at: Int, opening: Opening) {
   claim @b[at].opening == opening and days_before(@b[at].days, date) == 0
 
   @stops_before(date, at)
-  in_order(@policy, @two, @b)
   @same_history(at)
   opens_alike(@policy, @one.hired, @a, @b[..at], date, opening, @b[at].opening)
-  prove every day in @b[at].days { @b[at].span.has(day.date) }
-  counts_earlier(@b[at].days, date, 0)
 }

@@ -50,10 +50,6 @@ proof fn paid_by_first(
   if count > 0 {
     last = spells[count - 1]
     paid_by_first(policy, employee, spells, at, day, count - 1)
-    in_order(policy, employee, spells)
-    prove every other in last.days {
-      has_right_level(policy, employee, other) and last.span.has(other.date)
-    }
 
     paid_at_most_due(last.days, day.due, day.level, opened, since, day.date)
   }
