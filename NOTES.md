@@ -42,5 +42,7 @@ SPEC.md is silent on these, and each one changes what somebody is paid.
 - Where certificates overlap, the first to arrive counts. One may cover days after it arrives.
 - An employee has one working week for the whole record, and a public holiday is a day like any other.
 - An outlook ignores sickness on or after its date, and supposes that the absence is full-time.
+- An outlook's certificate date is when self-certification runs out, even if that's a day off, a waiting
+  day or a day with no allowance left.
 - These are refused: sickness or an outlook before the date of hire, dates that end before they start,
   an empty `works`, a negative number, two bands that start together, and an unknown field.

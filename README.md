@@ -85,23 +85,45 @@ certificates take about half a second.
 
 ## What's proved and what's tested
 These are proved of `ledger.assess`, for every policy and record:
-- Every missed working day is listed once, with one pay level, and no other day is listed.
+- Every missed working day is listed once, with one pay level, and no other day is listed. A day is
+  missed if it's in the working week, an absence or a partial return covers it, and no partial return
+  says that it was worked.
 - Every absence is in a spell. Absences that are near enough share a spell, and an absence joins one
   only by being near an earlier absence.
 - A spell's first missed days are its waiting days, and there are never more than the policy says.
 - A spell begins with the allowance for the service on its first day, less what earlier spells used
-  in the window. Its days are due all of that full pay, then all of that half pay, and then nothing.
-  What's used and what's left add up to what it began with.
+  in the window, which starts `rolling_months` calendar months before. Its days are due all of that
+  full pay, then all of that half pay, and then nothing. What's used and what's left add up to what
+  it began with.
+- The rolling window that ends on a paid day holds no more days at that rate than the employee's
+  service had earned when the day's spell began.
 - A day that's due pay gets it exactly when it's self-certified, or a certificate covers it and came
-  within the limit. Certificates play no part in what a day is due.
+  within the limit. It's self-certified exactly when it's in the first `self_certified_days` of
+  sickness that no return to work has broken.
+- Adding a certificate restores the withheld days that it covers within the limit. It changes no other
+  day's pay, and no spell's dates or allowance.
+- A day's pay doesn't depend on later sickness, or on how the same sickness is split into entries.
 
-Those proofs share some definitions with the code, which are only tested: which days count as missed,
-which weekday a date is, where the rolling window starts, and which absences count as unbroken for
-self-certification.
+These are proved of `outlook.outlook_on`, which refuses a date exactly when it's before the date of
+hire. They hold for any later record that has the same past:
+- Sickness on the outlook's date continues the spell that it names, or begins a new one if it says so.
+  That spell began with the allowance shown, and has what's shown as left on that morning.
+- Until the employee comes back, a day is self-certified exactly when it's before the date from which
+  the outlook says that a certificate is needed.
+- A full-time absence from that date stays in that spell, and each of its days is due the level shown
+  for it. Its pay is withheld only from the certificate date on, and if no certificate came in time.
 
-These are only tested, on examples and generated records:
-- The spells and their days agree with a separate model that goes a day at a time.
-- No rolling window holds more paid days than the allowance. Adding a certificate changes no day
-  but those it covers, and a later absence changes no earlier day.
-- An absence gets what the outlook said that it would.
-- Reading the files, the remarks about certificates, and the rest of what's printed.
+The proofs stop at those two functions, and cover the calls that return: it isn't proved that they
+never panic. They rely on the claims of Stet's `time` module for the calendar. The rules about two
+ledgers are the `pub proof fn`s in ledger.stet and outlook.stet, and their lemmas are in src/proofs/.
+
+These are checked at run time, as a file is read or a value is built: dates don't end before they
+start, sickness isn't before the date of hire, a week has a day in it, a policy has no negative
+number, and no two bands start together.
+
+These are only tested:
+- The spells and their days agree with a separate model that goes a day at a time. That is
+  tried on generated records of two kinds: a few crowded months, and careers of many years
+  with windows of 12 to 48 months and phased returns of 4 to 26 weeks.
+- A day's `evidence`, which is the remark on why it was paid or withheld.
+- The command: reading the files, refusing bad ones, what's printed, and the exit codes.
