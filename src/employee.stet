@@ -205,7 +205,7 @@ pub fn Employee.before(self, date: Date) -> Employee {
   claim result.is_cut_from(self, date) and result.certificates == @certificates
 
   eve = date.plus_days(-1) else return Employee { ..self, absences: [], partial_returns: [] }
-  Employee {
+  so_far = Employee {
     ..self,
     absences: @absences
       .filter(absence => absence.from <= eve)
@@ -214,4 +214,12 @@ pub fn Employee.before(self, date: Date) -> Employee {
       .filter(partial => partial.from <= eve)
       .map(partial => PartialReturn { ..partial, to: min(partial.to, eve) }),
   }
+
+  // These steps aren't needed, but the search is slow without them.
+  prove every day: Date { so_far.is_sick_on(day) == (day <= eve and @is_sick_on(day)) }
+  prove every day: Date {
+    if day <= eve { so_far.has_missed(day) == @has_missed(day) }
+  }
+
+  so_far
 }

@@ -58,11 +58,9 @@ pub spec fn Outlook.asks_for_certificate(self, day: Date) -> Bool {
 // that it describes.
 pub spec fn Outlook.foretells_spell(self, policy: Policy, employee: Employee) -> Bool {
   every later: Employee {
-    every spells: List<Spell> {
-      if employee.falls_sick(later, @date) and is_ledger(policy, later, spells) {
-        every spell in spells {
-          if spell.span.has(@date) { @describes(spell) }
-        }
+    if employee.falls_sick(later, @date) and ledger.assess(policy, later) returns spells {
+      every spell in spells {
+        if spell.span.has(@date) { @describes(spell) }
       }
     }
   }
@@ -188,6 +186,7 @@ pub proof fn an_absence_gets_its_outlook(
 
   if outlook_on(policy, employee, absence.from) returns told
       and ledger.assess(policy, later) returns spells {
+    prove absence.has(absence.from) and employee.falls_sick(later, absence.from)
     promise_is_kept(told, policy, employee, later, absence, spells)
   }
 }

@@ -47,28 +47,28 @@ proof fn spell_is_foretold(
   claim outlook.foretells_spell(policy, employee)
 
   prove every later: Employee {
-    every then: List<Spell> {
-      if employee.falls_sick(later, outlook.date) and is_ledger(policy, later, then) {
-        every spell in then {
-          if spell.span.has(outlook.date) { outlook.describes(spell) }
-        }
+    if employee.falls_sick(later, outlook.date) and ledger.assess(policy, later) returns then {
+      every spell in then {
+        if spell.span.has(outlook.date) { outlook.describes(spell) }
       }
     }
   } by {
-    pair = Pair {
-      policy,
-      one: so_far,
-      a: spells,
-      two: later,
-      b: then,
-      cut: outlook.date.day_number(),
-    }
+    if ledger.assess(policy, later) returns then {
+      pair = Pair {
+        policy,
+        one: so_far,
+        a: spells,
+        two: later,
+        b: then,
+        cut: outlook.date.day_number(),
+      }
 
-    prove so_far.agrees_before(later, pair.cut)
-    prove every at, spell in then {
-      if spell.span.has(outlook.date) { outlook.describes(spell) }
-    } by {
-      describes_spell(outlook, pair, at)
+      prove so_far.agrees_before(later, pair.cut)
+      prove every at, spell in then {
+        if spell.span.has(outlook.date) { outlook.describes(spell) }
+      } by {
+        describes_spell(outlook, pair, at)
+      }
     }
   }
 }
@@ -172,24 +172,19 @@ proof fn certificates_are_foretold(
 }
 
 // If the spell ended during the absence, the next day would begin another that's near it.
-proof fn stays_in_spell(
-  policy: Policy,
-  employee: Employee,
-  spells: [Spell],
-  at: Int,
-  absence: Span,
-) {
-  require is_ledger(policy, employee, spells), is_away_throughout(employee, absence)
-  require 0 <= at < spells.size, spells[at].span.has(absence.from)
-  claim spells[at].span.has(absence.to)
+proof fn stays_in_group(employee: Employee, groups: [Span], gap_days: Int, at: Int, absence: Span) {
+  require employee.is_grouped(groups, gap_days),
+    gap_days >= 0,
+    is_away_throughout(employee, absence)
+  require 0 <= at < groups.size, groups[at].has(absence.from)
+  claim groups[at].has(absence.to)
 
-  groups = spells.map(spell => spell.span)
   if groups[at].to < absence.to {
     next = Date.from_day_number(groups[at].to.day_number() + 1)
     prove absence.has(next) and employee.is_sick_on(next)
     if groups.find_where(group => group.has(next)) is some(other) {
       prove other > at
-      prove linking.is_near(groups[at].to, groups[other].from, policy.link_gap_days, employee.works)
+      prove linking.is_near(groups[at].to, groups[other].from, gap_days, employee.works)
     }
   }
 }
@@ -248,16 +243,24 @@ proof fn promise_is_kept(
     is_away_throughout(later, absence)
   require told.date == absence.from,
     shows_draining(told.stages, told.left, employee.works, absence.from)
-  require told.foretells_spell(policy, employee), told.foretells_certificates(policy, employee)
-  require is_ledger(policy, later, spells)
+  require told.foretells_certificates(policy, employee), is_ledger(policy, later, spells)
+  require every spell in spells {
+    if spell.span.has(told.date) { told.describes(spell) }
+  }
+
   claim any spell in spells { told.is_kept_by(policy, later, absence, spell) }
 
   prove employee.falls_sick(later, absence.from)
 
   if spells.find_where(spell => spell.span.has(absence.from)) is some(at) {
     spell = spells[at]
-    prove told.describes(spell)
-    stays_in_spell(policy, later, spells, at, absence)
+    stays_in_group(
+      later,
+      spells.map(each_spell => each_spell.span),
+      policy.link_gap_days,
+      at,
+      absence,
+    )
     prove every nth, day in spell.days {
       if absence.has(day.date) { told.is_kept_on(policy, later, day) }
     } by {
