@@ -182,6 +182,8 @@ proof fn stays_in_group(employee: Employee, groups: [Span], gap_days: Int, at: I
   if groups[at].to < absence.to {
     next = Date.from_day_number(groups[at].to.day_number() + 1)
     prove absence.has(next) and employee.is_sick_on(next)
+
+    // The next day is in a later group, which would be near enough to have joined this one.
     if groups.find_where(group => group.has(next)) is some(other) {
       prove other > at
       prove linking.is_near(groups[at].to, groups[other].from, gap_days, employee.works)
