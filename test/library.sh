@@ -1,0 +1,58 @@
+#!/bin/sh
+# Uses the library from a project of its own, as somebody's payroll program would.
+set -eu
+
+library=$(cd "$(dirname "$0")/.." && pwd)
+stet new payroll tool empty
+cd payroll
+stet add "$library" employer/sickpay
+
+cat > src/main.stet <<'END'
+import time { Date }
+import employer/sickpay { Band, Certificate, Employee, NotYetHired, PartialReturn, Policy, Span }
+
+fn march(day: Int) -> Date { Date.read("2027-03-{day.zero_pad(2)}") else panic("it's in March") }
+
+fn main() {
+  policy = Policy {
+    waiting_days: 1,
+    link_gap_days: 14,
+    rolling_months: 12,
+    self_certified_days: 0,
+    certificate_limit_days: 5,
+    bands: [Band { from_months: 0, full_days: 2, half_days: 5 }],
+  }
+
+  employee = Employee {
+    hired: march(2),
+    works: [:mon, :tue],
+    absences: [Span { from: march(8), to: march(9) }],
+    partial_returns: [PartialReturn { from: march(15), to: march(16), works: [:mon] }],
+    certificates: [Certificate { from: march(9), to: march(9), received: march(12) }],
+  }
+
+  for spell in sickpay.assess(policy, employee) {
+    for day in spell.days { Console.print("{day.date} {day.level.name} {day.evidence.name}") }
+  }
+
+  for date in [march(22), march(1)] {
+    outlook = sickpay.outlook_on(policy, employee, date) catch NotYetHired(e) {
+      Console.print("hired on {e.hired}")
+      continue
+    }
+
+    for stage in outlook.stages { Console.print("{stage.due.name} from {stage.from}") }
+  }
+}
+END
+
+cat > expected <<'END'
+2027-03-08 waiting missing
+2027-03-09 full restored
+2027-03-16 uncertified missing
+half from 2027-03-22
+exhausted from 2027-04-06
+hired on 2027-03-02
+END
+stet run > printed
+diff expected printed
