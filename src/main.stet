@@ -2,12 +2,9 @@
 import cli
 import io
 import json { Json }
+import sickpay { Employee, Policy, assess, outlook_on }
 import system
 import time { Date }
-import ./employee { Employee }
-import ./ledger
-import ./outlook { outlook_on }
-import ./policy { Policy }
 import ./report
 
 // Works out sick pay for linked spells of absence.
@@ -32,7 +29,7 @@ fn load<T: Json + Owned>(file: cli.File) -> T {
 fn answer(options: Options) -> Text {
   match options.command {
     :days(policy_file, employee_file) => {
-      report.spells_text(ledger.assess(load<Policy>(policy_file), load<Employee>(employee_file)))
+      report.spells_text(assess(load<Policy>(policy_file), load<Employee>(employee_file)))
     }
     :outlook(policy_file, employee_file, date) => {
       policy = load<Policy>(policy_file)

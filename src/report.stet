@@ -1,11 +1,7 @@
 // Words the library's answers for a payroll clerk.
+import sickpay { Balance, Day, Due, Evidence, Level, Opening, Outlook, Spell, weekday_of }
 import time { Date }
 import unicode
-import ./balance { Balance, Due }
-import ./calendar { weekday_of }
-import ./evidence { Evidence }
-import ./ledger { Day, Level, Opening, Spell }
-import ./outlook { Outlook }
 
 table level_name(level: Level) -> Str {
   :waiting     => "waiting day"
