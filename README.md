@@ -61,18 +61,16 @@ who's still away, make `to` the last day that you know of.
 | `certificates` | `from`, `to`, and the date that it was `received` |
 
 ## The library
-Everything in src/ but main.stet works on plain values, and reads no file or clock. Start from
-`ledger.assess` and `outlook.outlook_on`:
+It works on plain values, and reads no file or clock. Add it to a Stet project with
+`stet add FOLDER employer/sickpay`, where the scope `employer` is yours to choose.
+[sickpay.stet](sickpay.stet) lists its types, and its two main calls are `assess` and `outlook_on`:
 
 ```stet
+import employer/sickpay { Employee, Policy, assess, outlook_on }
 import time { Date }
-import ./employee { Employee }
-import ./ledger
-import ./outlook { outlook_on }
-import ./policy { Policy }
 
 pub fn show(policy: Policy, employee: Employee, today: Date) {
-  for spell in ledger.assess(policy, employee) {
+  for spell in assess(policy, employee) {
     for day in spell.days { Console.print("{day.date} {day.level}") }
   }
 
@@ -84,7 +82,7 @@ Time grows with the square of a record's entries. Fifty years with 9,000 absence
 certificates take about half a second.
 
 ## What's proved and what's tested
-These are proved of `ledger.assess`, for every policy and record:
+These are proved of `assess`, for every policy and record:
 - Every missed working day is listed once, with one pay level, and no other day is listed. A day is
   missed if it's in the working week, an absence or a partial return covers it, and no partial return
   says that it was worked.
@@ -104,7 +102,7 @@ These are proved of `ledger.assess`, for every policy and record:
   day's pay, and no spell's dates or allowance.
 - A day's pay doesn't depend on later sickness, or on how the same sickness is split into entries.
 
-These are proved of `outlook.outlook_on`, which refuses a date exactly when it's before the date of
+These are proved of `outlook_on`, which refuses a date exactly when it's before the date of
 hire. They hold for any later record that has the same past:
 - Sickness on the outlook's date continues the spell that it names, or begins a new one if it says so.
   That spell began with the allowance shown, and has what's shown as left on that morning.
@@ -126,4 +124,5 @@ These are only tested:
   tried on generated records of two kinds: a few crowded months, and careers of many years
   with windows of 12 to 48 months and phased returns of 4 to 26 weeks.
 - A day's `evidence`, which is the remark on why it was paid or withheld.
+- That another project can add the library and call it.
 - The command: reading the files, refusing bad ones, what's printed, and the exit codes.

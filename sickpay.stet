@@ -1,0 +1,61 @@
+// Works out sick pay for linked spells of absence. This is what other programs import. The rules,
+// and the claims about them, are in src/.
+pub module
+
+import time { Date }
+import ./src/balance
+import ./src/calendar
+import ./src/employee
+import ./src/evidence
+import ./src/ledger
+import ./src/outlook
+import ./src/policy
+
+// What the employer supplies.
+pub type Policy = policy.Policy
+pub type Band = policy.Band
+pub type Count = policy.Count
+
+// One employee's record.
+pub type Employee = employee.Employee
+pub type Week = calendar.Week
+pub type Weekday = calendar.Weekday
+pub type Span = calendar.Span
+pub type PartialReturn = employee.PartialReturn
+pub type Certificate = evidence.Certificate
+
+// What `assess` answers with.
+pub type Spell = ledger.Spell
+pub type Opening = ledger.Opening
+pub type Allowance = policy.Allowance
+pub type Balance = balance.Balance
+pub type Day = ledger.Day
+pub type Level = ledger.Level
+pub type Due = balance.Due
+pub type Evidence = evidence.Evidence
+
+// What `outlook_on` answers with.
+pub type Outlook = outlook.Outlook
+pub type Stage = outlook.Stage
+pub type NotYetHired = outlook.NotYetHired
+
+// Returns the employee's spells in date order, with the pay level of each day that they missed.
+pub fn assess(policy: Policy, employee: Employee) -> List<Spell> {
+  claim result == ledger.assess(policy, employee)
+
+  ledger.assess(policy, employee)
+}
+
+// Returns the allowance that's left on `date`, and what a full-time absence from then would get.
+// Sickness on or after that date isn't counted.
+pub fn outlook_on(policy: Policy, employee: Employee, date: Date) -> Outlook fails NotYetHired {
+  claim fails == (date < employee.hired)
+  claim if succeeds {
+    outlook.outlook_on(policy, employee, date) returns told and result == told
+  }
+
+  outlook.outlook_on(policy, employee, date)
+}
+
+// Returns the day of the week, as a `Week` names it.
+pub fn weekday_of(date: Date) -> Weekday { calendar.weekday_of(date) }
