@@ -98,6 +98,8 @@ These are proved of `assess`, for every policy and record:
 - A day that's due pay gets it exactly when it's self-certified, or a certificate covers it and came
   within the limit. It's self-certified exactly when it's in the first `self_certified_days` of
   sickness that no return to work has broken.
+- A day's `evidence` is true: the day was self-certified, or else a certificate for it came by that
+  day, came later but within the limit, came only after the limit, or never came.
 - Adding a certificate restores the withheld days that it covers within the limit. It changes no other
   day's pay, and no spell's dates or allowance.
 - A day's pay doesn't depend on later sickness, or on how the same sickness is split into entries.
@@ -123,6 +125,5 @@ These are only tested:
 - The spells and their days agree with a separate model that goes a day at a time. That is
   tried on generated records of two kinds: a few crowded months, and careers of many years
   with windows of 12 to 48 months and phased returns of 4 to 26 weeks.
-- A day's `evidence`, which is the remark on why it was paid or withheld.
 - That another project can add the library and call it.
 - The command: reading the files, refusing bad ones, what's printed, and the exit codes.

@@ -33,6 +33,26 @@ pub spec fn is_early_in(absences: [Span], date: Date, days: Int) -> Bool {
   }
 }
 
+// Says that `evidence` tells the truth about a day, and the certificates that came for it.
+pub spec fn is_true_of(
+  evidence: Evidence,
+  date: Date,
+  needs_certificate: Bool,
+  certificates: [Certificate],
+  limit: Int,
+) -> Bool {
+  came_by_then = is_covered(certificates, date, 0)
+  came_in_time = is_covered(certificates, date, limit)
+  ever_came = any certificate in certificates { certificate.from <= date <= certificate.to }
+  match evidence {
+    :self_certified => not needs_certificate
+    :certified => needs_certificate and came_by_then
+    :restored => needs_certificate and came_in_time and not came_by_then
+    :too_late => needs_certificate and ever_came and not came_in_time
+    :missing => needs_certificate and not ever_came
+  }
+}
+
 // `unbroken` has the absences, joined wherever there was no return to work between them.
 pub fn evidence_for(
   policy: Policy,
@@ -40,9 +60,11 @@ pub fn evidence_for(
   certificates: [Certificate],
   date: Date,
 ) -> Evidence {
+  spec is_early = is_early_in(unbroken, date, policy.self_certified_days)
   claim result.is_accepted
-    == (is_early_in(unbroken, date, policy.self_certified_days)
-      or is_covered(certificates, date, policy.certificate_limit_days))
+    == (is_early or is_covered(certificates, date, policy.certificate_limit_days))
+
+  claim is_true_of(result, date, not is_early, certificates, policy.certificate_limit_days)
 
   if unbroken.any(
     absence => absence.has(date)

@@ -5,7 +5,7 @@ import time { Date }
 import ./balance { Balance, Due, due_after, remains }
 import ./calendar { Span, last_date }
 import ./employee { Employee }
-import ./evidence { Certificate, Evidence, evidence_for, is_covered, is_early_in }
+import ./evidence { Certificate, Evidence, evidence_for, is_covered, is_early_in, is_true_of }
 import ./linking
 import ./policy { Allowance, Policy }
 
@@ -127,6 +127,14 @@ pub spec fn has_right_level(policy: Policy, employee: Employee, day: Day) -> Boo
   }
 }
 
+// Says that the reason that's given for paying or withholding a day is the true one.
+pub spec fn has_true_evidence(policy: Policy, employee: Employee, day: Day) -> Bool {
+  needs_certificate = not employee.is_self_certified(day.date, policy.self_certified_days)
+  is_true_of(
+    day.evidence, day.date, needs_certificate, employee.certificates, policy.certificate_limit_days,
+  )
+}
+
 fn pay(
   policy: Policy,
   employee: Employee,
@@ -146,6 +154,7 @@ fn pay(
   claim drains_in_order(result)
   claim adds_up(opening.balance, result.days, result.left)
   claim every day in result.days { has_right_level(policy, employee, day) }
+  claim every day in result.days { has_true_evidence(policy, employee, day) }
 
   missed = employee.missed_days(span)
   var days = List<Day>(), left = opening.balance
@@ -205,6 +214,11 @@ pub fn assess(policy: Policy, employee: Employee) -> List<Spell> {
   // A day is paid only if it's backed, and certificates play no part in the claims above.
   claim every spell in result {
     every day in spell.days { has_right_level(policy, employee, day) }
+  }
+
+  // Nobody is told that a certificate was missing or late when it wasn't.
+  claim every spell in result {
+    every day in spell.days { has_true_evidence(policy, employee, day) }
   }
 
   // Nobody waits longer than the policy says, or goes unpaid while their spell has allowance left.
