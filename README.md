@@ -109,7 +109,7 @@ hire. They hold for any later record that has the same past:
 - Sickness on the outlook's date continues the spell that it names, or begins a new one if it says so.
   That spell began with the allowance shown, and has what's shown as left on that morning.
 - Until the employee comes back, a day is self-certified exactly when it's before the date from which
-  the outlook says that a certificate is needed.
+  the outlook says that a certificate is needed. That's never earlier than the outlook's own date.
 - A full-time absence from that date stays in that spell, and each of its days is due the level shown
   for it. Its pay is withheld only from the certificate date on, and if no certificate came in time.
 

@@ -93,6 +93,9 @@ pub fn outlook_on(policy: Policy, employee: Employee, date: Date) -> Outlook {
   claim if succeeds { result.foretells_spell(policy, employee) }
   claim if succeeds { result.foretells_certificates(policy, employee) }
 
+  // It never asks for a certificate from before the absence would start.
+  claim if succeeds and result.certificate_needed_from is some(from) { from >= date }
+
   if date < employee.hired { fail NotYetHired { hired: employee.hired } }
   so_far = employee.before(date)
   spells = ledger.assess(policy, so_far)

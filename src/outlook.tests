@@ -33,6 +33,12 @@ test "self-certification runs from the start of an absence that hasn't been brok
   expect outlook_on(week, away, date("2027-03-09")).certificate_needed_from == date("2027-03-16")
 }
 
+test "once self-certification has run out, a certificate is needed from the first day" {
+  week = Policy { ..standard, self_certified_days: 7 }
+  monday = date("2027-03-22")
+  expect outlook_on(week, ann([march(3, 19)]), monday).certificate_needed_from == monday
+}
+
 test "there's no outlook before the date of hire" {
   expect outlook_on(standard, ann([]), date("2026-03-09")) fails NotYetHired { .. }
   expect outlook_on(standard, ann([]), date("2026-03-10")).left.full_days == 0
