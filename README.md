@@ -113,9 +113,11 @@ hire. They hold for any later record that has the same past:
 - A full-time absence from that date stays in that spell, and each of its days is due the level shown
   for it. Its pay is withheld only from the certificate date on, and if no certificate came in time.
 
-The proofs stop at those two functions, and cover the calls that return: it isn't proved that they
-never panic. They rely on the claims of Stet's `time` module for the calendar. The rules about two
-ledgers are the `pub proof fn`s in ledger.stet and outlook.stet, and their lemmas are in src/proofs/.
+It's also proved that both calls always end, and never panic, short of running out of memory.
+
+The proofs stop at those two functions, and rely on the claims of Stet's `time` module for the
+calendar. The rules about two ledgers are the `pub proof fn`s in src/ledger.stet and
+src/outlook.stet, and their lemmas are in src/proofs/.
 
 These are checked at run time, as a file is read or a value is built: dates don't end before they
 start, sickness isn't before the date of hire, a week has a day in it, a policy has no negative

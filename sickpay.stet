@@ -41,6 +41,8 @@ pub type NotYetHired = outlook.NotYetHired
 
 // Returns the employee's spells in date order, with the pay level of each day that they missed.
 pub fn assess(policy: Policy, employee: Employee) -> List<Spell> {
+  claim never panics
+  claim terminates
   claim result == ledger.assess(policy, employee)
 
   ledger.assess(policy, employee)
@@ -49,6 +51,8 @@ pub fn assess(policy: Policy, employee: Employee) -> List<Spell> {
 // Returns the allowance that's left on `date`, and what a full-time absence from then would get.
 // Sickness on or after that date isn't counted.
 pub fn outlook_on(policy: Policy, employee: Employee, date: Date) -> Outlook fails NotYetHired {
+  claim never panics
+  claim terminates
   claim fails == (date < employee.hired)
   claim if succeeds {
     outlook.outlook_on(policy, employee, date) returns told and result == told

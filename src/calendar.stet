@@ -4,6 +4,7 @@ import time { Date }
 
 pub const first_date = Date { year: 0, month: 1, day: 1 }
 pub const last_date = Date { year: 9999, month: 12, day: 31 }
+pub const date_count = time.days_between(first_date, last_date) + 1
 
 pub type Weekday = mon | tue | wed | thu | fri | sat | sun
 

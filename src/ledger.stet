@@ -3,7 +3,7 @@ part proofs/past, proofs/window
 
 import time { Date }
 import ./balance { Balance, Due, due_after, remains }
-import ./calendar { Span, last_date }
+import ./calendar { Span, date_count, first_date, last_date }
 import ./employee { Employee }
 import ./evidence { Certificate, Evidence, evidence_for, is_covered, is_early_in, is_true_of }
 import ./linking
@@ -36,7 +36,15 @@ pub data Opening {
 // A group of linked absences, and the working days that were missed in them.
 pub data Spell { span: Span, opening: Opening, days: List<Day>, left: Balance }
 
+// Says that there are no more spells, or days in one, than there are dates. So counting the days
+// can't overflow.
+pub spec fn fits_calendar(spells: [Spell]) -> Bool {
+  spells.size <= date_count and every spell in spells { spell.days.size <= date_count }
+}
+
 fn days_used(spells: [Spell], due: Due, since: Date) -> Int {
+  proved require fits_calendar(spells)
+
   spells.sum(spell => spell.days.count(day => day.due == due and day.date >= since))
 }
 
@@ -67,6 +75,7 @@ pub spec fn opens_rightly(
 
 // What a spell would begin with on `start`, which is after all of the `earlier` ones.
 pub fn open(policy: Policy, hired: Date, earlier: [Spell], start: Date) -> Opening {
+  proved require fits_calendar(earlier)
   claim opens_rightly(policy, hired, earlier, start, result)
 
   service_months = hired.months_until(start)
@@ -150,7 +159,7 @@ fn pay(
   }
 
   claim result.span == span and result.opening == opening
-  claim lists_missed_days(employee, result)
+  claim lists_missed_days(employee, result) and result.days.size <= date_count
   claim drains_in_order(result)
   claim adds_up(opening.balance, result.days, result.left)
   claim every day in result.days { has_right_level(policy, employee, day) }
@@ -233,9 +242,18 @@ pub fn assess(policy: Policy, employee: Employee) -> List<Spell> {
   }
 
   claim is_ledger(policy, employee, result)
+  claim fits_calendar(result)
 
   unbroken = employee.unbroken_absences()
   spans = employee.linked_absences(policy.link_gap_days)
+
+  // No two spells begin on the same date.
+  proof pigeonhole_in_range(
+    spans,
+    span => span.from.day_number(),
+    first_date.day_number(),
+    last_date.day_number() + 1,
+  )
 
   var spells = List<Spell>()
   for at, span in spans {
