@@ -1,0 +1,70 @@
+// Checks that what's printed is what the library worked out, on generated records.
+import sickpay { assess, outlook_on }
+import ./worlds { Offset, World, day_at }
+
+// The lines that aren't blank, without their padding.
+fn unpadded(text: Str) -> List<Text> {
+  text.lines().filter(line => not line.is_blank()).map(line => line.words().list().join(" "))
+}
+
+fn dated(date: Date) -> Text {
+  names = ["mon", "tue", "wed", "thu", "fri", "sat", "sun"]
+  "{date} {names[date.weekday() - 1]}"
+}
+
+// What a clerk should read for each kind of day. The ledger gives no other kind.
+fn wording(day: Day) -> Text {
+  match (day.level, day.evidence) {
+    (:waiting, _) => "waiting day"
+    (:exhausted, _) => "unpaid no allowance left"
+    (:full | :half, :self_certified) => "{day.level.name} pay self-certified"
+    (:full | :half, :certified) => "{day.level.name} pay certified"
+    (:full | :half, :restored) => "{day.level.name} pay restored by a late certificate"
+    (:uncertified, :too_late) => "withheld certificate came too late (would be {day.due.name} pay)"
+    (:uncertified, :missing) => "withheld no certificate (would be {day.due.name} pay)"
+    else => panic("a day's level agrees with its evidence")
+  }
+}
+
+fn allowance_lines(opening: Opening, left: Balance) -> List<Text> {
+  service = if opening.service_months == 1 { "1 month" } else { "{opening.service_months} months" }
+  start = opening.balance
+  [
+    "Waiting Full Half",
+    "Earned by {service} of service {opening.earned.full_days} {opening.earned.half_days}",
+    "Used earlier, since {opening.window_start} {opening.used.full_days} {opening.used.half_days}",
+    "At the start of the spell {start.waiting_days} {start.full_days} {start.half_days}",
+    "Left {left.waiting_days} {left.full_days} {left.half_days}",
+  ]
+}
+
+test "every spell, day and number of the ledger is printed, and nothing else" (world: World) {
+  spells = assess(world.policy(), world.employee())
+  var expected = List<Text>()
+  if spells.is_empty() { expected.push("No absences.") }
+  for spell in spells {
+    expected.push("Spell from {spell.span.from} to {spell.span.to}")
+    if spell.days.is_empty() { expected.push("No working days were missed.") }
+    expected += spell.days.map(day => "{dated(day.date)} {wording(day)}")
+    expected += allowance_lines(spell.opening, spell.left)
+  }
+
+  expect unpadded(spells_text(spells)) == expected
+}
+
+test "all of an outlook is printed, and nothing else" (world: World, offset: Offset) {
+  outlook = outlook_on(world.policy(), world.employee(), day_at(offset))
+  spell = outlook.continues_spell_from.map(from => "continue the spell from {from}")
+    else "begin a new spell"
+  var expected: List<Text> = ["An absence starting on {day_at(offset)} would {spell}."]
+  expected += allowance_lines(outlook.opening, outlook.left)
+  expected.push("If it went on without a break:")
+  for stage in outlook.stages {
+    titles = ["Waiting days", "Full pay", "Half pay", "Unpaid"]
+    expected.push("{titles[Int(stage.due)]} from {dated(stage.from)}")
+  }
+
+  needed_from = outlook.certificate_needed_from else panic("the worlds end long before 9999")
+  expected.push("Certificate needed from {dated(needed_from)}")
+  expect unpadded(outlook_text(outlook)) == expected
+}
