@@ -1,7 +1,7 @@
 # Notes
 
 ## Open questions
-SPEC.md is silent on these, and each one changes what somebody is paid.
+SPEC.md is silent on these, and each but the last changes what somebody is paid.
 
 1. **Does a day that's unpaid for want of a certificate use up allowance?** Here it does: it holds
    its place, so that a certificate can restore it. Otherwise a late certificate would move the pay
@@ -14,6 +14,14 @@ SPEC.md is silent on these, and each one changes what somebody is paid.
    late certificate still restores the last days that it covers. It isn't void as a whole.
 4. **Can a partial return be part of a day?** Here it can't. It names the weekdays that were worked,
    and a day with any work on it isn't a missed day.
+5. **Is an absence inside a partial return a relapse?** Here it isn't. The partial return wins, so its
+   weekdays count as worked and get no pay level, and the absence changes nothing, without a warning.
+   A clerk has to end the partial return before the relapse. Otherwise an absence that starts inside
+   one could override it, or be refused. But that would misread a long illness that's entered a week
+   at a time, with a partial return over it.
+6. **Should an outlook's certificate date be the first day whose pay would be withheld?** Here it's
+   when self-certification runs out, even if that's a day off, a waiting day, a day with no allowance
+   left or one that a certificate already covers. So a clerk may ask for one that isn't needed.
 
 ## Rules that always hold
 1. Every working day that I miss gets exactly one pay level, and no other day gets one.
@@ -23,7 +31,8 @@ SPEC.md is silent on these, and each one changes what somebody is paid.
    used in the rolling window before it. I get all of that, full pay first, and no more.
 5. A late certificate restores only days that it covers, and only within the time limit. It changes
    no other day.
-6. What I'm told that another absence would get is what it gets when it happens.
+6. What I'm told that another absence would get is what it gets when it happens, if my record
+   shows no work during it (question 5).
 
 ## Other rules
 - Absences may overlap and be in any order. Only the dates that they cover matter.
@@ -31,7 +40,8 @@ SPEC.md is silent on these, and each one changes what somebody is paid.
   Self-certification starts again only after a break, and a partial return isn't one.
 - Sickness on days off counts for linking, and can begin a spell. It serves no waiting day.
 - The dates of a partial return count as sickness, with or without an absence around them. Where two
-  overlap, a day was worked if either says so.
+  overlap, a day was worked if either says so. Work on a day outside the working week makes up for no
+  missed day.
 - Waiting days need no certificate, and use no allowance.
 - Full-pay and half-pay days drain and recover separately. A spell never starts with less than none.
 - Service is counted in whole months. If a month lacks the day of hire, as February lacks the 31st,
@@ -39,10 +49,9 @@ SPEC.md is silent on these, and each one changes what somebody is paid.
 - The rolling window starts on the same day of the month, `rolling_months` earlier, or on that month's
   last day if it's too short. A day that was used on that date still counts.
 - Somebody who hasn't reached the lowest band has no allowance.
-- Where certificates overlap, the first to arrive counts. One may cover days after it arrives.
+- Where certificates overlap, the first to arrive counts. One may cover days after it arrives, however
+  long after.
 - An employee has one working week for the whole record, and a public holiday is a day like any other.
 - An outlook ignores sickness on or after its date, and supposes that the absence is full-time.
-- An outlook's certificate date is when self-certification runs out, even if that's a day off, a waiting
-  day or a day with no allowance left.
 - These are refused: sickness or an outlook before the date of hire, dates that end before they start,
   an empty `works`, a negative number, two bands that start together, and an unknown field.

@@ -35,7 +35,8 @@ A withheld day still uses allowance, so that a certificate can restore it withou
 `outlook` shows the allowance left on a date, whether an absence from then would continue a spell, when
 each level of pay would start, and when it would need a certificate.
 
-The command exits with 2 for bad input, and 3 if its output couldn't be written.
+The command exits with 2 for bad input, 3 if its report couldn't be written, and 141 if the reader
+of a pipe went away.
 
 ## The two files
 Both are JSON, and samples/ has one of each. A policy needs all of these:
@@ -59,6 +60,9 @@ who's still away, make `to` the last day that you know of.
 | `absences` | `from` and `to` |
 | `partial_returns` | `from`, `to`, and in `works`, the weekdays worked in that time |
 | `certificates` | `from`, `to`, and the date that it was `received` |
+
+A partial return's weekdays count as worked even where an absence covers them. So to record a relapse,
+end the partial return on the day before it, and add another if the employee comes back part-time.
 
 ## The library
 It works on plain values, and reads no file or clock. Add it to a Stet project with
@@ -87,7 +91,8 @@ These are proved of `assess`, for every policy and record:
   missed if it's in the working week, an absence or a partial return covers it, and no partial return
   says that it was worked.
 - Every absence is in a spell. Absences that are near enough share a spell, and an absence joins one
-  only by being near an earlier absence.
+  only by being near an earlier absence. Two are near if at most `link_gap_days` lie between them, or
+  if no working day does.
 - A spell's first missed days are its waiting days, and there are never more than the policy says.
 - A spell begins with the allowance for the service on its first day, less what earlier spells used
   in the window, which starts `rolling_months` calendar months before. Its days are due all of that
@@ -112,6 +117,7 @@ hire. They hold for any later record that has the same past:
   the outlook says that a certificate is needed. That's never earlier than the outlook's own date.
 - A full-time absence from that date stays in that spell, and each of its days is due the level shown
   for it. Its pay is withheld only from the certificate date on, and if no certificate came in time.
+  An absence isn't full-time if a partial return says that one of its working days was worked.
 
 It's also proved that both calls always end, and never panic, short of running out of memory.
 

@@ -1,7 +1,8 @@
 import random
 import ./calendar { Span }
 import ./careers { Career }
-import ./samples { ann, date, days_after, march, standard }
+import ./employee { PartialReturn }
+import ./samples { ann, certificate, date, days_after, march, standard }
 import ./worlds { Offset, World, day_at }
 
 fn stage(from: Str, due: Due) -> Stage { Stage { from: date(from), due } }
@@ -37,6 +38,38 @@ test "once self-certification has run out, a certificate is needed from the firs
   week = Policy { ..standard, self_certified_days: 7 }
   monday = date("2027-03-22")
   expect outlook_on(week, ann([march(3, 19)]), monday).certificate_needed_from == monday
+}
+
+test "the certificate date takes no notice of waiting days, or of certificates on file" {
+  always_needed = Policy { ..standard, self_certified_days: 0 }
+  on_file = Employee { ..ann([]), certificates: [certificate(march(1, 31), "2027-03-01")] }
+  outlook = outlook_on(always_needed, on_file, date("2027-03-01"))
+  expect outlook.stages[0] == stage("2027-03-01", :waiting)
+  expect outlook.certificate_needed_from == date("2027-03-01")
+}
+
+test "a relapse gets its outlook only if the partial return is ended before it" {
+  phased = PartialReturn {
+    from: date("2027-03-03"),
+    to: date("2027-03-12"),
+    works: [:mon, :tue, :wed],
+  }
+
+  planned = Employee { ..ann([march(1, 2)]), partial_returns: [phased] }
+  expect outlook_on(standard, planned, date("2027-03-08")).stages[..2]
+    == [stage("2027-03-08", :full), stage("2027-03-10", :half)]
+
+  // The partial return still says that Monday to Wednesday were worked.
+  relapsed = Employee { ..planned, absences: [march(1, 2), march(8, 12)] }
+  expect ledger.assess(standard, relapsed) == ledger.assess(standard, planned)
+
+  ended = Employee {
+    ..relapsed,
+    partial_returns: [PartialReturn { ..phased, to: date("2027-03-07") }],
+  }
+
+  days = ledger.assess(standard, ended)[0].days.filter(day => day.date >= date("2027-03-08"))
+  expect days.map(day => day.level) == [:full, :full, :half, :half, :half]
 }
 
 test "there's no outlook before the date of hire" {
