@@ -3,23 +3,12 @@
 ## Open questions
 SPEC.md is silent on these, and each but the last changes what somebody is paid.
 
-1. **Does a day that's unpaid for want of a certificate use up allowance?** Here it does: it holds
-   its place, so that a certificate can restore it. Otherwise a late certificate would move the pay
-   of days that it doesn't cover, and change the allowance that a later spell began with. The cost
-   falls on an employee who never sends one, and loses those days until they leave the rolling window.
-2. **Does allowance recover during a spell?** Here it doesn't, and nor does a service anniversary
-   raise it, since "a spell keeps the allowance it began with". So somebody whose absences keep
-   linking recovers nothing until they've been back for longer than the linking gap.
-3. **What does the certificate time limit run from?** Here it runs from each missed day, so a very
-   late certificate still restores the last days that it covers. It isn't void as a whole.
-4. **Can a partial return be part of a day?** Here it can't. It names the weekdays that were worked,
-   and a day with any work on it isn't a missed day.
-5. **Is an absence inside a partial return a relapse?** Here it isn't. The partial return wins, so its
+1. **Is an absence inside a partial return a relapse?** Here it isn't. The partial return wins, so its
    weekdays count as worked and get no pay level, and the absence changes nothing, without a warning.
    A clerk has to end the partial return before the relapse. Otherwise an absence that starts inside
    one could override it, or be refused. But that would misread a long illness that's entered a week
    at a time, with a partial return over it.
-6. **Should an outlook's certificate date be the first day whose pay would be withheld?** Here it's
+2. **Should an outlook's certificate date be the first day whose pay would be withheld?** Here it's
    when self-certification runs out, even if that's a day off, a waiting day, a day with no allowance
    left or one that a certificate already covers. So a clerk may ask for one that isn't needed.
 
@@ -32,9 +21,14 @@ SPEC.md is silent on these, and each but the last changes what somebody is paid.
 5. A late certificate restores only days that it covers, and only within the time limit. It changes
    no other day.
 6. What I'm told that another absence would get is what it gets when it happens, if my record
-   shows no work during it (question 5).
+   shows no work during it (question 1).
 
 ## Other rules
+- A day that's withheld for want of a certificate uses allowance, even if no certificate ever comes.
+- Allowance neither recovers nor rises during a spell, even on a service anniversary.
+- The certificate limit runs from each missed day, so a very late certificate still restores the last
+  days that it covers.
+- A partial return is made of whole days. A day with any work on it isn't a missed day.
 - Absences may overlap and be in any order. Only the dates that they cover matter.
 - Absences with no working day between them are one unbroken absence, whatever the linking gap is.
   Self-certification starts again only after a break, and a partial return isn't one.
