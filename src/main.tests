@@ -17,6 +17,27 @@ fn write_bob(fields: Str) {
   write_file("bob", `{"hired": "2020-01-01", "works": ["mon"], ` + fields + "}")
 }
 
+// The `from` and `to` fields for some days of March 2027.
+fn dates(from: Int, to: Int) -> Text {
+  "\"from\": \"2027-03-{from.zero_pad(2)}\", \"to\": \"2027-03-{to.zero_pad(2)}\""
+}
+
+// Saves the file "cat". She works Monday to Friday, or to Wednesday in a partial return, and has a
+// certificate for March 8 to 26.
+fn write_cat(absences: [(Int, Int)], partial_returns: [(Int, Int)]) {
+  away = absences.map(((from, to)) => "\{{dates(from, to)}}")
+  back =
+    partial_returns.map(((from, to)) => `{"works": ["mon", "tue", "wed"], ` + "{dates(from, to)}}")
+  write_file(
+    "cat",
+    """
+      \{"hired": "2020-01-06", "works": ["mon", "tue", "wed", "thu", "fri"],
+      "absences": [{away.join(", ")}], "partial_returns": [{back.join(", ")}],
+      "certificates": [\{{dates(8, 26)}, "received": "2027-03-08"}]}
+      """,
+  )
+}
+
 fn printed(lines: Str) -> CommandResult { CommandResult { stdout: "{lines}\n" } }
 
 fn refused(message: Str) -> CommandResult {
@@ -165,6 +186,67 @@ test "bad input is refused, and the message says where it is" with scenarios {
     write_file("policy", sample_policy.replace(": 3,", ": -3,"))
     expect run_command("days policy ann") == refused(`policy: "waiting_days": must be at least 0`)
     expect run_command("days policy").exit_code == 2
+  })
+}
+
+fn refused_as_relapse(date: Str) -> CommandResult {
+  refused(
+    "cat: the absence from {date} starts during a partial return, and covers a day that was worked."
+      + " For a relapse, end the partial return before it."
+      + " Otherwise, take the worked days out of the absence."
+  )
+}
+
+test "an absence that may be a relapse is refused, by its first date" with scenarios {
+  command =
+    each("days policy cat", "outlook policy cat 2027-02-01", "outlook policy cat 2027-04-01")
+  with_tool(() => {
+    write_cat([(1, 5), (15, 19)], [(8, 26)])
+    expect run_command(command) == refused_as_relapse("2027-03-15")
+    write_cat([(1, 5), (8, 8)], [(8, 26)])
+    expect run_command(command) == refused_as_relapse("2027-03-08")
+
+    // It starts in one partial return, and the days that were worked are in another.
+    write_cat([(1, 5), (11, 16)], [(8, 12), (15, 26)])
+    expect run_command(command) == refused_as_relapse("2027-03-11")
+
+    // The earliest is named, and the one from the 11th isn't at fault.
+    write_cat([(22, 23), (11, 12), (14, 15), (24, 24)], [(8, 26)])
+    expect run_command(command) == refused_as_relapse("2027-03-14")
+  })
+}
+
+// The last line that was printed, without its padding.
+fn last_line(result: CommandResult) -> Text? {
+  result.stdout.lines().last().map(line => line.words().list().join(" "))
+}
+
+test "a relapse is paid once the partial return is ended before it" with scenarios {
+  relapse = """
+    2027-03-15 mon  full pay     certified
+    2027-03-16 tue  full pay     certified
+    2027-03-17 wed  full pay     certified
+    2027-03-18 thu  full pay     certified
+    2027-03-19 fri  full pay     certified
+    """
+  with_tool(() => {
+    write_cat([(1, 5), (15, 19)], [(8, 14), (22, 26)])
+    result = run_command("days policy cat")
+    expect result.stdout.contains(relapse)
+    expect last_line(result) == "Left 0 9 20"
+  })
+}
+
+test "an absence on a partial return's other days, or from before it, changes nothing"
+    with scenarios {
+  with_tool(() => {
+    write_cat([(1, 5)], [(8, 26)])
+    base = run_command("days policy cat")
+    expect last_line(base) == "Left 0 12 20"
+    write_cat([(1, 5), (18, 21)], [(8, 26)])
+    expect run_command("days policy cat") == base
+    write_cat([(1, 26)], [(8, 26)])
+    expect run_command("days policy cat") == base
   })
 }
 
