@@ -3,7 +3,7 @@ part proofs/past, proofs/window
 
 import time { Date }
 import ./balance { Balance, Due, due_after, remains }
-import ./calendar { Span, date_count, first_date, last_date }
+import ./calendar { Span, date_count, first_date, is_working_day, last_date }
 import ./employee { Employee }
 import ./evidence { Certificate, Evidence, evidence_for, is_covered, is_early_in, is_true_of }
 import ./linking
@@ -267,6 +267,16 @@ pub fn assess(policy: Policy, employee: Employee) -> List<Spell> {
   proof all_listed(employee, spans, spells)
 
   spells
+}
+
+// If an absence starts during a partial return, every working day in it gets a pay level.
+pub proof fn no_relapse_is_lost(policy: Policy, employee: Employee, absence: Span, date: Date) {
+  require employee.absences.has(absence), absence.has(date), is_working_day(employee.works, date)
+  require any partial in employee.partial_returns { partial.from <= absence.from <= partial.to }
+
+  claim any spell in assess(policy, employee) {
+    any day in spell.days { day.date == date }
+  }
 }
 
 pub spec fn paid_between(days: [Day], level: Level, since: Date, until: Date) -> Int {
