@@ -1,14 +1,7 @@
 # Notes
 
 ## Open questions
-SPEC.md is silent on these, and each but the last changes what somebody is paid.
-
-1. **Is an absence inside a partial return a relapse?** Here it isn't. The partial return wins, so its
-   weekdays count as worked and get no pay level, and the absence changes nothing, without a warning.
-   A clerk has to end the partial return before the relapse. Otherwise an absence that starts inside
-   one could override it, or be refused. But that would misread a long illness that's entered a week
-   at a time, with a partial return over it.
-2. **Should an outlook's certificate date be the first day whose pay would be withheld?** Here it's
+1. **Should an outlook's certificate date be the first day whose pay would be withheld?** Here it's
    when self-certification runs out, even if that's a day off, a waiting day, a day with no allowance
    left or one that a certificate already covers. So a clerk may ask for one that isn't needed.
 
@@ -21,7 +14,9 @@ SPEC.md is silent on these, and each but the last changes what somebody is paid.
 5. A late certificate restores only days that it covers, and only within the time limit. It changes
    no other day.
 6. What I'm told that another absence would get is what it gets when it happens, if my record
-   shows no work during it (question 1).
+   shows no work during it.
+7. If I enter an absence that starts during a partial return, either every working day in it gets a
+   pay level or the record is refused.
 
 ## Other rules
 - A day that's withheld for want of a certificate uses allowance, even if no certificate ever comes.
@@ -29,7 +24,8 @@ SPEC.md is silent on these, and each but the last changes what somebody is paid.
 - The certificate limit runs from each missed day, so a very late certificate still restores the last
   days that it covers.
 - A partial return is made of whole days. A day with any work on it isn't a missed day.
-- Absences may overlap and be in any order. Only the dates that they cover matter.
+- Absences may overlap and be in any order. In a record that's accepted, only the dates that they
+  cover matter.
 - Absences with no working day between them are one unbroken absence, whatever the linking gap is.
   Self-certification starts again only after a break, and a partial return isn't one.
 - Sickness on days off counts for linking, and can begin a spell. It serves no waiting day.

@@ -61,8 +61,14 @@ who's still away, make `to` the last day that you know of.
 | `partial_returns` | `from`, `to`, and in `works`, the weekdays worked in that time |
 | `certificates` | `from`, `to`, and the date that it was `received` |
 
-A partial return's weekdays count as worked even where an absence covers them. So to record a relapse,
-end the partial return on the day before it, and add another if the employee comes back part-time.
+A record is refused if an absence starts on any date of a partial return, and covers a day of the
+working week that any partial return says was worked. That could be a relapse, or one week of a long
+illness. The message gives the first date of the earliest such absence. For a relapse, end the partial
+return on the day before it, and add another if the employee comes back part-time. Otherwise, take the
+worked days out of the absence.
+
+That check has a limit. An absence that starts outside every partial return and runs into one is
+accepted, and gives way to its worked days: they get no pay level, and there's no warning.
 
 ## The library
 It works on plain values, and reads no file or clock. Add it to a Stet project with
@@ -82,6 +88,9 @@ pub fn show(policy: Policy, employee: Employee, today: Date) {
 }
 ```
 
+An `Employee` can't hold a record that the command refuses: decoding one fails, and building one
+panics. To find a possible relapse and its date beforehand, call `first_possible_relapse`.
+
 Time grows with the square of a record's entries. Fifty years with 9,000 absences and as many
 certificates take about half a second.
 
@@ -90,6 +99,8 @@ These are proved of `assess`, for every policy and record:
 - Every missed working day is listed once, with one pay level, and no other day is listed. A day is
   missed if it's in the working week, an absence or a partial return covers it, and no partial return
   says that it was worked.
+- If an absence starts during a partial return, every working day in it is listed. That rests on the
+  refusal above, which is checked whenever an `Employee` is read or built.
 - Every absence is in a spell. Absences that are near enough share a spell, and an absence joins one
   only by being near an earlier absence. Two are near if at most `link_gap_days` lie between them, or
   if no working day does.
@@ -119,15 +130,18 @@ hire. They hold for any later record that has the same past:
   for it. Its pay is withheld only from the certificate date on, and if no certificate came in time.
   An absence isn't full-time if a partial return says that one of its working days was worked.
 
-It's also proved that both calls always end, and never panic, short of running out of memory.
+It's proved that `first_possible_relapse`, which decides that refusal, finds an absence exactly when
+the rule above says so, and gives the earliest.
 
-The proofs stop at those two functions, and rely on the claims of Stet's `time` module for the
+It's also proved that all three calls always end, and never panic, short of running out of memory.
+
+The proofs stop at those three functions, and rely on the claims of Stet's `time` module for the
 calendar. The rules about two ledgers are the `pub proof fn`s in src/ledger.stet and
 src/outlook.stet, and their lemmas are in src/proofs/.
 
 These are checked at run time, as a file is read or a value is built: dates don't end before they
-start, sickness isn't before the date of hire, a week has a day in it, a policy has no negative
-number, and no two bands start together.
+start, sickness isn't before the date of hire, no absence is a possible relapse, a week has a day in
+it, a policy has no negative number, and no two bands start together.
 
 These are only tested:
 - The spells and their days agree with a separate model that goes a day at a time. That is

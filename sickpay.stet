@@ -61,5 +61,19 @@ pub fn outlook_on(policy: Policy, employee: Employee, date: Date) -> Outlook fai
   outlook.outlook_on(policy, employee, date)
 }
 
+// An `Employee` can't have an absence that starts during a partial return and covers a day that was
+// worked. Call this before you build one, to get the first date of the earliest such absence.
+pub fn first_possible_relapse(
+  works: Week,
+  absences: [Span],
+  partial_returns: [PartialReturn],
+) -> Date? {
+  claim never panics
+  claim terminates
+  claim result == employee.first_possible_relapse(works, absences, partial_returns)
+
+  employee.first_possible_relapse(works, absences, partial_returns)
+}
+
 // Returns the day of the week, as a `Week` names it.
 pub fn weekday_of(date: Date) -> Weekday { calendar.weekday_of(date) }

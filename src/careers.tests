@@ -8,6 +8,7 @@ import ./calendar { Span, Week, Weekday }
 import ./employee { Employee, PartialReturn }
 import ./evidence { Certificate }
 import ./policy { Band, Policy }
+import ./relapses { clarified }
 import ./samples { date, days_after }
 
 pub data Career { policy: Policy, employee: Employee }
@@ -57,11 +58,11 @@ pub fn draw_certificate(edit rng: Rng, sick: Span) -> Certificate {
 
 fn draw_employee(edit rng: Rng, policy: Policy) -> Employee {
   hired = days_after(date("2000-01-01"), rng.below(10_000))
-  var employee = Employee { hired, works: draw_week(edit rng) }
+  var employee = Employee { hired, works: draw_week(edit rng) }, absences = List<Span>()
   var start = days_after(hired, if rng.chance(0.5) { rng.below(365) } else { rng.below(7300) })
   for _ in 0..rng.between(1, 20) {
     var sick = draw_span(edit rng, start)
-    employee.absences.push(sick)
+    absences.push(sick)
     if rng.chance(0.3) {
       from = max(start, days_after(sick.to, rng.between(-7, 3)))
       to = days_after(from, 7 * rng.between(4, if rng.chance(0.8) { 12 } else { 26 }) - 1)
@@ -81,15 +82,22 @@ fn draw_employee(edit rng: Rng, policy: Policy) -> Employee {
     start = max(hired, days_after(sick.to, gap + 1))
   }
 
+  employee.absences = clarified(employee.works, absences, employee.partial_returns)
   rng.shuffle(edit employee.absences)
   rng.shuffle(edit employee.partial_returns)
   rng.shuffle(edit employee.certificates)
   employee
 }
 
-// A date in one of the absences, or up to a little more than the linking gap after it.
+// The dates of one of the absences or partial returns.
+pub fn Career.draw_sickness(self, edit rng: Rng) -> Span {
+  sickness = @employee.sickness()
+  sickness[rng.below(sickness.size)]
+}
+
+// A date in some sickness, or up to a little more than the linking gap after it.
 pub fn Career.draw_date(self, edit rng: Rng) -> Date {
-  absence = @employee.absences[rng.below(@employee.absences.size)]
+  absence = @draw_sickness(edit rng)
   length = time.days_between(absence.from, absence.to)
   days_after(absence.from, rng.between(0, length + 2 * @policy.link_gap_days + 7))
 }

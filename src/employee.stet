@@ -13,6 +13,67 @@ import ./policy { Count }
 pub data PartialReturn { from: Date, to: Date, works: Week }
   where from <= to, "ends before it starts"
 
+// Says that the partial return has a day of the working week as worked, on some date of `span`.
+fn PartialReturn.has_work_in(self, week: Week, span: Span) -> Bool {
+  claim result == any date: Date {
+    span.has(date) and is_working_day(week, date) and @says_worked(date)
+  }
+
+  // With a weekday in common, the search ends within seven days.
+  if not @works.any(weekday => week.has(weekday)) { return false }
+  for number in max(@from, span.from).day_number()..min(@to, span.to).day_number() + 1 {
+    date = Date.from_day_number(number)
+    if is_working_day(week, date) and is_working_day(@works, date) { return true }
+  }
+
+  false
+}
+
+pub spec fn PartialReturn.says_worked(self, date: Date) -> Bool {
+  @from <= date <= @to and @works.has(weekday_of(date))
+}
+
+// Says that the absence starts during a partial return, and covers a working day that any partial
+// return says was worked. That could be a relapse, or one week of a long illness.
+pub spec fn is_possible_relapse(
+  absence: Span,
+  works: Week,
+  partial_returns: [PartialReturn],
+) -> Bool {
+  (any partial in partial_returns { partial.from <= absence.from <= partial.to })
+    and any partial in partial_returns {
+      any date: Date {
+        absence.has(date) and is_working_day(works, date) and partial.says_worked(date)
+      }
+    }
+}
+
+// Returns the first date of the earliest absence that may be a relapse. An `Employee` can't have
+// one.
+pub fn first_possible_relapse(
+  works: Week,
+  absences: [Span],
+  partial_returns: [PartialReturn],
+) -> Date? {
+  claim every absence in absences {
+    if is_possible_relapse(absence, works, partial_returns) {
+      result is some(first) and first <= absence.from
+    }
+  }
+
+  claim if result is some(first) {
+    any absence in absences {
+      absence.from == first and is_possible_relapse(absence, works, partial_returns)
+    }
+  }
+
+  possible = absences.filter(
+    absence => partial_returns.any(partial => partial.from <= absence.from <= partial.to)
+      and partial_returns.any(partial => partial.has_work_in(works, absence))
+  )
+  possible.min_by(absence => absence.from)?.from
+}
+
 pub data Employee {
   hired: Date,
   works: Week,
@@ -22,7 +83,9 @@ pub data Employee {
 }
   where absences.all(absence => absence.from >= hired), "has an absence before the date of hire",
     partial_returns.all(partial => partial.from >= hired),
-    "has a partial return before the date of hire"
+    "has a partial return before the date of hire",
+    first_possible_relapse(works, absences, partial_returns) is none,
+    "has an absence that starts during a partial return, and covers a day that was worked"
 
 pub Employee is Json
 
@@ -205,15 +268,14 @@ pub fn Employee.before(self, date: Date) -> Employee {
   claim result.is_cut_from(self, date) and result.certificates == @certificates
 
   eve = date.plus_days(-1) else return Employee { ..self, absences: [], partial_returns: [] }
-  so_far = Employee {
-    ..self,
-    absences: @absences
-      .filter(absence => absence.from <= eve)
-      .map(absence => Span { ..absence, to: min(absence.to, eve) }),
-    partial_returns: @partial_returns
-      .filter(partial => partial.from <= eve)
-      .map(partial => PartialReturn { ..partial, to: min(partial.to, eve) }),
-  }
+  absences = @absences
+    .filter(absence => absence.from <= eve)
+    .map(absence => Span { ..absence, to: min(absence.to, eve) })
+  partial_returns = @partial_returns
+    .filter(partial => partial.from <= eve)
+    .map(partial => PartialReturn { ..partial, to: min(partial.to, eve) })
+  proof @shortening_makes_no_relapse(absences, partial_returns)
+  so_far = Employee { ..self, absences, partial_returns }
 
   // These steps aren't needed, but the search is slow without them.
   prove every day: Date { so_far.is_sick_on(day) == (day <= eve and @is_sick_on(day)) }

@@ -1,4 +1,6 @@
+import ./relapses { must_be_refused }
 import ./samples { ann, date, days_after, march, monday_to_friday }
+import ./worlds { World }
 
 fn missed_in_march(absences: List<Span>, partial_returns: List<PartialReturn> = []) -> List<Int> {
   employee = Employee {
@@ -38,9 +40,34 @@ test "the days worked in a long partial return count up to its last week" {
   weeks = each(4, 5, 8, 12, 26, 104)
   monday = date("2027-03-01")
   phased = Span { from: monday, to: days_after(monday, 7 * weeks - 1) }
-  sick = Span { from: monday, to: days_after(phased.to, 7) }
+  sick = Span { from: days_after(monday, -1), to: days_after(phased.to, 7) }
   employee = Employee { ..ann([sick]), partial_returns: [back_on([:mon, :thu], phased)] }
   expect employee.missed_days(sick).size == 3 * weeks + 5
+}
+
+fn may_be_relapse(absence: Span, partial: PartialReturn) -> Bool {
+  first_possible_relapse(monday_to_friday, [absence], [partial]) is not none
+}
+
+test "a possible relapse starts on any date of a partial return, and on no other" {
+  phased = back_on([:mon, :tue, :wed], march(8, 24))
+  expect [7, 8, 13, 24, 25].map(from => may_be_relapse(march(from, 31), phased))
+    == [false, true, true, true, false]
+}
+
+test "a possible relapse covers a day of the working week that was worked" {
+  expect may_be_relapse(march(9, 15), back_on([:mon, :sat], march(8, 26)))
+  expect not may_be_relapse(march(9, 14), back_on([:mon, :sat], march(8, 26)))
+  expect not may_be_relapse(march(8, 26), back_on([:sat], march(8, 26)))
+  expect not may_be_relapse(march(23, 31), back_on([:mon], march(8, 26)))
+}
+
+test "the possible relapse that's named is the first that a clerk would find" (world: World) {
+  absences = world.absences.map(run => run.span())
+  partial_returns = world.employee().partial_returns
+  refused = absences.filter(absence => must_be_refused(absence, world.works, partial_returns))
+  expect first_possible_relapse(world.works, absences, partial_returns)
+    == refused.map(absence => absence.from).min()
 }
 
 fn refusal(fields: Str) -> Text {
@@ -74,6 +101,13 @@ test "partial returns and certificates that can't be right are refused too" {
   expect refusal(one_entry("certificates", forward + `, "received": "2027-03-02"`)) == "accepted"
   expect refusal(one_entry("certificates", backward + `, "received": "2027-03-04"`))
     == `"certificates[0]": ends before it starts`
+}
+
+test "a record with a possible relapse is refused" {
+  monday = `"from": "2027-03-08", "to": "2027-03-08"`
+  back = one_entry("partial_returns", monday + `, "works": ["mon"]`)
+  expect refusal(back + `, "absences": [{` + monday + "}]")
+    == "has an absence that starts during a partial return, and covers a day that was worked"
 }
 
 fn one_entry(list: Str, fields: Str) -> Text { "\"works\": [\"mon\"], \"{list}\": [\{{fields}}]" }

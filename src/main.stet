@@ -2,7 +2,7 @@
 import cli
 import io
 import json { Json }
-import sickpay { Employee, Policy, assess, outlook_on }
+import sickpay { Employee, PartialReturn, Policy, Span, Week, assess, outlook_on }
 import system
 import time { Date }
 import ./report
@@ -20,20 +20,42 @@ Options is cli.Cli { command as "COMMAND" }
 // A file that can't be read, or input that can't be right.
 type BadInput { message: Text }
 
+fn read(file: cli.File) -> List<u8> {
+  io.read(file.path()) catch e { fail BadInput { message: e.unquoted() } }
+}
+
 // Unknown names are refused, since a misspelled "certificates" would silently cost somebody pay.
-fn load<T: Json + Owned>(file: cli.File) -> T {
-  bytes = io.read(file.path()) catch e { fail BadInput { message: e.unquoted() } }
+fn decode<T: Json + Owned>(file: cli.File, bytes: [u8]) -> T {
   json.decode_strict<T>(bytes) catch e { fail BadInput { message: "{file.text()}: {e}" } }
+}
+
+fn load_policy(file: cli.File) -> Policy { decode<Policy>(file, read(file)) }
+
+// `Employee` refuses a possible relapse, but can't say its date. These fields are enough for that.
+data Sickness is Json { works: Week, absences: List<Span>, partial_returns: List<PartialReturn> }
+
+fn load_employee(file: cli.File) -> Employee {
+  bytes = read(file)
+  decode<Employee>(file, bytes) catch e {
+    entered = json.decode<Sickness>(bytes) catch _ { fail e }
+    from = sickpay.first_possible_relapse(entered.works, entered.absences, entered.partial_returns)
+      else fail e
+    fail BadInput {
+      message: "{file.text()}: the absence from {from} starts during a partial return,"
+        + " and covers a day that was worked. For a relapse, end the partial return before it."
+        + " Otherwise, take the worked days out of the absence.",
+    }
+  }
 }
 
 fn answer(options: Options) -> Text {
   match options.command {
     :days(policy_file, employee_file) => {
-      report.spells_text(assess(load<Policy>(policy_file), load<Employee>(employee_file)))
+      report.spells_text(assess(load_policy(policy_file), load_employee(employee_file)))
     }
     :outlook(policy_file, employee_file, date) => {
-      policy = load<Policy>(policy_file)
-      employee = load<Employee>(employee_file)
+      policy = load_policy(policy_file)
+      employee = load_employee(employee_file)
       found = outlook_on(policy, employee, date) catch e {
         fail BadInput { message: "{date} is before the date of hire, {e.hired}" }
       }

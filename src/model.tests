@@ -8,6 +8,7 @@ import ./employee { Employee }
 import ./evidence { Certificate }
 import ./ledger { Day, Level, assess }
 import ./policy { Policy }
+import ./relapses { clarified }
 import ./samples { days_after }
 import ./worlds { Note, World }
 
@@ -113,7 +114,7 @@ test "another certificate changes only the days that it covers in time" (world: 
 test "another certificate changes no other day of a career" (seed: u32, choice: u32) {
   career = Career(seed)
   var rng = random.new(choice)
-  sick = career.employee.absences[rng.below(career.employee.absences.size)]
+  sick = career.draw_sickness(edit rng)
   restores_only_what_it_covers(career.policy, career.employee, draw_certificate(edit rng, sick))
 }
 
@@ -140,11 +141,8 @@ test "no rolling window of a career holds more paid days than the allowance" (se
 
 fn pays_the_same_day_by_day(policy: Policy, whole: Employee) {
   dates = whole.absences.flat_map(absence => absence.from.through(absence.to))
-  daily = Employee {
-    ..whole,
-    absences: dates.reversed().map(date => Span { from: date, to: date }),
-  }
-
+  days = dates.reversed().map(date => Span { from: date, to: date })
+  daily = Employee { ..whole, absences: clarified(whole.works, days, whole.partial_returns) }
   expect assess(policy, daily) == assess(policy, whole)
 }
 

@@ -1,7 +1,7 @@
 import random
 import ./calendar { Span }
 import ./careers { Career }
-import ./employee { PartialReturn }
+import ./employee { PartialReturn, first_possible_relapse }
 import ./samples { ann, certificate, date, days_after, march, standard }
 import ./worlds { Offset, World, day_at }
 
@@ -60,11 +60,12 @@ test "a relapse gets its outlook only if the partial return is ended before it" 
     == [stage("2027-03-08", :full), stage("2027-03-10", :half)]
 
   // The partial return still says that Monday to Wednesday were worked.
-  relapsed = Employee { ..planned, absences: [march(1, 2), march(8, 12)] }
-  expect ledger.assess(standard, relapsed) == ledger.assess(standard, planned)
+  absences: List<Span> = [march(1, 2), march(8, 12)]
+  expect first_possible_relapse(planned.works, absences, [phased]) == date("2027-03-08")
 
   ended = Employee {
-    ..relapsed,
+    ..planned,
+    absences,
     partial_returns: [PartialReturn { ..phased, to: date("2027-03-07") }],
   }
 

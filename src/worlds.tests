@@ -5,6 +5,7 @@ import ./calendar { Span, Week }
 import ./employee { Employee, PartialReturn }
 import ./evidence { Certificate }
 import ./policy { Band, Policy }
+import ./relapses { clarified }
 import ./samples { date, days_after }
 
 pub type Offset = Int where 0 <= it <= 150
@@ -59,15 +60,17 @@ pub fn World.policy(self) -> Policy {
 }
 
 pub fn World.employee(self) -> Employee {
+  partial_returns = @partial_returns.map(((run, works)) => PartialReturn {
+    from: run.span().from,
+    to: run.span().to,
+    works,
+  })
+
   Employee {
     hired: day_at(-@days_before * 7),
     works: @works,
-    absences: @absences.map(run => run.span()),
-    partial_returns: @partial_returns.map(((run, works)) => PartialReturn {
-      from: run.span().from,
-      to: run.span().to,
-      works,
-    }),
+    absences: clarified(@works, @absences.map(run => run.span()), partial_returns),
+    partial_returns,
     certificates: @notes.map(note => note.certificate()),
   }
 }

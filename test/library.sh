@@ -43,6 +43,11 @@ fn main() {
 
     for stage in outlook.stages { Console.print("{stage.due.name} from {stage.from}") }
   }
+
+  relapse = Span { from: march(15), to: march(19) }
+  if sickpay.first_possible_relapse(employee.works, [relapse], employee.partial_returns) is some(from) {
+    Console.print("possible relapse from {from}")
+  }
 }
 END
 
@@ -53,6 +58,7 @@ cat > expected <<'END'
 half from 2027-03-22
 exhausted from 2027-04-06
 hired on 2027-03-02
+possible relapse from 2027-03-15
 END
 stet run > printed
 diff expected printed

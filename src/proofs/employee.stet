@@ -1,4 +1,5 @@
-// Why the groups with no linking gap are the absences that no return to work breaks.
+// Why the groups with no linking gap are the absences that no return to work breaks, and why a
+// record that's cut short is still accepted.
 part of employee
 
 proof fn no_return_inside(employee: Employee, groups: [Span], group: Span) {
@@ -81,4 +82,24 @@ pub proof fn Employee.groups_begin(self, groups: [Span], gap_days: Int, date: Da
 pub proof fn Employee.certifies_alike(self, other: Employee, cut: Int, date: Date, days: Int) {
   require @agrees_before(other, cut), date.day_number() < cut, days >= 0
   claim @is_self_certified(date, days) == other.is_self_certified(date, days)
+}
+
+proof fn Employee.shortening_makes_no_relapse(
+  self,
+  absences: [Span],
+  partial_returns: [PartialReturn],
+) {
+  require every short in absences {
+    any whole in @absences { short.from == whole.from and short.to <= whole.to }
+  }
+
+  require every short in partial_returns {
+    any whole in @partial_returns {
+      short.from == whole.from and short.to <= whole.to and short.works == whole.works
+    }
+  }
+
+  claim every short in absences { not is_possible_relapse(short, @works, partial_returns) }
+
+  prove every whole in @absences { not is_possible_relapse(whole, @works, @partial_returns) }
 }

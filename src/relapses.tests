@@ -1,0 +1,34 @@
+// Finds the absences that may be relapses a day at a time, with none of the library's functions,
+// and enters them as a clerk is told to.
+import time { Date }
+import ./calendar { Span, Week }
+import ./employee { PartialReturn }
+
+fn falls_in(week: Week, date: Date) -> Bool { week.any(day => Int(day) + 1 == date.weekday()) }
+
+fn was_worked(date: Date, works: Week, partial_returns: [PartialReturn]) -> Bool {
+  falls_in(works, date)
+    and partial_returns.any(back => back.from <= date <= back.to and falls_in(back.works, date))
+}
+
+pub fn must_be_refused(absence: Span, works: Week, partial_returns: [PartialReturn]) -> Bool {
+  partial_returns.any(back => back.from <= absence.from <= back.to)
+    and absence.from.through(absence.to).any(date => was_worked(date, works, partial_returns))
+}
+
+// Takes the worked days out of each absence that must be refused. A partial return covers those
+// days, so the record has the same sickness.
+pub fn clarified(works: Week, absences: [Span], partial_returns: [PartialReturn]) -> List<Span> {
+  var entered = List<Span>()
+  for absence in absences {
+    if must_be_refused(absence, works, partial_returns) {
+      entered += absence.from.through(absence.to)
+        .filter(date => not was_worked(date, works, partial_returns))
+        .map(date => Span { from: date, to: date })
+    } else {
+      entered.push(absence)
+    }
+  }
+
+  entered
+}
