@@ -44,6 +44,11 @@ fn refused(message: Str) -> CommandResult {
   CommandResult { exit_code: 2, stderr: "sickpay: {message}\n" }
 }
 
+// The last line that was printed, without its padding.
+fn last_line(result: CommandResult) -> Text? {
+  result.stdout.lines().last().map(line => line.words().list().join(" "))
+}
+
 test "days labels each missed day" with scenarios {
   expected = """
     Spell from 2027-03-01 to 2027-03-19
@@ -137,7 +142,7 @@ test "outlook shows what's left, and what another absence would get" with scenar
     If it went on without a break:
     Half pay            from 2027-03-29 mon
     Unpaid              from 2027-03-31 wed
-    Certificate needed  from 2027-04-05 mon
+    No certificate needed
     """
   with_tool(() => {
     expect run_command("outlook policy ann 2027-03-29") == printed(expected)
@@ -163,6 +168,44 @@ test "outlook shows the allowance recovering" with scenarios {
     """
   with_tool(() => {
     expect run_command("outlook policy ann 2028-03-13") == printed(expected)
+  })
+}
+
+test "outlook doesn't ask for a certificate that's on file" with scenarios {
+  expected = """
+    Full pay            from 2027-03-15 mon
+    Half pay            from 2027-04-06 tue
+    Unpaid              from 2027-05-04 tue
+    Certificate needed  from 2027-03-29 mon
+    """
+  with_tool(() => {
+    write_cat([(1, 5)], [(8, 26)])
+    expect run_command("outlook policy cat 2027-03-15").stdout.ends_with("break:\n{expected}\n")
+  })
+}
+
+test "outlook doesn't ask for a certificate for a day off or a waiting day" with scenarios {
+  expected = """
+    Waiting days        from 2027-03-08 mon
+    Full pay            from 2027-03-11 thu
+    Half pay            from 2027-04-08 thu
+    Unpaid              from 2027-05-06 thu
+    Certificate needed  from 2027-03-11 thu
+    """
+  with_tool(() => {
+    write_file("policy", sample_policy.replace(`certified_days": 7`, `certified_days": 0`))
+    write_file("cat", `{"hired": "2020-01-06", "works": ["mon", "tue", "wed", "thu", "fri"]}`)
+    expect run_command("outlook policy cat 2027-03-06").stdout.ends_with("break:\n{expected}\n")
+  })
+}
+
+test "outlook counts a later certificate, for just the days that it came in time for"
+    with scenarios {
+  with_tool(() => {
+    expect last_line(run_command("outlook policy ann 2027-03-15"))
+      == "Certificate needed from 2027-03-15 mon"
+    expect last_line(run_command("outlook policy ann 2027-03-16"))
+      == "Certificate needed from 2027-03-18 thu"
   })
 }
 
@@ -214,11 +257,6 @@ test "an absence that may be a relapse is refused, by its first date" with scena
     write_cat([(22, 23), (11, 12), (14, 15), (24, 24)], [(8, 26)])
     expect run_command(command) == refused_as_relapse("2027-03-14")
   })
-}
-
-// The last line that was printed, without its padding.
-fn last_line(result: CommandResult) -> Text? {
-  result.stdout.lines().last().map(line => line.words().list().join(" "))
 }
 
 test "a relapse is paid once the partial return is ended before it" with scenarios {
