@@ -194,6 +194,35 @@ pub proof fn an_absence_gets_its_outlook(
   }
 }
 
+pub spec fn is_withheld(spells: [Spell], date: Date) -> Bool {
+  any spell in spells {
+    any day in spell.days { day.date == date and day.level == :uncertified }
+  }
+}
+
+// If the absence happens and no further certificate comes, the day that the outlook named is
+// withheld, and no earlier day of it is. If the outlook named none, no day of it is withheld.
+pub proof fn the_first_day_withheld_is_the_one_named(
+  policy: Policy,
+  employee: Employee,
+  later: Employee,
+  absence: Span,
+  date: Date,
+) {
+  require employee.agrees_before(later, absence.from.day_number()),
+    is_away_throughout(later, absence)
+  require later.certificates == employee.certificates, absence.has(date)
+
+  claim if outlook_on(policy, employee, absence.from) returns told
+      and ledger.assess(policy, later) returns spells {
+    if is_withheld(spells, date) {
+      told.asks_for_certificate(date)
+    } else {
+      told.certificate_needed_from != date
+    }
+  }
+}
+
 fn stages(balance: Balance, week: Week, start: Date) -> List<Stage> {
   claim shows_draining(result, balance, week, start)
 

@@ -109,6 +109,8 @@ fn keeps_its_promise(policy: Policy, employee: Employee, start: Date, weeks: Int
 
   needed_from = promised.certificate_needed_from else panic("the worlds end long before 9999")
   expect days.all(day => (day.evidence == :self_certified) == (day.date < needed_from))
+  expect promised.certificate_needed_from
+    == days.first_where(day => day.level == :uncertified)?.date
 }
 
 test "an absence gets what the outlook said that it would" (world: World, offset: Offset) {
