@@ -1,9 +1,7 @@
 # Notes
 
 ## Open questions
-1. **Should an outlook's certificate date be the first day whose pay would be withheld?** Here it's
-   when self-certification runs out, even if that's a day off, a waiting day, a day with no allowance
-   left or one that a certificate already covers. So a clerk may ask for one that isn't needed.
+None.
 
 ## Rules that always hold
 1. Every working day that I miss gets exactly one pay level, and no other day gets one.
@@ -17,6 +15,8 @@
    shows no work during it.
 7. If I enter an absence that starts during a partial return, either every working day in it gets a
    pay level or the record is refused.
+8. If the absence that an outlook describes happens and no further certificate comes, the first day
+   withheld is the one that the outlook named. If it named none, no day is withheld.
 
 ## Other rules
 - A day that's withheld for want of a certificate uses allowance, even if no certificate ever comes.

@@ -33,7 +33,10 @@ A withheld day still uses allowance, so that a certificate can restore it withou
 [NOTES.md](NOTES.md) has that and the other choices that an employer should check.
 
 `outlook` shows the allowance left on a date, whether an absence from then would continue a spell, when
-each level of pay would start, and when it would need a certificate.
+each level of pay would start, and when it would need a certificate. That's the first day whose pay
+would be withheld, if the absence were full-time, went on without a break, and no further certificate
+came. A certificate in the record counts even if it was received after the outlook's date. If no day
+would be withheld, the last line is `No certificate needed`.
 
 The command exits with 2 for bad input, 3 if its report couldn't be written, and 141 if the reader
 of a pipe went away.
@@ -124,10 +127,13 @@ These are proved of `outlook_on`, which refuses a date exactly when it's before 
 hire. They hold for any later record that has the same past:
 - Sickness on the outlook's date continues the spell that it names, or begins a new one if it says so.
   That spell began with the allowance shown, and has what's shown as left on that morning.
-- Until the employee comes back, a day is self-certified exactly when it's before the date from which
-  the outlook says that a certificate is needed. That's never earlier than the outlook's own date.
-- A full-time absence from that date stays in that spell, and each of its days is due the level shown
-  for it. Its pay is withheld only from the certificate date on, and if no certificate came in time.
+- Until the employee comes back, the certificate date is the first working day that would be due full
+  or half pay, isn't self-certified, and has no certificate in the record that came within the limit.
+  It's never earlier than the outlook's own date.
+- A full-time absence from the outlook's date stays in that spell, and each of its days is due the
+  level shown for it. If no further certificate comes, the first day withheld is the certificate date,
+  and none is if there's no such date or the absence ends before it. With further certificates, no
+  earlier day is withheld either.
   An absence isn't full-time if a partial return says that one of its working days was worked.
 
 It's proved that `first_possible_relapse`, which decides that refusal, finds an absence exactly when

@@ -5,8 +5,8 @@ import time { Date }
 import ./balance { Balance, Due, due_after, remains }
 import ./calendar { Span, Week, is_working_day, last_date, working_days }
 import ./employee { Employee }
-import ./evidence { is_covered }
-import ./ledger { Day, Level, Opening, Pair, Spell, days_before, is_ledger }
+import ./evidence { evidence_for, is_covered }
+import ./ledger { Day, Opening, Pair, Spell, days_before, is_ledger }
 import ./linking
 import ./policy { Policy }
 
@@ -33,13 +33,19 @@ pub spec fn shows_draining(stages: [Stage], balance: Balance, week: Week, start:
     }
 }
 
+// Says that the date is due full or half pay, if every working day from `start` on is missed.
+pub spec fn is_due_pay(balance: Balance, week: Week, start: Date, date: Date) -> Bool {
+  is_working_day(week, date)
+    and due_after(balance, working_days(week, start, date.day_number())) is :full | :half
+}
+
 pub data Outlook {
   date: Date,
   continues_spell_from: Date?,  // none if the absence would begin a new spell
   opening: Opening,             // what that spell began with, or would begin with
   left: Balance,
   stages: List<Stage>,             // leaves out any that would start after the year 9999
-  certificate_needed_from: Date?,  // none if that's after the year 9999
+  certificate_needed_from: Date?,  // the first day whose pay would be withheld, if any
 }
 
 // Says that the spell is the one that the outlook described: it began when and with what was said,
@@ -66,15 +72,25 @@ pub spec fn Outlook.foretells_spell(self, policy: Policy, employee: Employee) ->
   }
 }
 
-// Says that until the employee comes back, a day needs a certificate exactly if the outlook asks
-// for one.
+// Says that the outlook is right about a day, if it's to name the first that's withheld.
+pub spec fn Outlook.names_first(self, day: Date, is_day_withheld: Bool) -> Bool {
+  if is_day_withheld { @asks_for_certificate(day) } else { @certificate_needed_from != day }
+}
+
+// Says that until the employee comes back, the outlook names the first working day that's due pay,
+// isn't self-certified, and has no certificate on file that came in time.
 pub spec fn Outlook.foretells_certificates(self, policy: Policy, employee: Employee) -> Bool {
   every later: Employee {
     every day: Date {
       if employee.falls_sick(later, @date)
           and day >= @date
           and not later.came_back_between(@date, day) {
-        @asks_for_certificate(day) == not later.is_self_certified(day, policy.self_certified_days)
+        @names_first(
+          day,
+          is_due_pay(@left, employee.works, @date, day)
+            and not later.is_self_certified(day, policy.self_certified_days)
+            and not is_covered(employee.certificates, day, policy.certificate_limit_days),
+        )
       }
     }
   }
@@ -107,7 +123,7 @@ pub fn outlook_on(policy: Policy, employee: Employee, date: Date) -> Outlook {
 
   unbroken = so_far.unbroken_absences()
   ongoing = unbroken.last_where(absence => linking.links(absence.to, date, 0, employee.works))
-  first_uncovered = (ongoing?.from else date).plus_days(policy.self_certified_days)
+  began = ongoing?.from else date
 
   outlook = Outlook {
     date,
@@ -115,40 +131,35 @@ pub fn outlook_on(policy: Policy, employee: Employee, date: Date) -> Outlook {
     opening,
     left,
     stages: stages(left, employee.works, date),
-    certificate_needed_from: first_uncovered.map(first => max(first, date)),
+    certificate_needed_from: first_withheld(policy, employee, left, began, date),
   }
 
   proof spell_is_foretold(outlook, policy, employee, so_far, spells)
-  proof certificates_are_foretold(
-    outlook,
-    policy,
-    employee,
-    so_far,
-    unbroken,
-    ongoing?.from else date,
-  )
+  proof certificates_are_foretold(outlook, policy, employee, so_far, unbroken, began)
 
   outlook
 }
 
-// Says that the day is due what the outlook's stages say, and that its pay is withheld only if the
-// outlook asked for a certificate and none came in time.
-pub spec fn Outlook.is_kept_on(self, policy: Policy, later: Employee, day: Day) -> Bool {
-  is_unbacked = @asks_for_certificate(day.date)
-    and not is_covered(later.certificates, day.date, policy.certificate_limit_days)
+// Says that the day is due what the outlook's stages say, and gets that unless it lacks a
+// certificate. While those on file are kept, that can only be from the date that the outlook named.
+pub spec fn Outlook.is_kept_on(
+  self,
+  policy: Policy,
+  employee: Employee,
+  later: Employee,
+  day: Day,
+) -> Bool {
+  keeps_certificates = every sent in employee.certificates { later.certificates.has(sent) }
   due_on(@stages, day.date) == day.due
-    and day.level == match day.due {
-      :waiting => Level.waiting
-      :exhausted => Level.exhausted
-      :full => if is_unbacked { Level.uncertified } else { Level.full }
-      :half => if is_unbacked { Level.uncertified } else { Level.half }
-    }
+    and ledger.has_right_level(policy, later, day)
+    and if keeps_certificates and day.level == :uncertified { @asks_for_certificate(day.date) }
 }
 
 // Says that the spell holds all of the absence, and pays it as the outlook said.
 pub spec fn Outlook.is_kept_by(
   self,
   policy: Policy,
+  employee: Employee,
   later: Employee,
   absence: Span,
   spell: Spell,
@@ -157,7 +168,7 @@ pub spec fn Outlook.is_kept_by(
     and spell.span.has(absence.to)
     and @describes(spell)
     and every day in spell.days {
-      if absence.has(day.date) { @is_kept_on(policy, later, day) }
+      if absence.has(day.date) { @is_kept_on(policy, employee, later, day) }
     }
 }
 
@@ -184,7 +195,7 @@ pub proof fn an_absence_gets_its_outlook(
 
   claim if outlook_on(policy, employee, absence.from) returns told
       and ledger.assess(policy, later) returns spells {
-    any spell in spells { told.is_kept_by(policy, later, absence, spell) }
+    any spell in spells { told.is_kept_by(policy, employee, later, absence, spell) }
   }
 
   if outlook_on(policy, employee, absence.from) returns told
@@ -215,11 +226,13 @@ pub proof fn the_first_day_withheld_is_the_one_named(
 
   claim if outlook_on(policy, employee, absence.from) returns told
       and ledger.assess(policy, later) returns spells {
-    if is_withheld(spells, date) {
-      told.asks_for_certificate(date)
-    } else {
-      told.certificate_needed_from != date
-    }
+    told.names_first(date, is_withheld(spells, date))
+  }
+
+  if outlook_on(policy, employee, absence.from) returns told
+      and ledger.assess(policy, later) returns spells {
+    prove absence.has(absence.from) and employee.falls_sick(later, absence.from)
+    withheld_as_foretold(told, policy, employee, later, absence, spells, date)
   }
 }
 
@@ -269,4 +282,69 @@ fn stages(balance: Balance, week: Week, start: Date) -> List<Stage> {
   }
 
   found
+}
+
+// Returns the first day whose pay would be withheld, if every working day from `start` on is
+// missed. Self-certification runs from `began`.
+fn first_withheld(
+  policy: Policy,
+  employee: Employee,
+  balance: Balance,
+  began: Date,
+  start: Date,
+) -> Date? {
+  proved require began <= start
+  claim every day: Date {
+    if would_withhold(policy, employee, balance, began, start, day) {
+      result is some(first) and first <= day
+    }
+  }
+
+  claim if result is some(first) {
+    would_withhold(policy, employee, balance, began, start, first)
+  }
+
+  unbroken = [Span { from: began, to: last_date }]
+  var left = balance
+  for number in start.day_number()..last_date.day_number() + 1 {
+    invariant remains(balance, working_days(employee.works, start, number), left)
+    invariant every day: Date {
+      if day.day_number() < number {
+        not would_withhold(policy, employee, balance, began, start, day)
+      }
+    }
+
+    date = Date.from_day_number(number)
+    prove working_days(employee.works, start, number + 1)
+      == working_days(employee.works, start, number) + Int(is_working_day(employee.works, date))
+    if not is_working_day(employee.works, date) { continue }
+    match left.draw() {
+      :waiting => {}
+      :full | :half => {
+        if not evidence_for(policy, unbroken, employee.certificates, date).is_accepted {
+          return date
+        }
+      }
+      :exhausted => {
+        proof stays_exhausted(balance, employee.works, start, date)
+        return none
+      }
+    }
+  }
+
+  none
+}
+
+spec fn would_withhold(
+  policy: Policy,
+  employee: Employee,
+  balance: Balance,
+  began: Date,
+  start: Date,
+  day: Date,
+) -> Bool {
+  day >= start
+    and is_due_pay(balance, employee.works, start, day)
+    and day.day_number() >= began.day_number() + policy.self_certified_days
+    and not is_covered(employee.certificates, day, policy.certificate_limit_days)
 }

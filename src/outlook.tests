@@ -2,6 +2,7 @@ import random
 import ./calendar { Span }
 import ./careers { Career }
 import ./employee { PartialReturn, first_possible_relapse }
+import ./evidence { Certificate }
 import ./samples { ann, certificate, date, days_after, march, standard }
 import ./worlds { Offset, World, day_at }
 
@@ -34,18 +35,33 @@ test "self-certification runs from the start of an absence that hasn't been brok
   expect outlook_on(week, away, date("2027-03-09")).certificate_needed_from == date("2027-03-16")
 }
 
-test "once self-certification has run out, a certificate is needed from the first day" {
+test "once self-certification has run out, a certificate is needed while there's pay left" {
   week = Policy { ..standard, self_certified_days: 7 }
   monday = date("2027-03-22")
-  expect outlook_on(week, ann([march(3, 19)]), monday).certificate_needed_from == monday
+  expect outlook_on(week, ann([march(10, 19)]), monday).certificate_needed_from == monday
+  expect outlook_on(week, ann([march(3, 19)]), monday).certificate_needed_from is none
 }
 
-test "the certificate date takes no notice of waiting days, or of certificates on file" {
+// An absence from March 1 waits for two days, and is due pay from the 3rd to the 11th.
+fn needed_from(certificates: List<Certificate>) -> Date? {
   always_needed = Policy { ..standard, self_certified_days: 0 }
-  on_file = Employee { ..ann([]), certificates: [certificate(march(1, 31), "2027-03-01")] }
-  outlook = outlook_on(always_needed, on_file, date("2027-03-01"))
-  expect outlook.stages[0] == stage("2027-03-01", :waiting)
-  expect outlook.certificate_needed_from == date("2027-03-01")
+  on_file = Employee { ..ann([]), certificates }
+  outlook_on(always_needed, on_file, date("2027-03-01")).certificate_needed_from
+}
+
+test "the certificate date passes over waiting days, days off and certificates on file" {
+  expect needed_from([]) == date("2027-03-03")
+  expect needed_from([certificate(march(3, 5), "2027-03-01")]) == date("2027-03-08")
+  expect needed_from([certificate(march(3, 10), "2027-03-01")]) == date("2027-03-11")
+  expect needed_from([certificate(march(3, 11), "2027-03-01")]) is none
+  expect needed_from([certificate(march(1, 31), "2027-03-01")]) is none
+}
+
+test "the certificate date finds a gap between certificates, and one that came too late" {
+  either_side = [certificate(march(10, 31), "2027-03-01"), certificate(march(1, 8), "2027-03-01")]
+  expect needed_from(either_side) == date("2027-03-09")
+  expect needed_from([certificate(march(1, 31), "2027-03-08")]) is none
+  expect needed_from([certificate(march(1, 31), "2027-03-09")]) == date("2027-03-03")
 }
 
 test "a relapse gets its outlook only if the partial return is ended before it" {
@@ -82,6 +98,8 @@ test "the ends of the calendar" {
   last = outlook_on(standard, ann([]), date("9999-12-29"))
   expect last.stages == [stage("9999-12-29", :waiting), stage("9999-12-31", :full)]
   expect last.certificate_needed_from is none
+  two_days = Policy { ..standard, self_certified_days: 2 }
+  expect outlook_on(two_days, ann([]), last.date).certificate_needed_from == date("9999-12-31")
 
   first = date("0000-01-01")
   oldest = Employee { ..ann([]), hired: first, absences: [Span { from: first, to: first }] }
@@ -107,8 +125,6 @@ fn keeps_its_promise(policy: Policy, employee: Employee, start: Date, weeks: Int
   changes.dedup_by(change => change.due)
   expect changes == promised.stages
 
-  needed_from = promised.certificate_needed_from else panic("the worlds end long before 9999")
-  expect days.all(day => (day.evidence == :self_certified) == (day.date < needed_from))
   expect promised.certificate_needed_from
     == days.first_where(day => day.level == :uncertified)?.date
 }

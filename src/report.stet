@@ -81,6 +81,13 @@ pub fn spells_text(spells: [Spell]) -> Text {
   spells.map(spell_text).join("\n")
 }
 
+const certificate_title = "Certificate needed"
+
+// The dates are in the same column whether or not a certificate is needed.
+fn line_from(title: Str, date: Date) -> Text {
+  "{title.pad_end(certificate_title.size)}  from {with_weekday(date)}\n"
+}
+
 pub fn outlook_text(outlook: Outlook) -> Text {
   spell = if outlook.continues_spell_from is some(from) {
     "continue the spell from {from}"
@@ -88,14 +95,13 @@ pub fn outlook_text(outlook: Outlook) -> Text {
     "begin a new spell"
   }
 
-  var rows: List<List<Text>> =
-    outlook.stages.map(stage => [stage_name(stage.due), "from {with_weekday(stage.from)}"])
-  if outlook.certificate_needed_from is some(from) {
-    rows.push(["Certificate needed", "from {with_weekday(from)}"])
-  }
+  stages = outlook.stages.map(stage => line_from(stage_name(stage.due), stage.from))
+  certificate = outlook.certificate_needed_from.map(from => line_from(certificate_title, from))
+    else "No certificate needed\n"
 
   "An absence starting on {outlook.date} would {spell}.\n\n"
     + allowance_table(outlook.opening, outlook.left)
     + "\nIf it went on without a break:\n"
-    + unicode.format_table(rows, [])
+    + stages.join("")
+    + certificate
 }

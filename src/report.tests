@@ -64,7 +64,7 @@ test "all of an outlook is printed, and nothing else" (world: World, offset: Off
     expected.push("{titles[Int(stage.due)]} from {dated(stage.from)}")
   }
 
-  needed_from = outlook.certificate_needed_from else panic("the worlds end long before 9999")
-  expected.push("Certificate needed from {dated(needed_from)}")
+  needed = outlook.certificate_needed_from.map(from => "Certificate needed from {dated(from)}")
+  expected.push(needed else "No certificate needed")
   expect unpadded(outlook_text(outlook)) == expected
 }

@@ -9,6 +9,15 @@ proof fn more_days_by_later(week: Week, start: Date, end: Int, later: Int) {
   if end < later { more_days_by_later(week, start, end, later - 1) }
 }
 
+proof fn stays_exhausted(balance: Balance, week: Week, start: Date, date: Date) {
+  require due_after(balance, working_days(week, start, date.day_number())) == :exhausted
+  claim every day: Date {
+    if day >= date { not is_due_pay(balance, week, start, day) }
+  } by {
+    more_days_by_later(week, start, date.day_number(), day.day_number())
+  }
+}
+
 // Says that the outlook carries on from the last of the spells that's near its date, or else opens
 // a new one.
 spec fn Outlook.follows(self, policy: Policy, so_far: Employee, spells: [Spell]) -> Bool {
@@ -146,10 +155,10 @@ proof fn certificates_are_foretold(
   require so_far.is_cut_from(employee, outlook.date), so_far.is_grouped(unbroken, 0)
   require starts_unbroken(unbroken, outlook.date, start, so_far.works)
   require every day: Date {
-    if day >= outlook.date {
-      outlook.asks_for_certificate(day)
-        == (day.day_number() >= start.day_number() + policy.self_certified_days)
-    }
+    outlook.names_first(
+      day,
+      would_withhold(policy, employee, outlook.left, start, outlook.date, day),
+    )
   }
 
   claim outlook.foretells_certificates(policy, employee)
@@ -159,8 +168,8 @@ proof fn certificates_are_foretold(
       if employee.falls_sick(later, outlook.date)
           and day >= outlook.date
           and not later.came_back_between(outlook.date, day) {
-        outlook.asks_for_certificate(day)
-          == not later.is_self_certified(day, policy.self_certified_days)
+        later.is_self_certified(day, policy.self_certified_days)
+          == (day.day_number() < start.day_number() + policy.self_certified_days)
       }
     }
   } by {
@@ -233,6 +242,33 @@ proof fn place_in_spell(employee: Employee, spell: Spell, absence: Span, nth: In
   ledger.counts_earlier(spell.days, spell.days[nth].date, nth)
 }
 
+proof fn still_covered(employee: Employee, later: Employee, date: Date, limit: Int) {
+  claim if (every sent in employee.certificates { later.certificates.has(sent) })
+      and is_covered(employee.certificates, date, limit) {
+    is_covered(later.certificates, date, limit)
+  }
+}
+
+// Says that this is an outlook for the first day of the absence, and `spells` the ledger after it.
+spec fn Outlook.came_before(
+  self,
+  policy: Policy,
+  employee: Employee,
+  later: Employee,
+  absence: Span,
+  spells: [Spell],
+) -> Bool {
+  employee.agrees_before(later, absence.from.day_number())
+    and is_away_throughout(later, absence)
+    and @date == absence.from
+    and shows_draining(@stages, @left, employee.works, absence.from)
+    and @foretells_certificates(policy, employee)
+    and is_ledger(policy, later, spells)
+    and every spell in spells {
+      if spell.span.has(@date) { @describes(spell) }
+    }
+}
+
 proof fn promise_is_kept(
   told: Outlook,
   policy: Policy,
@@ -241,16 +277,8 @@ proof fn promise_is_kept(
   absence: Span,
   spells: [Spell],
 ) {
-  require employee.agrees_before(later, absence.from.day_number()),
-    is_away_throughout(later, absence)
-  require told.date == absence.from,
-    shows_draining(told.stages, told.left, employee.works, absence.from)
-  require told.foretells_certificates(policy, employee), is_ledger(policy, later, spells)
-  require every spell in spells {
-    if spell.span.has(told.date) { told.describes(spell) }
-  }
-
-  claim any spell in spells { told.is_kept_by(policy, later, absence, spell) }
+  require told.came_before(policy, employee, later, absence, spells)
+  claim any spell in spells { told.is_kept_by(policy, employee, later, absence, spell) }
 
   prove employee.falls_sick(later, absence.from)
 
@@ -264,12 +292,54 @@ proof fn promise_is_kept(
       absence,
     )
     prove every nth, day in spell.days {
-      if absence.has(day.date) { told.is_kept_on(policy, later, day) }
+      if absence.has(day.date) { told.is_kept_on(policy, employee, later, day) }
     } by {
       place_in_spell(later, spell, absence, nth)
       prove ledger.drains_in_order(spell) and ledger.has_right_level(policy, later, day)
       prove due_on(told.stages, day.date) == day.due
       prove not later.came_back_between(absence.from, day.date)
+      prove is_due_pay(told.left, employee.works, told.date, day.date) == (day.due is :full | :half)
+      if day.level == :uncertified
+          and not is_covered(employee.certificates, day.date, policy.certificate_limit_days) {
+        prove not later.is_self_certified(day.date, policy.self_certified_days)
+        prove told.asks_for_certificate(day.date)
+      }
+
+      still_covered(employee, later, day.date, policy.certificate_limit_days)
     }
+  }
+}
+
+proof fn withheld_as_foretold(
+  told: Outlook,
+  policy: Policy,
+  employee: Employee,
+  later: Employee,
+  absence: Span,
+  spells: [Spell],
+  date: Date,
+) {
+  require told.came_before(policy, employee, later, absence, spells)
+  require later.certificates == employee.certificates, absence.has(date)
+  claim told.names_first(date, is_withheld(spells, date))
+
+  promise_is_kept(told, policy, employee, later, absence, spells)
+  prove employee.falls_sick(later, absence.from)
+  prove not later.came_back_between(absence.from, date)
+
+  if spells.find_where(spell => told.is_kept_by(policy, employee, later, absence, spell))
+      is some(at) {
+    // Only this spell can list the date, and it does if that's a working day.
+    prove every i, spell in spells {
+      if spell.span.has(date) { i == at }
+    }
+
+    prove ledger.lists_missed_days(later, spells[at])
+    prove is_withheld(spells, date)
+      == any day in spells[at].days { day.date == date and day.level == :uncertified }
+    prove is_withheld(spells, date)
+      == (is_due_pay(told.left, employee.works, told.date, date)
+        and not later.is_self_certified(date, policy.self_certified_days)
+        and not is_covered(employee.certificates, date, policy.certificate_limit_days))
   }
 }
