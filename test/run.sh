@@ -25,7 +25,7 @@ test "$code" = 2
 grep -qF 'no such file or folder' err
 
 # Standard output is open only for reading here, so nothing can be written to it.
-for command in 'days policy.json employee.json' 'outlook policy.json employee.json 2027-04-01'; do
+for command in --help 'days policy.json employee.json' 'outlook policy.json employee.json 2027-04-01'; do
   code=0
   "$PROGRAM" $command 1< expected 2> err || code=$?
   test "$code" = 3
