@@ -31,3 +31,17 @@ for command in --help 'days policy.json employee.json' 'outlook policy.json empl
   test "$code" = 3
   grep -q '^sickpay: the output is incomplete: ' err
 done
+
+# The same goes for every command line of these words that prints anything.
+for first in '' days outlook help; do
+  for second in '' days outlook 'policy.json employee.json'; do
+    for third in '' 2027-04-01 -h --help --version '--completions bash'; do
+      "$PROGRAM" $first $second $third > out 2> err || true
+      test -s out || continue
+      code=0
+      "$PROGRAM" $first $second $third 1< expected 2> err || code=$?
+      test "$code" = 3 || { echo sickpay $first $second $third exited with "$code"; exit 1; }
+      grep -q '^sickpay: the output is incomplete: ' err
+    done
+  done
+done
