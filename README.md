@@ -38,8 +38,8 @@ would be withheld, if the absence were full-time, went on without a break, and n
 came. A certificate in the record counts even if it was received after the outlook's date. If no day
 would be withheld, the last line is `No certificate needed`.
 
-The command exits with 2 for bad input, 3 if its report couldn't be written, and 141 if the reader
-of a pipe went away.
+The command exits with 2 for bad input, 3 if its report or its help couldn't be written, and 141 if
+the reader of a pipe went away.
 
 ## The two files
 Both are JSON, and samples/ has one of each. A policy needs all of these:

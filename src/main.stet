@@ -65,15 +65,25 @@ fn answer(options: Options) -> Text {
   }
 }
 
-fn main() -> u8 {
-  options = cli.read<Options>("sickpay") catch e { return cli.report(e) }
-  output = answer(options) catch e {
-    return io.report(2, "sickpay: {system.unquoted_line(e.message)}")
-  }
-
+// Writes the output, and returns the exit code.
+fn print(output: Str) -> u8 {
   io.with_stdout(add => add(output)) catch e {
     return io.report(3, "sickpay: the output is incomplete: {e}")
   }
 
   0
+}
+
+fn main() -> u8 {
+  // If `cli` printed the help, a failure to write it would exit with 101.
+  options = cli.read<Options>("sickpay", prints_help: false) catch e {
+    if e.reason != :help { return cli.report(e) }
+    return print(e.help.map(line => "{line}\n").join(""))
+  }
+
+  output = answer(options) catch e {
+    return io.report(2, "sickpay: {system.unquoted_line(e.message)}")
+  }
+
+  print(output)
 }
