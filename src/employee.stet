@@ -19,6 +19,8 @@ fn PartialReturn.has_work_in(self, week: Week, span: Span) -> Bool {
     span.has(date) and is_working_day(week, date) and @says_worked(date)
   }
 
+  if span.to < @from or @to < span.from { return false }
+
   // With a weekday in common, the search ends within seven days.
   if not @works.any(weekday => week.has(weekday)) { return false }
   for number in max(@from, span.from).day_number()..min(@to, span.to).day_number() + 1 {

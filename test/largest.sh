@@ -35,3 +35,11 @@ test "$(grep -c '^1980.*full pay  *certified' out)" = 100
 test "$(grep -c '^1980.*half pay  *certified' out)" = 50
 "$PROGRAM" outlook policy.json crowded.json 2030-01-01 > out
 grep -q 'would begin a new spell' out
+
+# Every absence starts in a partial return, so each is checked against all of them.
+cat > phased.json <<END
+{"hired": "1980-01-01", "works": ["mon", "tue", "wed", "thu", "fri"], "absences": [$(spans)],
+ "partial_returns": [$(spans | sed 's/}/, "works": ["sat", "sun"]}/g')]}
+END
+"$PROGRAM" outlook policy.json phased.json 2030-01-01 > out
+grep -q 'would begin a new spell' out
