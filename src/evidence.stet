@@ -26,6 +26,22 @@ pub spec fn is_covered(certificates: [Certificate], date: Date, limit: Int) -> B
   }
 }
 
+// Returns the last day of a certificate that came in time for `date`, and so for each day up to
+// that.
+pub fn covered_through(certificates: [Certificate], date: Date, limit: Int) -> Date? {
+  claim (result is not none) == is_covered(certificates, date, limit)
+  claim if result is some(last) {
+    every day: Date {
+      if date <= day <= last { is_covered(certificates, day, limit) }
+    }
+  }
+
+  certificates.first_where(
+    certificate => certificate.from <= date <= certificate.to
+      and time.days_between(date, certificate.received) <= limit
+  )?.to
+}
+
 // Says that the day is among the first `days` calendar days of one of the absences.
 pub spec fn is_early_in(absences: [Span], date: Date, days: Int) -> Bool {
   any absence in absences {

@@ -5,7 +5,7 @@ import time { Date }
 import ./balance { Balance, Due, due_after, remains }
 import ./calendar { Span, Week, is_working_day, last_date, working_days }
 import ./employee { Employee }
-import ./evidence { evidence_for, is_covered }
+import ./evidence { covered_through, is_covered }
 import ./ledger { Day, Opening, Pair, Spell, days_before, is_ledger }
 import ./linking
 import ./policy { Policy }
@@ -293,7 +293,6 @@ fn first_withheld(
   began: Date,
   start: Date,
 ) -> Date? {
-  proved require began <= start
   claim every day: Date {
     if would_withhold(policy, employee, balance, began, start, day) {
       result is some(first) and first <= day
@@ -304,13 +303,19 @@ fn first_withheld(
     would_withhold(policy, employee, balance, began, start, first)
   }
 
-  unbroken = [Span { from: began, to: last_date }]
-  var left = balance
+  limit = policy.certificate_limit_days
+  var left = balance, covered_to: Date? = none
   for number in start.day_number()..last_date.day_number() + 1 {
     invariant remains(balance, working_days(employee.works, start, number), left)
     invariant every day: Date {
       if day.day_number() < number {
         not would_withhold(policy, employee, balance, began, start, day)
+      }
+    }
+
+    invariant every day: Date {
+      if covered_to is some(last) and number <= day.day_number() and day <= last {
+        is_covered(employee.certificates, day, limit)
       }
     }
 
@@ -321,9 +326,10 @@ fn first_withheld(
     match left.draw() {
       :waiting => {}
       :full | :half => {
-        if not evidence_for(policy, unbroken, employee.certificates, date).is_accepted {
-          return date
-        }
+        if time.days_between(began, date) < policy.self_certified_days { continue }
+        if covered_to is some(last) and date <= last { continue }
+        covered_to = covered_through(employee.certificates, date, limit)
+        if covered_to is none { return date }
       }
       :exhausted => {
         proof stays_exhausted(balance, employee.works, start, date)

@@ -43,3 +43,12 @@ cat > phased.json <<END
 END
 "$PROGRAM" outlook policy.json phased.json 2030-01-01 > out
 grep -q 'would begin a new spell' out
+
+# Pay never runs out, and the last of many certificates covers every date.
+sed 's/"full_days": 100/"full_days": 9999999/' policy.json > unlimited.json
+cat > covered.json <<END
+{"hired": "0000-01-01", $every_day, "certificates": [$(spans received),
+ {"from": "0000-01-01", "to": "9999-12-31", "received": "0000-01-01"}]}
+END
+"$PROGRAM" outlook unlimited.json covered.json 0000-01-01 > out
+test "$(tail -n 1 out)" = 'No certificate needed'
