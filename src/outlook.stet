@@ -320,8 +320,6 @@ fn first_withheld(
     }
 
     date = Date.from_day_number(number)
-    prove working_days(employee.works, start, number + 1)
-      == working_days(employee.works, start, number) + Int(is_working_day(employee.works, date))
     if not is_working_day(employee.works, date) { continue }
     match left.draw() {
       :waiting => {}

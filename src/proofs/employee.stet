@@ -100,6 +100,4 @@ proof fn Employee.shortening_makes_no_relapse(
   }
 
   claim every short in absences { not is_possible_relapse(short, @works, partial_returns) }
-
-  prove every whole in @absences { not is_possible_relapse(whole, @works, @partial_returns) }
 }

@@ -14,6 +14,7 @@ proof fn stays_exhausted(balance: Balance, week: Week, start: Date, date: Date) 
   claim every day: Date {
     if day >= date { not is_due_pay(balance, week, start, day) }
   } by {
+    // At least as many days have been missed by then.
     more_days_by_later(week, start, date.day_number(), day.day_number())
   }
 }
@@ -301,7 +302,6 @@ proof fn promise_is_kept(
       prove is_due_pay(told.left, employee.works, told.date, day.date) == (day.due is :full | :half)
       if day.level == :uncertified
           and not is_covered(employee.certificates, day.date, policy.certificate_limit_days) {
-        prove not later.is_self_certified(day.date, policy.self_certified_days)
         prove told.asks_for_certificate(day.date)
       }
 
@@ -325,7 +325,6 @@ proof fn withheld_as_foretold(
 
   promise_is_kept(told, policy, employee, later, absence, spells)
   prove employee.falls_sick(later, absence.from)
-  prove not later.came_back_between(absence.from, date)
 
   if spells.find_where(spell => told.is_kept_by(policy, employee, later, absence, spell))
       is some(at) {
