@@ -121,7 +121,8 @@ These are proved of `assess`, for every policy and record:
   day, came later but within the limit, came only after the limit, or never came.
 - Adding a certificate restores the withheld days that it covers within the limit. It changes no other
   day's pay, and no spell's dates or allowance.
-- A day's pay doesn't depend on later sickness, or on how the same sickness is split into entries.
+- A day's pay doesn't depend on later sickness, or on how the same sickness is split into entries,
+  so long as the record is accepted.
 
 These are proved of `outlook_on`, which refuses a date exactly when it's before the date of
 hire. They hold for any later record that has the same past:
@@ -133,11 +134,11 @@ hire. They hold for any later record that has the same past:
 - A full-time absence from the outlook's date stays in that spell, and each of its days is due the
   level shown for it. If no further certificate comes, the first day withheld is the certificate date,
   and none is if there's no such date or the absence ends before it. With further certificates, no
-  earlier day is withheld either.
-  An absence isn't full-time if a partial return says that one of its working days was worked.
+  earlier day is withheld either. An absence isn't full-time if a partial return says that one of its
+  working days was worked.
 
-It's proved that `first_possible_relapse`, which decides that refusal, finds an absence exactly when
-the rule above says so, and gives the earliest.
+It's proved that `first_possible_relapse` finds an absence exactly when one starts during a partial
+return and covers a working day that was worked, and that it gives the earliest.
 
 It's also proved that all three calls always end, and never panic, short of running out of memory.
 
