@@ -17,6 +17,12 @@ None.
    pay level or the record is refused.
 8. If the absence that an outlook describes happens and no further certificate comes, the first day
    withheld is the one that the outlook named. If it named none, no day is withheld.
+9. No day is paid twice or lost. If pay runs follow each other without a gap from my date of hire, each
+   given the record that the last one used, their totals add up to that of one run over the whole time
+   on the latest record.
+10. Sickness, rates and certificate arrivals after a run's cut-off never change that run.
+11. My rates make no difference to `days` or `outlook`.
+12. A rate is never guessed. A run that needs one that a record lacks is refused.
 
 ## Other rules
 - A day that's withheld for want of a certificate uses allowance, even if no certificate ever comes.
@@ -43,5 +49,10 @@ None.
   long after.
 - An employee has one working week for the whole record, and a public holiday is a day like any other.
 - An outlook ignores sickness on or after its date, and supposes that the absence is full-time.
+- A rate may start before the date of hire. A rate of 0 is a rate, and its days count as full or half pay.
+- A pay run needs a rate for a day at full or half pay, and for an awaited day, even one before FROM.
+  An earlier paid day with a rate in only one of the two records is refused, not adjusted.
+- If both records lack a rate on the earliest such date, the refusal names EMPLOYEE's file.
+- No certificate can arrive after 9999-12-31, so a run with that cut-off awaits nothing.
 - These are refused: sickness or an outlook before the date of hire, dates that end before they start,
-  an empty `works`, a negative number, two bands that start together, and an unknown field.
+  an empty `works`, a negative number, two bands or two rates that start together, and an unknown field.
