@@ -10,6 +10,7 @@ import ./src/evidence
 import ./src/ledger
 import ./src/outlook
 import ./src/policy
+import ./src/rates
 
 // What the employer supplies.
 pub type Policy = policy.Policy
@@ -23,6 +24,9 @@ pub type Weekday = calendar.Weekday
 pub type Span = calendar.Span
 pub type PartialReturn = employee.PartialReturn
 pub type Certificate = evidence.Certificate
+pub type DailyRate = rates.DailyRate
+pub type DailyRates = rates.DailyRates
+pub type Pence = rates.Pence
 
 // What `assess` answers with.
 pub type Spell = ledger.Spell

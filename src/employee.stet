@@ -7,6 +7,7 @@ import ./calendar { Span, Week, is_working_day, weekday_of }
 import ./evidence { Certificate, is_early_in }
 import ./linking
 import ./policy { Count }
+import ./rates { DailyRates }
 
 // A time when somebody is still sick, but back at work on the weekdays in `works`. They miss their
 // other working days, whether or not an absence covers the same dates.
@@ -82,6 +83,7 @@ pub data Employee {
   absences: List<Span> = [],
   partial_returns: List<PartialReturn> = [],
   certificates: List<Certificate> = [],
+  daily_rates: DailyRates = [],
 }
   where absences.all(absence => absence.from >= hired), "has an absence before the date of hire",
     partial_returns.all(partial => partial.from >= hired),

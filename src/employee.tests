@@ -110,4 +110,24 @@ test "a record with a possible relapse is refused" {
     == "has an absence that starts during a partial return, and covers a day that was worked"
 }
 
+fn refusal_of_rates(rates: [(Str, Str)]) -> Text {
+  entries = rates.map(((from, pence)) => "\{\"from\": \"{from}\", \"pence\": {pence}}")
+  refusal(`"works": ["mon"], "daily_rates": [` + entries.join(", ") + "]")
+}
+
+test "a rate is a whole number of pence, from 0 to 100,000,000" {
+  expect refusal_of_rates([("2027-03-17", "0"), ("2020-01-01", "100000000")]) == "accepted"
+  expect refusal_of_rates([("2027-03-17", each("-1", "100000001"))])
+    == `"daily_rates[0].pence": must be 0 to 100000000`
+  expect refusal_of_rates([("2027-03-17", each("0.5", `"12"`))])
+    == `"daily_rates[0].pence": must be a whole number`
+  expect refusal_of_rates([("2027-03-17", "null")]) == `"daily_rates[0].pence": is null`
+}
+
+test "two rates from one date are refused, even if they're equal and apart" {
+  last = each("1", "3")
+  expect refusal_of_rates([("2027-03-17", "1"), ("2027-03-18", "2"), ("2027-03-17", last)])
+    == `"daily_rates": has two rates that start on the same date`
+}
+
 fn one_entry(list: Str, fields: Str) -> Text { "\"works\": [\"mon\"], \"{list}\": [\{{fields}}]" }

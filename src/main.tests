@@ -38,6 +38,15 @@ fn write_cat(absences: [(Int, Int)], partial_returns: [(Int, Int)]) {
   )
 }
 
+const march_rate = `{"from": "2027-03-17", "pence": 12000}`
+const first_rate = `{"from": "2025-09-01", "pence": 10001}`
+
+// The sample employee, with these rates.
+fn ann_with(rates: [Str]) -> Text {
+  sample = sample_employee.utf8() else panic("the sample is text")
+  sample.replace(`"absences"`, `"daily_rates": [` + rates.join(", ") + `], "absences"`)
+}
+
 fn printed(lines: Str) -> CommandResult { CommandResult { stdout: "{lines}\n" } }
 
 fn refused(message: Str) -> CommandResult {
@@ -229,6 +238,26 @@ test "bad input is refused, and the message says where it is" with scenarios {
     write_file("policy", sample_policy.replace(": 3,", ": -3,"))
     expect run_command("days policy ann") == refused(`policy: "waiting_days": must be at least 0`)
     expect run_command("days policy").exit_code == 2
+  })
+}
+
+test "rates make no difference to days or outlook" with scenarios {
+  command = each("days policy ann", "outlook policy ann 2027-03-29")
+  with_tool(() => {
+    without_rates = run_command(command)
+    write_file("ann", ann_with([march_rate, first_rate]))
+    expect run_command(command) == without_rates
+  })
+}
+
+test "every command refuses rates that can't be right" with scenarios {
+  command = each("days policy ann", "outlook policy ann 2027-03-29")
+  with_tool(() => {
+    write_file("ann", ann_with([march_rate, first_rate, march_rate.replace("12000", "13000")]))
+    expect run_command(command)
+      == refused(`ann: "daily_rates": has two rates that start on the same date`)
+    write_file("ann", ann_with([march_rate.replace("12000", "-1")]))
+    expect run_command(command) == refused(`ann: "daily_rates[0].pence": must be 0 to 100000000`)
   })
 }
 
