@@ -9,6 +9,7 @@ import ./src/employee
 import ./src/evidence
 import ./src/ledger
 import ./src/outlook
+import ./src/payrun
 import ./src/policy
 import ./src/rates
 
@@ -43,6 +44,12 @@ pub type Outlook = outlook.Outlook
 pub type Stage = outlook.Stage
 pub type NotYetHired = outlook.NotYetHired
 
+// What `pay_run` answers with.
+pub type PayRun = payrun.PayRun
+pub type PricedDay = payrun.PricedDay
+pub type Subtotal = payrun.Subtotal
+pub type PayRefusal = payrun.PayRefusal
+
 // Returns the employee's spells in date order, with the pay level of each day that they missed.
 pub fn assess(policy: Policy, employee: Employee) -> List<Spell> {
   claim never panics
@@ -63,6 +70,13 @@ pub fn outlook_on(policy: Policy, employee: Employee, date: Date) -> Outlook fai
   }
 
   outlook.outlook_on(policy, employee, date)
+}
+
+// Returns what's to be paid for the days `from` to `to`, counting only the certificates that were
+// received by `to`.
+pub fn pay_run(policy: Policy, employee: Employee, from: Date, to: Date) -> PayRun
+    fails PayRefusal {
+  payrun.pay_run(policy, employee, from, to)
 }
 
 // An `Employee` can't have an absence that starts during a partial return and covers a day that was

@@ -245,6 +245,11 @@ pub fn Employee.missed_days(self, span: Span) -> List<Date> {
   span.from.through(span.to).filter(date => @has_missed(date))
 }
 
+// The record with only the certificates that were received before the day whose number is `cut`.
+pub fn Employee.with_certificates_before(self, cut: Int) -> Employee {
+  Employee { ..self, certificates: @certificates.filter(sent => sent.received.day_number() < cut) }
+}
+
 // Says that two records tell the same story, however they're written, up to the day whose number is
 // `cut`. They may differ from that day on, and in their certificates.
 pub spec fn Employee.agrees_before(self, other: Employee, cut: Int) -> Bool {
