@@ -47,8 +47,10 @@ pub type NotYetHired = outlook.NotYetHired
 // What `pay_run` answers with.
 pub type PayRun = payrun.PayRun
 pub type PricedDay = payrun.PricedDay
+pub type Adjustment = payrun.Adjustment
 pub type Subtotal = payrun.Subtotal
 pub type PayRefusal = payrun.PayRefusal
+pub type Record = payrun.Record
 
 // Returns the employee's spells in date order, with the pay level of each day that they missed.
 pub fn assess(policy: Policy, employee: Employee) -> List<Spell> {
@@ -72,11 +74,17 @@ pub fn outlook_on(policy: Policy, employee: Employee, date: Date) -> Outlook fai
   outlook.outlook_on(policy, employee, date)
 }
 
-// Returns what's to be paid for the days `from` to `to`, counting only the certificates that were
-// received by `to`.
-pub fn pay_run(policy: Policy, employee: Employee, from: Date, to: Date) -> PayRun
-    fails PayRefusal {
-  payrun.pay_run(policy, employee, from, to)
+// Returns what's to be paid for the days `from` to `to`, and for earlier days that have changed,
+// counting only the certificates that were received by `to`. `previous` is the record as the last
+// run used it. If you pass `employee` again, a late entry or a correction goes unnoticed.
+pub fn pay_run(
+  policy: Policy,
+  employee: Employee,
+  from: Date,
+  to: Date,
+  previous: Employee,
+) -> PayRun fails PayRefusal {
+  payrun.pay_run(policy, employee, from, to, previous)
 }
 
 // An `Employee` can't have an absence that starts during a partial return and covers a day that was

@@ -1,4 +1,4 @@
-// What's to be paid for one pay period.
+// What's to be paid for one pay period, and for the earlier days that have changed.
 import time { Date }
 import ./employee { Employee }
 import ./ledger { Level }
@@ -9,6 +9,9 @@ import ./statement { Statement }
 // A missed working day of the run, and what it's worth.
 pub data PricedDay { date: Date, level: Level, pence: Pence }
 
+// An earlier day whose level or worth has changed. A level is none if the day wasn't missed.
+pub data Adjustment { date: Date, was: Level?, now: Level?, pence: Int }
+
 pub data Subtotal { days: Int, pence: Int }
 
 // Each list is in date order.
@@ -16,39 +19,66 @@ pub data PayRun {
   from: Date,
   to: Date,
   days: List<PricedDay>,
+  adjustments: List<Adjustment>,
   full_pay: Subtotal,
   half_pay: Subtotal,
   not_paid: Subtotal,  // the rest of `days`
+  adjusted: Subtotal,
   total_pence: Int,
 }
 
+pub type Record = current | previous
+
 pub type PayRefusal =
   | ends_before_start
-  | no_rate(date: Date)  // the earliest date that needs one
+  | no_rate(date: Date, record: Record)  // the earliest date that needs one
 
-fn price(statement: Statement, date: Date, level: Level?) -> Pence {
-  statement.price(date, level) else fail PayRefusal.no_rate(date)
+fn price(statement: Statement, record: Record, date: Date, level: Level?) -> Pence {
+  statement.price(date, level) else fail PayRefusal.no_rate(date, record)
+}
+
+fn adjustment_on(before: Statement, after: Statement, date: Date) -> Adjustment? {
+  was = before.level_on(date)
+  now = after.level_on(date)
+
+  // This also passes over a day that's paid alike and has a rate in neither record, so old history
+  // needs no rates.
+  if was == now and before.price(date, was) == after.price(date, now) { return none }
+  pence = price(after, :current, date, now) - price(before, :previous, date, was)
+  Adjustment { date, was, now, pence }
 }
 
 fn subtotal(days: [PricedDay]) -> Subtotal {
   Subtotal { days: days.size, pence: days.sum(day => day.pence) }
 }
 
-// `to` is the cut-off, so only the certificates that were received by then count.
-pub fn pay_run(policy: Policy, employee: Employee, from: Date, to: Date) -> PayRun {
+// `to` is the cut-off, so only the certificates that were received by then count. The days before
+// `from` are taken to have been paid as `previous` had them when the last run ended.
+pub fn pay_run(
+  policy: Policy,
+  employee: Employee,
+  from: Date,
+  to: Date,
+  previous: Employee,
+) -> PayRun {
   if to < from { fail PayRefusal.ends_before_start }
-  now = Statement(policy, employee, to.day_number() + 1)
+  before = Statement(policy, previous, from.day_number())
+  after = Statement(policy, employee, to.day_number() + 1)
 
-  var days = List<PricedDay>()
-  for date in from.through(to) {
-    if now.level_on(date) is some(level) {
-      days.push(PricedDay { date, level, pence: price(now, date, level) })
+  // Going through the dates in order finds the earliest that lacks a rate.
+  var days = List<PricedDay>(), adjustments = List<Adjustment>()
+  for date in min(employee.hired, previous.hired).through(to) {
+    if date < from {
+      if adjustment_on(before, after, date) is some(adjustment) { adjustments.push(adjustment) }
+    } else if after.level_on(date) is some(level) {
+      days.push(PricedDay { date, level, pence: price(after, :current, date, level) })
     }
   }
 
   full_pay = subtotal(days.filter(day => day.level == :full))
   half_pay = subtotal(days.filter(day => day.level == :half))
   not_paid = subtotal(days.filter(day => day.level is not :full | :half))
-  total_pence = full_pay.pence + half_pay.pence
-  PayRun { from, to, days, full_pay, half_pay, not_paid, total_pence }
+  adjusted = Subtotal { days: adjustments.size, pence: adjustments.sum(day => day.pence) }
+  total_pence = full_pay.pence + half_pay.pence + adjusted.pence
+  PayRun { from, to, days, adjustments, full_pay, half_pay, not_paid, adjusted, total_pence }
 }

@@ -10,7 +10,7 @@ fn ann_at(daily_rates: List<DailyRate>) -> Employee {
 }
 
 fn run_over(period: Span, employee: Employee, policy: Policy = standard) -> PayRun {
-  pay_run(policy, employee, period.from, period.to)
+  pay_run(policy, employee, period.from, period.to, employee)
 }
 
 fn amounts(run: PayRun) -> List<Int> { run.days.map(day => Int(day.pence)) }
@@ -31,12 +31,11 @@ test "a run includes both of its ends, and may start before the date of hire" {
   expect amounts(run_over(march(9, 9), employee)) == [50]
   expect amounts(run_over(Span { ..march(3, 3), from: date("2026-01-01") }, employee))
     == [0, 0, 100]
-  expect pay_run(
-    standard,
-    employee,
-    date("2027-03-09"),
-    date("2027-03-08"),
-  ) fails :ends_before_start
+}
+
+test "a run can't end before it starts" {
+  from = date("2027-03-09")
+  expect pay_run(standard, ann([]), from, date("2027-03-08"), ann([])) fails :ends_before_start
 }
 
 const strict = Policy { ..standard, self_certified_days: 0 }
@@ -55,9 +54,48 @@ test "a certificate counts if it came by the cut-off" {
 test "only a day that's paid needs a rate, and the earliest without one is named" {
   expect amounts(run_over(march(1, 2), ann_at([]))) == [0, 0]
   expect amounts(run_over(march(12, 31), ann_at([]))) == [0]
-  expect run_over(march(1, 31), ann_at([rate("2027-03-05", 1)])) fails :no_rate(Date {
-    year: 2027,
-    month: 3,
-    day: 3,
-  })
+  employee = ann_at([rate("2027-03-05", 1)])
+  expect run_over(march(1, 31), employee) fails :no_rate(Date { day: 3, .. }, :current)
+}
+
+test "a day that's restored is paid by the run in which its certificate came, and by no other" {
+  employee = ann_certified_late([rate("2026-03-10", 100)])
+  expect run_over(march(8, 8), employee, strict).adjustments == [
+    Adjustment { date: date("2027-03-03"), was: :uncertified, now: :full, pence: 100 },
+    Adjustment { date: date("2027-03-04"), was: :uncertified, now: :full, pence: 100 },
+  ]
+  expect run_over(each(march(5, 7), march(9, 31)), employee, strict).adjustments.is_empty()
+}
+
+fn april_run(employee: Employee, previous: Employee) -> PayRun {
+  pay_run(standard, employee, date("2027-04-01"), date("2027-04-30"), previous)
+}
+
+test "a new rate adjusts only the days whose worth it changes" {
+  run = april_run(ann_at([rate("2026-03-10", 99)]), ann_at([rate("2026-03-10", 100)]))
+  expect run.adjustments.map(day => (Int(day.date.day), day.pence))
+    == [(3, -1), (4, -1), (5, -1), (8, -1)]
+  expect run.adjusted == Subtotal { days: 4, pence: -4 }
+  expect run.total_pence == -4
+}
+
+test "days are settled from the earlier of two dates of hire" {
+  paid = ann_at([rate("2026-03-10", 100)])
+  not_yet_hired = Employee { ..ann([]), hired: date("2027-06-01") }
+  expect april_run(not_yet_hired, paid).adjusted == Subtotal { days: 10, pence: -550 }
+  expect april_run(paid, not_yet_hired).adjusted == Subtotal { days: 10, pence: 550 }
+}
+
+test "an earlier paid day needs no rate only if its level is the same and neither record has one" {
+  unpriced = ann_at([])
+  priced = ann_at([rate("2027-03-09", 100)])
+  expect april_run(unpriced, unpriced).adjustments.is_empty()
+  expect april_run(priced, unpriced) fails :no_rate(Date { day: 9, .. }, :previous)
+  expect april_run(unpriced, priced) fails :no_rate(Date { day: 9, .. }, :current)
+  expect april_run(ann([]), unpriced) fails :no_rate(Date { day: 3, .. }, :previous)
+  expect april_run(unpriced, ann([])) fails :no_rate(Date { day: 3, .. }, :current)
+
+  // With longer service the 9th goes from half pay to full, and both records lack a rate for it.
+  senior = Employee { ..unpriced, hired: date("2020-01-01") }
+  expect april_run(senior, unpriced) fails :no_rate(Date { day: 9, .. }, :current)
 }
