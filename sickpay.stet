@@ -48,6 +48,7 @@ pub type NotYetHired = outlook.NotYetHired
 pub type PayRun = payrun.PayRun
 pub type PricedDay = payrun.PricedDay
 pub type Adjustment = payrun.Adjustment
+pub type AwaitedDay = payrun.AwaitedDay
 pub type Subtotal = payrun.Subtotal
 pub type PayRefusal = payrun.PayRefusal
 pub type Record = payrun.Record

@@ -1,5 +1,6 @@
 // What's to be paid for one pay period, and for the earlier days that have changed.
 import time { Date }
+import ./calendar { last_date }
 import ./employee { Employee }
 import ./ledger { Level }
 import ./policy { Policy }
@@ -12,6 +13,9 @@ pub data PricedDay { date: Date, level: Level, pence: Pence }
 // An earlier day whose level or worth has changed. A level is none if the day wasn't missed.
 pub data Adjustment { date: Date, was: Level?, now: Level?, pence: Int }
 
+// A withheld day, and what it would be worth if a certificate came by `deadline`.
+pub data AwaitedDay { date: Date, deadline: Date, pence: Pence }
+
 pub data Subtotal { days: Int, pence: Int }
 
 // Each list is in date order.
@@ -20,6 +24,7 @@ pub data PayRun {
   to: Date,
   days: List<PricedDay>,
   adjustments: List<Adjustment>,
+  awaited: List<AwaitedDay>,  // adds nothing to the total
   full_pay: Subtotal,
   half_pay: Subtotal,
   not_paid: Subtotal,  // the rest of `days`
@@ -48,6 +53,17 @@ fn adjustment_on(before: Statement, after: Statement, date: Date) -> Adjustment?
   Adjustment { date, was, now, pence }
 }
 
+fn awaited_on(policy: Policy, after: Statement, date: Date, cut_off: Date) -> AwaitedDay? {
+  day = try after.day_on(date)
+  if day.level != :uncertified { return none }
+
+  // No certificate can be received after the last date.
+  deadline = date.plus_days(policy.certificate_limit_days) else last_date
+  if deadline <= cut_off { return none }
+  restored = ledger.level_of(day.due, true)
+  AwaitedDay { date, deadline, pence: price(after, :current, date, restored) }
+}
+
 fn subtotal(days: [PricedDay]) -> Subtotal {
   Subtotal { days: days.size, pence: days.sum(day => day.pence) }
 }
@@ -66,8 +82,9 @@ pub fn pay_run(
   after = Statement(policy, employee, to.day_number() + 1)
 
   // Going through the dates in order finds the earliest that lacks a rate.
-  var days = List<PricedDay>(), adjustments = List<Adjustment>()
+  var days = List<PricedDay>(), adjustments = List<Adjustment>(), awaited = List<AwaitedDay>()
   for date in min(employee.hired, previous.hired).through(to) {
+    if awaited_on(policy, after, date, to) is some(day) { awaited.push(day) }
     if date < from {
       if adjustment_on(before, after, date) is some(adjustment) { adjustments.push(adjustment) }
     } else if after.level_on(date) is some(level) {
@@ -80,5 +97,16 @@ pub fn pay_run(
   not_paid = subtotal(days.filter(day => day.level is not :full | :half))
   adjusted = Subtotal { days: adjustments.size, pence: adjustments.sum(day => day.pence) }
   total_pence = full_pay.pence + half_pay.pence + adjusted.pence
-  PayRun { from, to, days, adjustments, full_pay, half_pay, not_paid, adjusted, total_pence }
+  PayRun {
+    from,
+    to,
+    days,
+    adjustments,
+    awaited,
+    full_pay,
+    half_pay,
+    not_paid,
+    adjusted,
+    total_pence,
+  }
 }

@@ -1,6 +1,6 @@
 import ./calendar { Span }
 import ./rates { DailyRate }
-import ./samples { ann, certificate, date, march, standard }
+import ./samples { ann, certificate, date, march, span, standard }
 
 fn rate(from: Str, pence: Pence) -> DailyRate { DailyRate { from: date(from), pence } }
 
@@ -98,4 +98,35 @@ test "an earlier paid day needs no rate only if its level is the same and neithe
   // With longer service the 9th goes from half pay to full, and both records lack a rate for it.
   senior = Employee { ..unpriced, hired: date("2020-01-01") }
   expect april_run(senior, unpriced) fails :no_rate(Date { day: 9, .. }, :current)
+}
+
+test "a withheld day is awaited until its limit, whatever comes after the cut-off" {
+  employee = ann_certified_late([rate("2026-03-10", 101)])
+  run = run_over(march(9, 9), employee, strict)
+  expect run.awaited == [
+    AwaitedDay { date: date("2027-03-05"), deadline: date("2027-03-10"), pence: 101 },
+    AwaitedDay { date: date("2027-03-08"), deadline: date("2027-03-13"), pence: 101 },
+    AwaitedDay { date: date("2027-03-09"), deadline: date("2027-03-14"), pence: 51 },
+  ]
+  expect run.total_pence == 0
+  expect run_over(march(10, 10), employee, strict).awaited[0].date == date("2027-03-08")
+  expect run_over(march(7, 7), employee, strict).awaited[0].date == date("2027-03-03")
+}
+
+test "a withheld day needs a rate only while it's awaited" {
+  expect run_over(march(15, 15), ann_at([]), strict) fails :no_rate(Date { day: 11, .. }, :current)
+  expect run_over(march(1, 16), ann_at([]), strict).not_paid.days == 10
+}
+
+test "no deadline is after the last date" {
+  patient = Policy { ..strict, certificate_limit_days: each(5, Int.max_value()) }
+  employee = Employee {
+    ..ann_at([rate("2026-03-10", 1)]),
+    absences: [span("9999-12-27", "9999-12-31")],
+  }
+
+  expect run_over(span("9999-12-01", "9999-12-30"), employee, patient).awaited
+      .map(day => day.deadline)
+    == [last_date, last_date]
+  expect run_over(span("9999-12-01", "9999-12-31"), employee, patient).awaited.is_empty()
 }
