@@ -2,7 +2,7 @@
 import cli
 import io
 import json { Json }
-import sickpay { Employee, PartialReturn, Policy, Span, Week, assess, outlook_on }
+import sickpay { Employee, PartialReturn, PayRun, Policy, Span, Week, assess, outlook_on, pay_run }
 import system
 import time { Date }
 import ./report
@@ -14,8 +14,15 @@ type Command =
   | days(policy: cli.File, employee: cli.File)  // label each missed day with its pay level
   // show what's left for an absence from DATE
   | outlook(policy: cli.File, employee: cli.File, date: Date)
+  // price a pay period, and settle earlier days
+  | pay(policy: cli.File, employee: cli.File, from: Date, to: Date, PayOptions)
+
+data PayOptions {
+  previous: cli.File?,  // the employee's record as the last run used it
+}
 
 Options is cli.Cli { command as "COMMAND" }
+PayOptions is cli.Cli { previous as "--previous RECORD" }
 
 // A file that can't be read, or input that can't be right.
 type BadInput { message: Text }
@@ -48,6 +55,28 @@ fn load_employee(file: cli.File) -> Employee {
   }
 }
 
+fn pay(
+  policy: Policy,
+  employee_file: cli.File,
+  from: Date,
+  to: Date,
+  options: PayOptions,
+) -> PayRun {
+  employee = load_employee(employee_file)
+  previous = options.previous.map(file => load_employee(file))
+  pay_run(policy, employee, from, to, previous else employee) catch e {
+    message = match e {
+      :ends_before_start => "the run ends on {to}, before it starts on {from}"
+      :no_rate(date, record) => {
+        file = if record == :previous { options.previous else employee_file } else { employee_file }
+        "{file.text()}: has no daily rate for {date}"
+      }
+    }
+
+    fail BadInput { message }
+  }
+}
+
 fn answer(options: Options) -> Text {
   match options.command {
     :days(policy_file, employee_file) => {
@@ -61,6 +90,9 @@ fn answer(options: Options) -> Text {
       }
 
       report.outlook_text(found)
+    }
+    :pay(policy_file, employee_file, from, to, pay_options) => {
+      report.pay_run_text(pay(load_policy(policy_file), employee_file, from, to, pay_options))
     }
   }
 }

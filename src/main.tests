@@ -8,6 +8,7 @@ fn with_tool(scene: fn()) {
   scenarios.run(main, autostart: false, () => {
     write_file("policy", sample_policy)
     write_file("ann", sample_employee)
+    write_file("base", ann_with([march_rate, first_rate]))
     scene()
   })
 }
@@ -251,7 +252,12 @@ test "rates make no difference to days or outlook" with scenarios {
 }
 
 test "every command refuses rates that can't be right" with scenarios {
-  command = each("days policy ann", "outlook policy ann 2027-03-29")
+  command = each(
+    "days policy ann",
+    "outlook policy ann 2027-03-29",
+    "pay policy ann 2027-03-01 2027-03-31",
+    "pay policy base 2027-03-01 2027-03-31 --previous ann",
+  )
   with_tool(() => {
     write_file("ann", ann_with([march_rate, first_rate, march_rate.replace("12000", "13000")]))
     expect run_command(command)
@@ -270,8 +276,13 @@ fn refused_as_relapse(date: Str) -> CommandResult {
 }
 
 test "an absence that may be a relapse is refused, by its first date" with scenarios {
-  command =
-    each("days policy cat", "outlook policy cat 2027-02-01", "outlook policy cat 2027-04-01")
+  command = each(
+    "days policy cat",
+    "outlook policy cat 2027-02-01",
+    "outlook policy cat 2027-04-01",
+    "pay policy cat 2027-04-01 2027-04-30",
+    "pay policy base 2027-04-01 2027-04-30 --previous cat",
+  )
   with_tool(() => {
     write_cat([(1, 5), (15, 19)], [(8, 26)])
     expect run_command(command) == refused_as_relapse("2027-03-15")
@@ -314,6 +325,243 @@ test "an absence on a partial return's other days, or from before it, changes no
     expect run_command("days policy cat") == base
     write_cat([(1, 26)], [(8, 26)])
     expect run_command("days policy cat") == base
+  })
+}
+
+test "pay prices the run's days, and lists those that await a certificate" with scenarios {
+  expected = """
+    Pay run from 2027-03-01 to 2027-03-18
+
+    2027-03-01 mon  waiting day    0.00
+    2027-03-02 tue  waiting day    0.00
+    2027-03-08 mon  waiting day    0.00
+    2027-03-09 tue  full pay     100.01
+    2027-03-10 wed  full pay     100.01
+    2027-03-11 thu  full pay     100.01
+    2027-03-12 fri  full pay     100.01
+    2027-03-15 mon  withheld       0.00
+    2027-03-16 tue  withheld       0.00
+    2027-03-17 wed  withheld       0.00
+
+    Awaiting a certificate
+    2027-03-15 mon  by 2027-03-20  100.01
+    2027-03-16 tue  by 2027-03-21   50.01
+    2027-03-17 wed  by 2027-03-22   60.00
+
+    Full pay     4  400.04
+    Half pay     0    0.00
+    Not paid     6    0.00
+    Adjustments  0    0.00
+    Total           400.04
+    """
+  with_tool(() => {
+    expect run_command("pay policy base 2027-03-01 2027-03-18") == printed(expected)
+  })
+}
+
+test "pay settles the days that a certificate restored during the run" with scenarios {
+  expected = """
+    Pay run from 2027-03-19 to 2027-03-21
+
+    2027-03-19 fri  withheld  0.00
+
+    Earlier days
+    2027-03-16 tue  was withheld, now half pay  50.01
+    2027-03-17 wed  was withheld, now half pay  60.00
+
+    Awaiting a certificate
+    2027-03-19 fri  by 2027-03-24  60.00
+
+    Full pay     0    0.00
+    Half pay     0    0.00
+    Not paid     1    0.00
+    Adjustments  2  110.01
+    Total           110.01
+    """
+  with_tool(() => {
+    expect run_command("pay policy base 2027-03-19 2027-03-21") == printed(expected)
+  })
+}
+
+test "pay still awaits earlier days, until their limit" with scenarios {
+  expected = """
+    Pay run from 2027-03-19 to 2027-03-20
+
+    2027-03-19 fri  withheld  0.00
+
+    Awaiting a certificate
+    2027-03-16 tue  by 2027-03-21  50.01
+    2027-03-17 wed  by 2027-03-22  60.00
+    2027-03-19 fri  by 2027-03-24  60.00
+
+    Full pay     0  0.00
+    Half pay     0  0.00
+    Not paid     1  0.00
+    Adjustments  0  0.00
+    Total           0.00
+    """
+  with_tool(() => {
+    expect run_command("pay policy base 2027-03-19 2027-03-20") == printed(expected)
+  })
+}
+
+fn empty_run(from: Str, to: Str) -> CommandResult {
+  printed("""
+    Pay run from {from} to {to}
+
+    Full pay     0  0.00
+    Half pay     0  0.00
+    Not paid     0  0.00
+    Adjustments  0  0.00
+    Total           0.00
+    """)
+}
+
+test "a run with nothing to list has only its title and its totals" with scenarios {
+  with_tool(() => {
+    expect run_command("pay policy base 2027-03-22 2027-03-31")
+      == empty_run("2027-03-22", "2027-03-31")
+    expect run_command("pay policy base 2020-01-01 2020-01-31")
+      == empty_run("2020-01-01", "2020-01-31")
+  })
+}
+
+test "one run over the month pays what the three shorter ones do" with scenarios {
+  ending = """
+    2027-03-15 mon  withheld       0.00
+    2027-03-16 tue  half pay      50.01
+    2027-03-17 wed  half pay      60.00
+    2027-03-19 fri  withheld       0.00
+
+    Full pay     4  400.04
+    Half pay     2  110.01
+    Not paid     5    0.00
+    Adjustments  0    0.00
+    Total           510.05
+    """
+  with_tool(() => {
+    expect run_command("pay policy base 2027-03-01 2027-03-31").stdout.ends_with("{ending}\n")
+  })
+}
+
+// Saves the file "edited", which is the base record with one change.
+fn write_edited(before: Str, after: Str) {
+  write_file("edited", ann_with([march_rate, first_rate]).replace(before, after))
+}
+
+const first_absence = `{"from": "2027-03-01", "to": "2027-03-02"},`
+const april_after_edit = "pay policy edited 2027-04-01 2027-04-30 --previous base"
+
+test "an absence that's entered late is settled, but only with --previous" with scenarios {
+  expected = """
+    Pay run from 2027-04-01 to 2027-04-30
+
+    Earlier days
+    2027-02-26 fri  was not missed, now waiting day    0.00
+    2027-03-08 mon  was waiting day, now full pay    100.01
+
+    Full pay     0    0.00
+    Half pay     0    0.00
+    Not paid     0    0.00
+    Adjustments  2  100.01
+    Total           100.01
+    """
+  with_tool(() => {
+    write_edited(first_absence, first_absence + `{"from": "2027-02-26", "to": "2027-02-26"},`)
+    expect run_command(april_after_edit) == printed(expected)
+    expect run_command("pay policy edited 2027-04-01 2027-04-30")
+      == empty_run("2027-04-01", "2027-04-30")
+  })
+}
+
+test "an absence that's removed takes back what was overpaid" with scenarios {
+  expected = """
+    Pay run from 2027-04-01 to 2027-04-30
+
+    Earlier days
+    2027-03-01 mon  was waiting day, now not missed     0.00
+    2027-03-02 tue  was waiting day, now not missed     0.00
+    2027-03-09 tue  was full pay, now waiting day    -100.01
+    2027-03-10 wed  was full pay, now waiting day    -100.01
+    2027-03-16 tue  was half pay, now full pay         50.00
+    2027-03-17 wed  was half pay, now full pay         60.00
+
+    Full pay     0    0.00
+    Half pay     0    0.00
+    Not paid     0    0.00
+    Adjustments  6  -90.02
+    Total           -90.02
+    """
+  with_tool(() => {
+    write_edited(first_absence, "")
+    expect run_command(april_after_edit) == printed(expected)
+  })
+}
+
+test "a backdated rise is settled" with scenarios {
+  expected = """
+    Pay run from 2027-04-01 to 2027-04-30
+
+    Earlier days
+    2027-03-11 thu  was full pay, now full pay  19.99
+    2027-03-12 fri  was full pay, now full pay  19.99
+    2027-03-16 tue  was half pay, now half pay   9.99
+
+    Full pay     0   0.00
+    Half pay     0   0.00
+    Not paid     0   0.00
+    Adjustments  3  49.97
+    Total           49.97
+    """
+  with_tool(() => {
+    write_edited(march_rate, march_rate.replace("03-17", "03-11"))
+    expect run_command(april_after_edit) == printed(expected)
+  })
+}
+
+test "a certificate that's entered late is settled" with scenarios {
+  expected = """
+    Pay run from 2027-04-01 to 2027-04-30
+
+    Earlier days
+    2027-03-16 tue  was withheld, now half pay  50.01
+    2027-03-17 wed  was withheld, now half pay  60.00
+
+    Full pay     0    0.00
+    Half pay     0    0.00
+    Not paid     0    0.00
+    Adjustments  2  110.01
+    Total           110.01
+    """
+  with_tool(() => {
+    write_edited(`{"from": "2027-03-15", "to": "2027-03-17", "received": "2027-03-21"}`, "")
+    expect run_command("pay policy base 2027-04-01 2027-04-30 --previous edited")
+      == printed(expected)
+  })
+}
+
+test "pay names the earliest date that lacks a rate, and its file" with scenarios {
+  with_tool(() => {
+    write_file("ann", ann_with([march_rate]))
+    expect run_command("pay policy ann 2027-03-01 2027-03-31")
+      == refused("ann: has no daily rate for 2027-03-09")
+    expect run_command("pay policy ann 2027-03-19 2027-03-31")
+      == refused("ann: has no daily rate for 2027-03-16")
+    expect run_command("pay policy ann 2027-03-22 2027-03-31")
+      == empty_run("2027-03-22", "2027-03-31")
+    records =
+      each("ann 2027-04-01 2027-04-30 --previous base", "base 2027-04-01 2027-04-30 --previous ann")
+    expect run_command("pay policy {records}") == refused("ann: has no daily rate for 2027-03-09")
+  })
+}
+
+test "pay refuses a run that ends before it starts, and a previous record that's missing"
+    with scenarios {
+  with_tool(() => {
+    expect run_command("pay policy base 2027-03-31 2027-03-01")
+      == refused("the run ends on 2027-03-01, before it starts on 2027-03-31")
+    expect run_command("pay policy base 2027-03-01 2027-03-31 --previous nobody")
+      == refused("nobody: no such file or folder")
   })
 }
 

@@ -1,5 +1,7 @@
 // Words the library's answers for a payroll clerk.
-import sickpay { Balance, Day, Due, Evidence, Level, Opening, Outlook, Spell, weekday_of }
+import sickpay {
+  Balance, Day, Due, Evidence, Level, Opening, Outlook, PayRun, Spell, Subtotal, weekday_of,
+}
 import time { Date }
 import unicode
 
@@ -104,4 +106,48 @@ pub fn outlook_text(outlook: Outlook) -> Text {
     + "\nIf it went on without a break:\n"
     + stages.join("")
     + certificate
+}
+
+type Pounds = Decimal(2)
+
+fn amount(pence: Int) -> Text { Pounds.units(pence).text() }
+
+fn name_of(level: Level?) -> Str {
+  if level is some(missed) { level_name(missed) } else { "not missed" }
+}
+
+// An empty list is left out, with its heading.
+fn priced_list(heading: Str, rows: [List<Text>]) -> Text {
+  if rows.is_empty() { return "" }
+  "{heading}{unicode.format_table(rows, [:left, :left, :right])}\n"
+}
+
+fn subtotal_row(title: Str, subtotal: Subtotal) -> List<Text> {
+  [title, "{subtotal.days}", amount(subtotal.pence)]
+}
+
+pub fn pay_run_text(run: PayRun) -> Text {
+  days: List<List<Text>> =
+    run.days.map(day => [with_weekday(day.date), level_name(day.level), amount(day.pence)])
+  adjustments: List<List<Text>> = run.adjustments.map(day => [
+    with_weekday(day.date),
+    "was {name_of(day.was)}, now {name_of(day.now)}",
+    amount(day.pence),
+  ])
+
+  awaited: List<List<Text>> =
+    run.awaited.map(day => [with_weekday(day.date), "by {day.deadline}", amount(day.pence)])
+  totals: List<List<Text>> = [
+    subtotal_row("Full pay", run.full_pay),
+    subtotal_row("Half pay", run.half_pay),
+    subtotal_row("Not paid", run.not_paid),
+    subtotal_row("Adjustments", run.adjusted),
+    ["Total", "", amount(run.total_pence)],
+  ]
+
+  "Pay run from {run.from} to {run.to}\n\n"
+    + priced_list("", days)
+    + priced_list("Earlier days\n", adjustments)
+    + priced_list("Awaiting a certificate\n", awaited)
+    + unicode.format_table(totals, [:left, :right, :right])
 }

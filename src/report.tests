@@ -68,3 +68,8 @@ test "all of an outlook is printed, and nothing else" (world: World, offset: Off
   expected.push(needed else "No certificate needed")
   expect unpadded(outlook_text(outlook)) == expected
 }
+
+test "an amount has two decimals, its sign, and no commas" {
+  expect [0, 5, -5, -100, 123_456_789].map(amount)
+    == ["0.00", "0.05", "-0.05", "-1.00", "1234567.89"]
+}

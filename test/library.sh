@@ -9,7 +9,7 @@ stet add "$library" employer/sickpay
 
 cat > src/main.stet <<'END'
 import time { Date }
-import employer/sickpay { Band, Certificate, Employee, NotYetHired, PartialReturn, Policy, Span }
+import employer/sickpay { Band, Certificate, DailyRate, Employee, NotYetHired, PartialReturn, Policy, Span }
 
 fn march(day: Int) -> Date { Date.read("2027-03-{day.zero_pad(2)}") else panic("it's in March") }
 
@@ -29,6 +29,7 @@ fn main() {
     absences: [Span { from: march(8), to: march(9) }],
     partial_returns: [PartialReturn { from: march(15), to: march(16), works: [:mon] }],
     certificates: [Certificate { from: march(9), to: march(9), received: march(12) }],
+    daily_rates: [DailyRate { from: march(2), pence: 9001 }],
   }
 
   for spell in sickpay.assess(policy, employee) {
@@ -48,6 +49,18 @@ fn main() {
   if sickpay.first_possible_relapse(employee.works, [relapse], employee.partial_returns) is some(from) {
     Console.print("possible relapse from {from}")
   }
+
+  for record in [employee, Employee { ..employee, daily_rates: [] }] {
+    run = sickpay.pay_run(policy, record, march(10), march(16), employee) catch e {
+      if e is :no_rate(date, lacking) { Console.print("the {lacking.name} record has no rate for {date}") }
+      continue
+    }
+
+    for day in run.days { Console.print("{day.date} {day.level.name} {day.pence}") }
+    for day in run.adjustments { Console.print("{day.date} adjusted by {day.pence}") }
+    for day in run.awaited { Console.print("{day.date} awaits {day.pence} until {day.deadline}") }
+    Console.print("total {run.total_pence}")
+  }
 }
 END
 
@@ -59,6 +72,11 @@ half from 2027-03-22
 exhausted from 2027-04-06
 hired on 2027-03-02
 possible relapse from 2027-03-15
+2027-03-16 uncertified 0
+2027-03-09 adjusted by 9001
+2027-03-16 awaits 9001 until 2027-03-21
+total 9001
+the current record has no rate for 2027-03-09
 END
 stet run > printed
 diff expected printed

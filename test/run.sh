@@ -25,7 +25,8 @@ test "$code" = 2
 grep -qF 'no such file or folder' err
 
 # Standard output is open only for reading here, so nothing can be written to it.
-for command in --help 'days policy.json employee.json' 'outlook policy.json employee.json 2027-04-01'; do
+for command in --help 'days policy.json employee.json' 'outlook policy.json employee.json 2027-04-01' \
+    'pay policy.json employee.json 2027-04-01 2027-04-30'; do
   code=0
   "$PROGRAM" $command 1< expected 2> err || code=$?
   test "$code" = 3
@@ -33,8 +34,8 @@ for command in --help 'days policy.json employee.json' 'outlook policy.json empl
 done
 
 # The same goes for every command line of these words that prints anything.
-for first in '' days outlook help; do
-  for second in '' days outlook 'policy.json employee.json'; do
+for first in '' days outlook pay help; do
+  for second in '' days outlook pay 'policy.json employee.json'; do
     for third in '' 2027-04-01 -h --help --version '--completions bash'; do
       "$PROGRAM" $first $second $third > out 2> err || true
       test -s out || continue
