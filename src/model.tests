@@ -13,7 +13,7 @@ import ./samples { days_after }
 import ./worlds { Note, World }
 
 // `rate` is what the day would get if it were certified.
-data Entry { date: Date, spell_began: Date, rate: Level, level: Level }
+pub data Entry { date: Date, spell_began: Date, rate: Level, level: Level }
 
 fn months_served(hired: Date, date: Date) -> Int {
   (date.year - hired.year) * 12 + date.month - hired.month - Int(date.day < hired.day)
@@ -24,7 +24,7 @@ fn months_before(date: Date, months: Int) -> Date {
 }
 
 // This calls none of the library's functions.
-fn clerk(policy: Policy, employee: Employee) -> List<Entry> {
+pub fn clerk(policy: Policy, employee: Employee) -> List<Entry> {
   var entries = List<Entry>(), spell_began = employee.hired, absence_began = 0
   var last_sick: Int? = none, came_back = true, full = 0, half = 0
   ends = employee.absences.map(away => away.to) + employee.partial_returns.map(back => back.to)

@@ -1,5 +1,6 @@
 // Checks that what's printed is what the library worked out, on generated records.
-import sickpay { assess, outlook_on }
+import sickpay { assess, outlook_on, pay_run }
+import ./paydays { History, Source }
 import ./worlds { Offset, World, day_at }
 
 // The lines that aren't blank, without their padding.
@@ -72,4 +73,43 @@ test "all of an outlook is printed, and nothing else" (world: World, offset: Off
 test "an amount has two decimals, its sign, and no commas" {
   expect [0, 5, -5, -100, 123_456_789].map(amount)
     == ["0.00", "0.05", "-0.05", "-1.00", "1234567.89"]
+}
+
+fn money(pence: Int) -> Text {
+  sign = if pence < 0 { "-" } else { "" }
+  "{sign}{pence.abs() / 100}.{(pence.abs() % 100).zero_pad(2)}"
+}
+
+fn worded(level: Level?) -> Str {
+  names = ["waiting day", "full pay", "half pay", "unpaid", "withheld"]
+  if level is some(missed) { names[Int(missed)] } else { "not missed" }
+}
+
+test "all of a pay run is printed, and nothing else" (source: Source, seed: u32) {
+  History { policy, paydays } = History(source, seed, true)
+  for payday in paydays {
+    run = pay_run(policy, payday.employee, payday.from, payday.to, payday.previous)
+    var expected: List<Text> = ["Pay run from {payday.from} to {payday.to}"]
+    expected += run.days.map(day => "{dated(day.date)} {worded(day.level)} {money(day.pence)}")
+    if not run.adjustments.is_empty() { expected.push("Earlier days") }
+    for day in run.adjustments {
+      expected.push(
+        "{dated(day.date)} was {worded(day.was)}, now {worded(day.now)} {money(day.pence)}"
+      )
+    }
+
+    if not run.awaited.is_empty() { expected.push("Awaiting a certificate") }
+    expected += run.awaited.map(day => "{dated(day.date)} by {day.deadline} {money(day.pence)}")
+    full = run.days.filter(day => day.level == :full)
+    half = run.days.filter(day => day.level == :half)
+    expected += [
+      "Full pay {full.size} {money(full.sum(day => day.pence))}",
+      "Half pay {half.size} {money(half.sum(day => day.pence))}",
+      "Not paid {run.days.size - full.size - half.size} 0.00",
+      "Adjustments {run.adjustments.size} {money(run.adjustments.sum(day => day.pence))}",
+      "Total {money(run.total_pence)}",
+    ]
+
+    expect unpadded(pay_run_text(run)) == expected
+  }
 }

@@ -1,0 +1,79 @@
+// Generated pay runs that follow each other from the date of hire, while the record is corrected.
+import random { Rng }
+import time { Date }
+import ./calendar { Span }
+import ./careers { Career, draw_certificate }
+import ./employee { Employee }
+import ./policy { Policy }
+import ./rates { DailyRate, Pence }
+import ./relapses { clarified }
+import ./samples { days_after }
+import ./worlds { World }
+
+// What a clerk gives one run.
+pub data Payday { from: Date, to: Date, employee: Employee, previous: Employee }
+
+pub data History { policy: Policy, paydays: List<Payday> }
+
+// The source of a history: a few crowded months, or a career.
+pub type Source = crowded(World) | career(u32)
+
+// If `is_priced`, every record has a rate from its date of hire.
+pub fn History.new(source: Source, seed: u32, is_priced: Bool) -> History {
+  Career { policy, employee: first } = match source {
+    :crowded(world) => Career { policy: world.policy(), employee: world.employee() }
+    :career(career_seed) => Career(career_seed)
+  }
+
+  var rng = random.new(seed), employee = first, paydays = List<Payday>()
+  if is_priced { set_rate(edit rng, edit employee, employee.hired) }
+  for _ in 0..rng.below(4) {
+    set_rate(edit rng, edit employee, draw_date(edit rng, first))
+  }
+
+  var cut_offs = List<Date>(), from = first.hired
+  for _ in 0..rng.between(1, 6) { cut_offs.push_unique(draw_date(edit rng, first)) }
+  for to in cut_offs.sorted() {
+    previous = employee
+    for _ in 0..rng.below(3) { correct(edit rng, edit employee) }
+    paydays.push(Payday { from, to, employee, previous })
+    from = days_after(to, 1)
+  }
+
+  History { policy, paydays }
+}
+
+// A date from the date of hire on, which is near some sickness or a certificate's arrival.
+fn draw_date(edit rng: Rng, employee: Employee) -> Date {
+  events = employee.sickness().flat_map(sick => [sick.from, sick.to])
+    + employee.certificates.map(sent => sent.received)
+  near = rng.choice(events) else employee.hired
+  max(employee.hired, days_after(near, rng.between(-2, 5)))
+}
+
+fn set_rate(edit rng: Rng, edit employee: Employee, from: Date) {
+  pence = Pence(if rng.chance(0.3) { rng.below(4) } else { rng.between(0, 100_000_000) })
+  others = employee.daily_rates.filter(rate => rate.from != from)
+  employee.daily_rates = [DailyRate { from, pence }] + others
+}
+
+// Adds or removes an entry, or changes the working week.
+fn correct(edit rng: Rng, edit employee: Employee) {
+  from = draw_date(edit rng, employee)
+  span = Span { from, to: days_after(from, rng.below(10)) }
+  var absences = copy employee.absences, works = copy employee.works
+  match rng.below(6) {
+    0 => absences.push(span)
+    1 => _ = absences.pop()
+    2 => employee.certificates.push(draw_certificate(edit rng, span))
+    3 => _ = employee.certificates.pop()
+    4 => set_rate(edit rng, edit employee, from)
+    else => works = [:mon, :wed, :sat]
+  }
+
+  employee = Employee {
+    ..employee,
+    works,
+    absences: clarified(works, absences, employee.partial_returns),
+  }
+}

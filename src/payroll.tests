@@ -1,0 +1,163 @@
+// Checks pay runs against a clerk who prices the calendar a day at a time, and against the harms
+// that the rules are there to prevent.
+import time { Date }
+import ./calendar { Span }
+import ./employee { Employee }
+import ./evidence { Certificate }
+import ./ledger { Level }
+import ./model { Entry, clerk }
+import ./paydays { History, Payday, Source }
+import ./payrun { PayRefusal, PayRun, Record, pay_run }
+import ./policy { Policy }
+import ./rates { DailyRate }
+import ./samples { days_after }
+
+fn run_of(policy: Policy, payday: Payday) -> PayRun {
+  pay_run(policy, payday.employee, payday.from, payday.to, payday.previous)
+}
+
+fn entries_by(policy: Policy, employee: Employee, cut_off: Date) -> Map<Date, Entry> {
+  certificates = employee.certificates.filter(sent => sent.received <= cut_off)
+  Map.of(clerk(policy, Employee { ..employee, certificates }), entry => (entry.date, entry))
+}
+
+fn rate_of(employee: Employee, date: Date) -> Int? {
+  started = employee.daily_rates.filter(rate => rate.from <= date)
+  started.max_by(rate => rate.from).map(rate => Int(rate.pence))
+}
+
+fn worth(employee: Employee, record: Record, date: Date, level: Level?) -> Int {
+  if level != :full and level != :half { return 0 }
+  rate = rate_of(employee, date) else fail PayRefusal.no_rate(date, record)
+  if level == :full { rate } else { rate / 2 + rate % 2 }
+}
+
+data Lists {
+  days: List<(Date, Level, Int)> = [],
+  adjustments: List<(Date, Level?, Level?, Int)> = [],
+  awaited: List<(Date, Date, Int)> = [],
+}
+
+// This calls none of the library's functions.
+fn clerks_lists(policy: Policy, payday: Payday) -> Lists {
+  Payday { from, to, employee, previous } = payday
+  paid = entries_by(policy, previous, days_after(from, -1))
+  owed = entries_by(policy, employee, to)
+  var lists = Lists {}
+  for date in Set.of(paid.keys() + owed.keys()).keys().filter(date => date <= to).sorted() {
+    if owed.get(date) is some(entry) {
+      deadline = days_after(date, policy.certificate_limit_days)
+      if entry.level == :uncertified and deadline > to {
+        lists.awaited.push((date, deadline, worth(employee, :current, date, entry.rate)))
+      }
+
+      if date >= from {
+        lists.days.push((date, entry.level, worth(employee, :current, date, entry.level)))
+      }
+    }
+
+    was = paid.get(date)?.level
+    now = owed.get(date)?.level
+    is_unpriced = rate_of(employee, date) is none and rate_of(previous, date) is none
+    if date >= from or was == now and is_unpriced { continue }
+    pence = worth(employee, :current, date, now) - worth(previous, :previous, date, was)
+    if was != now or pence != 0 { lists.adjustments.push((date, was, now, pence)) }
+  }
+
+  lists
+}
+
+type Outcome<T> = answered(T) | refused(PayRefusal)
+
+fn outcome_of(policy: Policy, payday: Payday) -> Outcome<PayRun> {
+  :answered(run_of(policy, payday) catch e { return :refused(e) })
+}
+
+test "a run agrees with a clerk" (source: Source, seed: u32, is_priced: Bool) {
+  History { policy, paydays } = History(source, seed, is_priced)
+  for payday in paydays {
+    expected = clerks_lists(policy, payday) catch e {
+      expect outcome_of(policy, payday) == :refused(e)
+      continue
+    }
+
+    run = run_of(policy, payday)
+    expect run.days.map(day => (day.date, day.level, Int(day.pence))) == expected.days
+    expect run.adjustments.map(day => (day.date, day.was, day.now, day.pence))
+      == expected.adjustments
+    expect run.awaited.map(day => (day.date, day.deadline, Int(day.pence))) == expected.awaited
+    expect run.total_pence
+      == expected.days.sum(day => day.2) + expected.adjustments.sum(day => day.3)
+  }
+}
+
+test "over a series of runs, each day gets what one run would give it" (source: Source, seed: u32) {
+  History { policy, paydays } = History(source, seed, true)
+  var received = Map<Date, Int>(), total = 0
+  for payday in paydays {
+    run = run_of(policy, payday)
+    for day in run.days { received.get_or_insert(day.date, 0) += day.pence }
+    for day in run.adjustments { received.get_or_insert(day.date, 0) += day.pence }
+    total += run.total_pence
+  }
+
+  last = paydays[paydays.size - 1]
+  whole = run_of(policy, Payday { ..last, from: last.employee.hired, previous: last.employee })
+  expect total == whole.total_pence
+  received.retain((_, pence) => pence != 0)
+  expect received
+    == Map.of(whole.days.filter(day => day.pence != 0), day => (day.date, Int(day.pence)))
+}
+
+// The same record up to the cut-off, with other sickness, rates and certificates after it.
+fn with_another_future(employee: Employee, cut_off: Date) -> Employee {
+  next = days_after(cut_off, 1)
+  past = employee.before(next)
+  for_everything = Certificate {
+    from: employee.hired,
+    to: max(employee.hired, next),
+    received: next,
+  }
+
+  Employee {
+    ..past,
+    absences: past.absences + [Span { from: next, to: days_after(next, 9) }],
+    certificates: past.certificates.filter(sent => sent.received < next) + [for_everything],
+    daily_rates: past.daily_rates.filter(rate => rate.from < next)
+      + [DailyRate { from: next, pence: 77 }],
+  }
+}
+
+test "what comes after the cut-off doesn't change a run" (
+  source: Source,
+  seed: u32,
+  is_priced: Bool,
+) {
+  History { policy, paydays } = History(source, seed, is_priced)
+  for payday in paydays {
+    employee = with_another_future(payday.employee, payday.to)
+    previous = with_another_future(payday.previous, payday.to)
+    expect outcome_of(policy, Payday { ..payday, employee, previous }) == outcome_of(policy, payday)
+  }
+}
+
+// What the next run would add to earlier days, if a certificate for all of them came on `received`.
+fn restored_by(policy: Policy, payday: Payday, received: Date) -> List<(Date, Int)> {
+  on_file = payday.employee.certificates.filter(sent => sent.received <= payday.to)
+  sent = Certificate { from: payday.employee.hired, to: payday.to, received }
+  employee = Employee { ..payday.employee, certificates: on_file + [sent] }
+  next = pay_run(policy, employee, days_after(payday.to, 1), received, payday.employee)
+  next.adjustments.map(day => (day.date, day.pence))
+}
+
+test "a certificate gets just what's awaited, until each deadline" (source: Source, seed: u32) {
+  History { policy, paydays } = History(source, seed, true)
+  for payday in paydays {
+    awaited = run_of(policy, payday).awaited
+    deadline = awaited.last()?.deadline else days_after(payday.to, 1)
+    for received in [days_after(payday.to, 1), deadline, days_after(deadline, 1)] {
+      in_time = awaited.filter(day => received <= day.deadline)
+      expect restored_by(policy, payday, received) == in_time.map(day => (day.date, Int(day.pence)))
+    }
+  }
+}
