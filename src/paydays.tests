@@ -4,6 +4,7 @@ import time { Date }
 import ./calendar { Span }
 import ./careers { Career, draw_certificate }
 import ./employee { Employee }
+import ./evidence { Certificate }
 import ./policy { Policy }
 import ./rates { DailyRate, Pence }
 import ./relapses { clarified }
@@ -32,7 +33,15 @@ pub fn History.new(source: Source, seed: u32, is_priced: Bool) -> History {
   }
 
   var cut_offs = List<Date>(), from = first.hired
-  for _ in 0..rng.between(1, 6) { cut_offs.push_unique(draw_date(edit rng, first)) }
+  for _ in 0..rng.between(1, 10) { cut_offs.push_unique(draw_date(edit rng, first)) }
+
+  // Some certificates come a day or two after a cut-off, or on it, for the days just before.
+  for to in cut_offs {
+    if rng.chance(0.5) { continue }
+    received = days_after(to, rng.below(3))
+    employee.certificates.push(Certificate { from: days_after(to, -rng.below(9)), to, received })
+  }
+
   for to in cut_offs.sorted() {
     previous = employee
     for _ in 0..rng.below(3) { correct(edit rng, edit employee) }
@@ -62,12 +71,12 @@ fn correct(edit rng: Rng, edit employee: Employee) {
   from = draw_date(edit rng, employee)
   span = Span { from, to: days_after(from, rng.below(10)) }
   var absences = copy employee.absences, works = copy employee.works
-  match rng.below(6) {
+  match rng.below(7) {
     0 => absences.push(span)
     1 => _ = absences.pop()
     2 => employee.certificates.push(draw_certificate(edit rng, span))
     3 => _ = employee.certificates.pop()
-    4 => set_rate(edit rng, edit employee, from)
+    4 | 5 => set_rate(edit rng, edit employee, from)
     else => works = [:mon, :wed, :sat]
   }
 
