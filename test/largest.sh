@@ -52,3 +52,22 @@ cat > covered.json <<END
 END
 "$PROGRAM" outlook unlimited.json covered.json 0000-01-01 > out
 test "$(tail -n 1 out)" = 'No certificate needed'
+
+# Every date is paid at the highest rate, and then all of that is taken back.
+sed 's/"self_certified_days": 0/"self_certified_days": 9999999/' unlimited.json > generous.json
+sed 's/^{/{"daily_rates": [{"from": "0000-01-01", "pence": 100000000}], /' longest.json > priced.json
+"$PROGRAM" pay generous.json priced.json 0000-01-01 9999-12-31 | tail -n 5 > out
+grep -q '^Full pay  *3652425  3652425000000.00$' out
+echo "{\"hired\": \"0000-01-01\", $every_day}" > well.json
+"$PROGRAM" pay generous.json well.json 9999-12-31 9999-12-31 --previous priced.json | tail -n 5 > out
+grep -q '^Adjustments  3652424  -3652424000000.00$' out
+
+# The crowded record has a rate for each absence, and each of them rises by a penny.
+for pence in 100 101; do
+  cat > "rates$pence.json" <<END
+{"hired": "1980-01-01", $every_day, "absences": [$(spans)], "certificates": [$(spans received)],
+ "daily_rates": [$(spans | sed "s/\"to\": \"[0-9-]*\"/\"pence\": $pence/g")]}
+END
+done
+"$PROGRAM" pay unlimited.json rates101.json 2030-01-01 2030-01-31 --previous rates100.json > out
+grep -q '^Adjustments  8400  84.00$' out
