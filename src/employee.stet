@@ -247,6 +247,11 @@ pub fn Employee.missed_days(self, span: Span) -> List<Date> {
 
 // The record with only the certificates that were received before the day whose number is `cut`.
 pub fn Employee.with_certificates_before(self, cut: Int) -> Employee {
+  claim result == Employee { ..self, certificates: result.certificates }
+  claim every sent: Certificate {
+    result.certificates.has(sent) == (@certificates.has(sent) and sent.received.day_number() < cut)
+  }
+
   Employee { ..self, certificates: @certificates.filter(sent => sent.received.day_number() < cut) }
 }
 

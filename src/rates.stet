@@ -14,11 +14,30 @@ pub type DailyRates = List<DailyRate>
   where has_distinct_dates(it), "has two rates that start on the same date"
 
 fn has_distinct_dates(rates: [DailyRate]) -> Bool {
+  claim result == every i, later in rates {
+    every earlier in rates[..i] { earlier.from != later.from }
+  }
+
   var seen = Set<Date>()
-  for rate in rates {
+  for at, rate in rates {
+    invariant every date: Date { seen.has(date) == rates[..at].any(done => done.from == date) }
+    invariant every i, later in rates[..at] {
+      every earlier in rates[..i] { earlier.from != later.from }
+    }
+
     if seen.has(rate.from) { return false }
     seen.add(rate.from)
   }
 
   true
+}
+
+// Says that `found` is the last of the rates to have started by `date`, or none if none had.
+pub spec fn is_rate_on(rates: [DailyRate], date: Date, found: Pence?) -> Bool {
+  pence = found else return every rate in rates { date < rate.from }
+  any rate in rates {
+    rate.from <= date
+      and rate.pence == pence
+      and not any other in rates { rate.from < other.from <= date }
+  }
 }

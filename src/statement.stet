@@ -3,14 +3,37 @@ import time { Date }
 import ./employee { Employee }
 import ./ledger { Day, Level, Spell }
 import ./policy { Policy }
-import ./rates { DailyRate, Pence }
+import ./rates { DailyRate, Pence, is_rate_on }
 
-// Both lists are in date order.
-pub data Statement { spells: List<Spell>, rates: List<DailyRate> }
+pub type Statement { pub readonly spells: List<Spell>, pub readonly rates: List<DailyRate> }
+  // Everything is in date order, so it can be searched by halves.
+  claim is_in_order(@spells)
+  claim every i, later in @rates {
+    every earlier in @rates[..i] { earlier.from <= later.from }
+  }
+
+spec fn is_in_order(spells: [Spell]) -> Bool {
+  (every i, later in spells {
+    every earlier in spells[..i] { earlier.span.to < later.span.from }
+  })
+    and every spell in spells {
+      every i, later in spell.days {
+        spell.span.has(later.date)
+          and every earlier in spell.days[..i] { earlier.date < later.date }
+      }
+    }
+}
 
 // `cut` is the number of the first day whose certificates don't count. It can be after the last
 // date.
 pub fn Statement.new(policy: Policy, employee: Employee, cut: Int) -> Statement {
+  claim result.spells == ledger.assess(policy, employee.with_certificates_before(cut))
+  claim every date: Date {
+    (result.day_on(date) is not none) == employee.has_missed(date)
+  }
+
+  claim every date: Date { is_rate_on(employee.daily_rates, date, result.rate_on(date)) }
+
   Statement {
     spells: ledger.assess(policy, employee.with_certificates_before(cut)),
     rates: employee.daily_rates.sorted_by(rate => rate.from),
@@ -19,6 +42,16 @@ pub fn Statement.new(policy: Policy, employee: Employee, cut: Int) -> Statement 
 
 // Returns none if the day wasn't missed.
 pub fn Statement.day_on(self, date: Date) -> Day? {
+  claim every spell in @spells {
+    every day in spell.days {
+      if day.date == date { result == day }
+    }
+  }
+
+  claim if result is some(day) {
+    day.date == date and any spell in @spells { spell.days.has(day) }
+  }
+
   spell = try @spells.get(@spells.partition_point(spell => spell.span.to < date))
   day = try spell.days.get(spell.days.partition_point(day => day.date < date))
   if day.date == date { day } else { none }
@@ -28,11 +61,24 @@ pub fn Statement.level_on(self, date: Date) -> Level? { @day_on(date)?.level }
 
 // Returns none if no rate had started by then.
 pub fn Statement.rate_on(self, date: Date) -> Pence? {
+  claim is_rate_on(@rates, date, result)
+
   @rates.get(@rates.partition_point(rate => rate.from <= date) - 1)?.pence
+}
+
+pub spec fn is_paid(level: Level?) -> Bool { level == :full or level == :half }
+
+// A day with no rate counts as nothing here. A run that needs its rate is refused.
+pub spec fn Statement.worth_at(self, date: Date, level: Level?) -> Int {
+  rate = @rate_on(date) else return 0
+  if level == :full { rate } else if level == :half { rate - rate / 2 } else { 0 }
 }
 
 // What a day is worth at that level. Returns none if that takes a rate, and there isn't one.
 pub fn Statement.price(self, date: Date, level: Level?) -> Pence? {
+  claim (result is none) == (is_paid(level) and @rate_on(date) is none)
+  claim if result is some(pence) { pence == @worth_at(date, level) }
+
   if level == :full { return @rate_on(date) }
   if level == :half { (try @rate_on(date)).ceil_div(2) } else { 0 }
 }
