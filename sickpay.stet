@@ -85,6 +85,16 @@ pub fn pay_run(
   to: Date,
   previous: Employee,
 ) -> PayRun fails PayRefusal {
+  claim never panics
+  claim terminates
+  claim if succeeds {
+    payrun.pay_run(policy, employee, from, to, previous) returns run and result == run
+  }
+
+  claim if fails refusal {
+    payrun.pay_run(policy, employee, from, to, previous) fails same and refusal == same
+  }
+
   payrun.pay_run(policy, employee, from, to, previous)
 }
 

@@ -16,7 +16,7 @@ pub type Level = waiting | full | half | exhausted | uncertified
 // so a late certificate can restore it without moving the pay of any other day.
 pub data Day { date: Date, level: Level, due: Due, evidence: Evidence }
 
-pub table level_of(due: Due, is_accepted: Bool) -> Level {
+table level_of(due: Due, is_accepted: Bool) -> Level {
   :waiting   | _     => :waiting
   :exhausted | _     => :exhausted
   _          | false => :uncertified

@@ -1,11 +1,13 @@
 // What's to be paid for one pay period, and for the earlier days that have changed.
+part proofs/payrun
+
 import time { Date }
-import ./calendar { last_date }
+import ./calendar { date_count, first_date, last_date }
 import ./employee { Employee }
 import ./ledger { Level }
-import ./policy { Policy }
-import ./rates { Pence }
-import ./statement { Statement }
+import ./policy { Count, Policy }
+import ./rates { Pence, max_pence }
+import ./statement { Statement, is_paid }
 
 // A missed working day of the run, and what it's worth.
 pub data PricedDay { date: Date, level: Level, pence: Pence }
@@ -38,34 +40,276 @@ pub type PayRefusal =
   | ends_before_start
   | no_rate(date: Date, record: Record)  // the earliest date that needs one
 
-fn price(statement: Statement, record: Record, date: Date, level: Level?) -> Pence {
-  statement.price(date, level) else fail PayRefusal.no_rate(date, record)
+// What a run goes by: `before` is what had been paid when it began, and `after` is what's owed at
+// its cut-off. `limit` is the policy's time limit for a certificate.
+pub data Terms { before: Statement, after: Statement, from: Date, to: Date, limit: Count }
+
+pub fn Terms.new(
+  policy: Policy,
+  employee: Employee,
+  from: Date,
+  to: Date,
+  previous: Employee,
+) -> Terms {
+  Terms {
+    before: Statement(policy, previous, from.day_number()),
+    after: Statement(policy, employee, to.day_number() + 1),
+    from,
+    to,
+    limit: policy.certificate_limit_days,
+  }
 }
 
-fn adjustment_on(before: Statement, after: Statement, date: Date) -> Adjustment? {
-  was = before.level_on(date)
-  now = after.level_on(date)
+// All that's owed by the cut-off, less all that had been paid before the run.
+pub spec fn Terms.balance(self) -> Int {
+  @after.worth_before(@to.day_number() + 1) - @before.worth_before(@from.day_number())
+}
+
+pub spec fn Terms.has_day(self, day: PricedDay) -> Bool {
+  opaque
+  @from <= day.date <= @to
+    and @after.level_on(day.date) == day.level
+    and day.pence == @after.worth_on(day.date)
+}
+
+pub spec fn Terms.has_adjustment(self, day: Adjustment) -> Bool {
+  opaque
+  day.date < @from
+    and day.was == @before.level_on(day.date)
+    and day.now == @after.level_on(day.date)
+    and day.pence == @after.worth_on(day.date) - @before.worth_on(day.date)
+    and (day.was != day.now or day.pence != 0)
+}
+
+// The last day on which a certificate for `date` can be received.
+pub spec fn Terms.deadline(self, date: Date) -> Int {
+  min(date.day_number() + @limit, last_date.day_number())
+}
+
+pub spec fn Terms.awaits(self, date: Date) -> Bool {
+  @after.level_on(date) == :uncertified and date <= @to and @to.day_number() < @deadline(date)
+}
+
+pub spec fn Terms.has_awaited(self, day: AwaitedDay) -> Bool {
+  opaque
+  restored: Level = if @after.day_on(day.date)?.due == :full { :full } else { :half }
+  @awaits(day.date)
+    and day.deadline.day_number() == @deadline(day.date)
+    and day.pence == @after.worth_at(day.date, restored)
+}
+
+// Says that the run needs a rate for the date, and that the record has none.
+pub spec fn Terms.lacks_rate(self, record: Record, date: Date) -> Bool {
+  opaque
+  was = @before.level_on(date)
+  now = @after.level_on(date)
+  is_old_history =
+    date < @from and was == now and @before.rate_on(date) is none and @after.rate_on(date) is none
+  match record {
+    :current => @after.rate_on(date) is none
+      and (date <= @to and is_paid(now) and not is_old_history or @awaits(date))
+    :previous =>
+      @before.rate_on(date) is none and date < @from and is_paid(was) and not is_old_history
+  }
+}
+
+pub spec fn Terms.has_rates_before(self, end: Int) -> Bool {
+  every date: Date {
+    if date.day_number() < end {
+      not @lacks_rate(:current, date) and not @lacks_rate(:previous, date)
+    }
+  }
+}
+
+pub spec fn rises(dates: [Date]) -> Bool {
+  every i, later in dates {
+    every earlier in dates[..i] { earlier < later }
+  }
+}
+
+// Says that each list has just the days that belong in it, once each and in date order.
+pub spec fn Terms.are_listed_in(self, run: PayRun) -> Bool {
+  run.from == @from
+    and run.to == @to
+    and (every day: PricedDay { run.days.has(day) == @has_day(day) })
+    and (every day: Adjustment { run.adjustments.has(day) == @has_adjustment(day) })
+    and (every day: AwaitedDay { run.awaited.has(day) == @has_awaited(day) })
+    and rises(run.days.map(day => day.date))
+    and rises(run.adjustments.map(day => day.date))
+    and rises(run.awaited.map(day => day.date))
+}
+
+pub spec fn PayRun.adds_up(self) -> Bool {
+  @full_pay.days == @days.count(day => day.level == :full)
+    and @full_pay.pence == @days.filter(day => day.level == :full).sum(day => day.pence)
+    and @half_pay.days == @days.count(day => day.level == :half)
+    and @half_pay.pence == @days.filter(day => day.level == :half).sum(day => day.pence)
+    and @not_paid.days == @days.size - @full_pay.days - @half_pay.days
+    and @not_paid.pence == 0
+    and @adjusted.days == @adjustments.size
+    and @adjusted.pence == @adjustments.sum(day => day.pence)
+    and @total_pence == @days.sum(day => day.pence) + @adjusted.pence
+}
+
+fn Terms.price(self, record: Record, date: Date, level: Level?) -> Pence {
+  found = if record == :current { @after.price(date, level) } else { @before.price(date, level) }
+  found else fail PayRefusal.no_rate(date, record)
+}
+
+fn Terms.priced_on(self, date: Date) -> PricedDay? {
+  if date < @from { return none }
+  level = try @after.level_on(date)
+  PricedDay { date, level, pence: @price(:current, date, level) }
+}
+
+fn Terms.adjustment_on(self, date: Date) -> Adjustment? {
+  if date >= @from { return none }
+  was = @before.level_on(date)
+  now = @after.level_on(date)
 
   // This also passes over a day that's paid alike and has a rate in neither record, so old history
   // needs no rates.
-  if was == now and before.price(date, was) == after.price(date, now) { return none }
-  pence = price(after, :current, date, now) - price(before, :previous, date, was)
-  Adjustment { date, was, now, pence }
+  if was == now and @before.price(date, was) == @after.price(date, now) { return none }
+  Adjustment { date, was, now, pence: @price(:current, date, now) - @price(:previous, date, was) }
 }
 
-fn awaited_on(policy: Policy, after: Statement, date: Date, cut_off: Date) -> AwaitedDay? {
-  day = try after.day_on(date)
+fn Terms.awaited_on(self, date: Date) -> AwaitedDay? {
+  day = try @after.day_on(date)
   if day.level != :uncertified { return none }
 
   // No certificate can be received after the last date.
-  deadline = date.plus_days(policy.certificate_limit_days) else last_date
-  if deadline <= cut_off { return none }
-  restored = ledger.level_of(day.due, true)
-  AwaitedDay { date, deadline, pence: price(after, :current, date, restored) }
+  deadline = date.plus_days(@limit) else last_date
+  if deadline <= @to { return none }
+  restored: Level = if day.due == :full { :full } else { :half }
+  AwaitedDay { date, deadline, pence: @price(:current, date, restored) }
+}
+
+// What one date adds to each of a run's lists.
+data Lines { awaited: AwaitedDay?, day: PricedDay?, adjustment: Adjustment? }
+
+fn Terms.lines_on(self, date: Date) -> Lines {
+  proved require date <= @to
+  claim fails == (@lacks_rate(:current, date) or @lacks_rate(:previous, date))
+  claim if fails {
+    fails :no_rate(named, record) and named == date and @lacks_rate(record, date)
+  }
+
+  claim if succeeds {
+    every day: PricedDay { (result.day == day) == (day.date == date and @has_day(day)) }
+  }
+
+  claim if succeeds {
+    every day: Adjustment {
+      (result.adjustment == day) == (day.date == date and @has_adjustment(day))
+    }
+  }
+
+  claim if succeeds {
+    every day: AwaitedDay {
+      (result.awaited == day) == (day.date == date and @has_awaited(day))
+    }
+  }
+
+  claim if succeeds {
+    (result.day?.pence else 0) + (result.adjustment?.pence else 0)
+      == @after.worth_on(date) - if date < @from { @before.worth_on(date) } else { 0 }
+  }
+
+  Lines { awaited: @awaited_on(date), day: @priced_on(date), adjustment: @adjustment_on(date) }
 }
 
 fn subtotal(days: [PricedDay]) -> Subtotal {
+  proved require days.size <= date_count
+
   Subtotal { days: days.size, pence: days.sum(day => day.pence) }
+}
+
+fn Terms.totalled(
+  self,
+  take days: List<PricedDay>,
+  take adjustments: List<Adjustment>,
+  take awaited: List<AwaitedDay>,
+) -> PayRun {
+  proved require days.size <= date_count and adjustments.size <= date_count
+  proved require every day in days { is_paid(day.level) or day.pence == 0 }
+  proved require every day in adjustments { -max_pence <= day.pence <= max_pence }
+  claim result.from == @from and result.to == @to
+  claim result.days == old days
+    and result.adjustments == old adjustments
+    and result.awaited == old awaited
+  claim result.adds_up()
+
+  proof levels_divide(days)
+  full_pay = subtotal(days.filter(day => day.level == :full))
+  half_pay = subtotal(days.filter(day => day.level == :half))
+  not_paid = subtotal(days.filter(day => day.level is not :full | :half))
+  adjusted = Subtotal { days: adjustments.size, pence: adjustments.sum(day => day.pence) }
+  total_pence = days.sum(day => day.pence) + adjusted.pence
+  PayRun {
+    from: @from,
+    to: @to,
+    days,
+    adjustments,
+    awaited,
+    full_pay,
+    half_pay,
+    not_paid,
+    adjusted,
+    total_pence,
+  }
+}
+
+// Goes through the dates in order from `first`, so a refusal names the earliest that lacks a rate.
+fn Terms.settle(self, first: Date) -> PayRun {
+  proved require first <= @from <= @to
+  proved require every date: Date {
+    if date < first {
+      @before.level_on(date) is none and @after.level_on(date) is none
+    }
+  }
+
+  claim if fails {
+    fails :no_rate(date, record)
+      and @lacks_rate(record, date)
+      and @has_rates_before(date.day_number())
+  }
+
+  claim if succeeds { @has_rates_before(@to.day_number() + 1) }
+  claim if succeeds { @are_listed_in(result) and result.adds_up() }
+  claim if succeeds { result.total_pence == @balance() }
+
+  proof nothing_is_owed_before(@before, first.day_number())
+  proof nothing_is_owed_before(@after, first.day_number())
+
+  var days = List<PricedDay>(), adjustments = List<Adjustment>(), awaited = List<AwaitedDay>()
+  for number in first.day_number()..@to.day_number() + 1 {
+    invariant @has_rates_before(number)
+    invariant max(days.size, adjustments.size) <= number - first.day_number()
+    invariant every day: PricedDay {
+      days.has(day) == (day.date.day_number() < number and @has_day(day))
+    }
+
+    invariant every day: Adjustment {
+      adjustments.has(day) == (day.date.day_number() < number and @has_adjustment(day))
+    }
+
+    invariant every day: AwaitedDay {
+      awaited.has(day) == (day.date.day_number() < number and @has_awaited(day))
+    }
+
+    invariant rises(days.map(day => day.date))
+    invariant rises(adjustments.map(day => day.date))
+    invariant rises(awaited.map(day => day.date))
+    invariant days.sum(day => day.pence) + adjustments.sum(day => day.pence)
+      == @after.worth_before(number) - @before.worth_before(min(number, @from.day_number()))
+
+    lines = @lines_on(Date.from_day_number(number))
+    if lines.day is some(day) { days.push(day) }
+    if lines.adjustment is some(day) { adjustments.push(day) }
+    if lines.awaited is some(day) { awaited.push(day) }
+  }
+
+  @totalled(days, adjustments, awaited)
 }
 
 // `to` is the cut-off, so only the certificates that were received by then count. The days before
@@ -77,36 +321,19 @@ pub fn pay_run(
   to: Date,
   previous: Employee,
 ) -> PayRun {
+  spec terms = Terms(policy, employee, from, to, previous)
+
+  // It's refused only for its dates, or for the earliest rate that it needs and lacks.
+  claim (fails :ends_before_start) == (to < from)
+  claim if fails :no_rate(date, record) {
+    terms.lacks_rate(record, date) and terms.has_rates_before(date.day_number())
+  }
+
+  claim if succeeds { terms.has_rates_before(to.day_number() + 1) }
+  claim if succeeds { terms.are_listed_in(result) and result.adds_up() }
+  claim if succeeds { result.total_pence == terms.balance() }
+
   if to < from { fail PayRefusal.ends_before_start }
-  before = Statement(policy, previous, from.day_number())
-  after = Statement(policy, employee, to.day_number() + 1)
-
-  // Going through the dates in order finds the earliest that lacks a rate.
-  var days = List<PricedDay>(), adjustments = List<Adjustment>(), awaited = List<AwaitedDay>()
-  for date in min(employee.hired, previous.hired).through(to) {
-    if awaited_on(policy, after, date, to) is some(day) { awaited.push(day) }
-    if date < from {
-      if adjustment_on(before, after, date) is some(adjustment) { adjustments.push(adjustment) }
-    } else if after.level_on(date) is some(level) {
-      days.push(PricedDay { date, level, pence: price(after, :current, date, level) })
-    }
-  }
-
-  full_pay = subtotal(days.filter(day => day.level == :full))
-  half_pay = subtotal(days.filter(day => day.level == :half))
-  not_paid = subtotal(days.filter(day => day.level is not :full | :half))
-  adjusted = Subtotal { days: adjustments.size, pence: adjustments.sum(day => day.pence) }
-  total_pence = full_pay.pence + half_pay.pence + adjusted.pence
-  PayRun {
-    from,
-    to,
-    days,
-    adjustments,
-    awaited,
-    full_pay,
-    half_pay,
-    not_paid,
-    adjusted,
-    total_pence,
-  }
+  first = min(from, min(employee.hired, previous.hired))
+  Terms(policy, employee, from, to, previous).settle(first)
 }

@@ -2,7 +2,9 @@
 import json { Json }
 import time { Date }
 
-pub type Pence = Int where 0 <= it <= 100_000_000
+pub const max_pence = 100_000_000
+
+pub type Pence = Int where 0 <= it <= max_pence
 
 // A day's full pay, from the date `from` until the next rate starts.
 pub data DailyRate { from: Date, pence: Pence }

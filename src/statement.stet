@@ -1,5 +1,6 @@
 // What one record says that each day is worth, given the certificates that had come by some day.
 import time { Date }
+import ./calendar { first_date, last_date }
 import ./employee { Employee }
 import ./ledger { Day, Level, Spell }
 import ./policy { Policy }
@@ -72,6 +73,17 @@ pub spec fn is_paid(level: Level?) -> Bool { level == :full or level == :half }
 pub spec fn Statement.worth_at(self, date: Date, level: Level?) -> Int {
   rate = @rate_on(date) else return 0
   if level == :full { rate } else if level == :half { rate - rate / 2 } else { 0 }
+}
+
+pub spec fn Statement.worth_on(self, date: Date) -> Int { @worth_at(date, @level_on(date)) }
+
+// What all of the days before the one numbered `end` are worth.
+pub spec fn Statement.worth_before(self, end: Int) -> Int {
+  decreases end - first_date.day_number()
+
+  if end <= first_date.day_number() { return 0 }
+  if end > last_date.day_number() + 1 { return @worth_before(end - 1) }
+  @worth_before(end - 1) + @worth_on(Date.from_day_number(end - 1))
 }
 
 // What a day is worth at that level. Returns none if that takes a rate, and there isn't one.
