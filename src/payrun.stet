@@ -337,3 +337,38 @@ pub fn pay_run(
   first = min(from, min(employee.hired, previous.hired))
   Terms(policy, employee, from, to, previous).settle(first)
 }
+
+pub spec fn PayRun.is_answer(self, policy: Policy, employee: Employee, previous: Employee) -> Bool {
+  pay_run(policy, employee, @from, @to, previous) returns _
+    and if pay_run(policy, employee, @from, @to, previous) returns answer { answer == self }
+}
+
+// Says that each run starts on the day after the last one ended, and is given the record that it
+// used. `records[0]` is the previous record of the first run.
+pub spec fn follow_each_other(policy: Policy, records: [Employee], runs: [PayRun]) -> Bool {
+  records.size == runs.size + 1
+    and (every at in 1..runs.size {
+      runs[at].from.day_number() == runs[at - 1].to.day_number() + 1
+    })
+    and every at, run in runs { run.is_answer(policy, records[at + 1], records[at]) }
+}
+
+// However the record changes between them, runs from the date of hire add up to one run over the
+// whole time on the latest record.
+pub proof fn no_day_is_paid_twice_or_lost(
+  policy: Policy,
+  records: [Employee],
+  runs: [PayRun],
+  start: Date,
+) {
+  require runs.size > 0, follow_each_other(policy, records, runs)
+  require runs[0].from <= records[0].hired, start <= records[runs.size].hired
+
+  spec latest = records[runs.size]
+  claim if pay_run(policy, latest, start, runs[runs.size - 1].to, latest) returns whole {
+    runs.sum(run => run.total_pence) == whole.total_pence
+  }
+
+  totals_telescope(policy, records, runs, runs.size)
+  nothing_is_owed_before_hire(policy, latest, start)
+}
