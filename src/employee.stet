@@ -7,7 +7,7 @@ import ./calendar { Span, Week, is_working_day, weekday_of }
 import ./evidence { Certificate, is_early_in }
 import ./linking
 import ./policy { Count }
-import ./rates { DailyRates }
+import ./rates { DailyRate, DailyRates }
 
 // A time when somebody is still sick, but back at work on the weekdays in `works`. They miss their
 // other working days, whether or not an absence covers the same dates.
@@ -263,6 +263,25 @@ pub spec fn Employee.agrees_before(self, other: Employee, cut: Int) -> Bool {
       @is_sick_on(date) == other.is_sick_on(date) and @has_missed(date) == other.has_missed(date)
     }
   }
+}
+
+// Says that two records have the same certificates, in any order.
+pub spec fn Employee.has_certificates_of(self, other: Employee) -> Bool {
+  every sent: Certificate { @certificates.has(sent) == other.certificates.has(sent) }
+}
+
+// Says that two records differ only in sickness, rates and certificate arrivals from the day whose
+// number is `cut` on.
+pub spec fn Employee.knew_the_same(self, other: Employee, cut: Int) -> Bool {
+  @agrees_before(other, cut)
+    and (every rate: DailyRate {
+      if rate.from.day_number() < cut { @daily_rates.has(rate) == other.daily_rates.has(rate) }
+    })
+    and every sent: Certificate {
+      if sent.received.day_number() < cut {
+        @certificates.has(sent) == other.certificates.has(sent)
+      }
+    }
 }
 
 // Says that `later` is the same record up to `date`, and has the employee sick on that day.

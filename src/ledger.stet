@@ -315,7 +315,7 @@ pub spec fn is_paid_alike(a: Day, b: Day) -> Bool {
 
 // A day's pay depends only on the sickness up to it, and not on how that's written down.
 pub proof fn the_past_is_settled(policy: Policy, one: Employee, two: Employee, through: Date) {
-  require one.agrees_before(two, through.day_number() + 1), one.certificates == two.certificates
+  require one.agrees_before(two, through.day_number() + 1), one.has_certificates_of(two)
 
   spec a = assess(policy, one)
   spec b = assess(policy, two)

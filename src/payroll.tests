@@ -7,7 +7,7 @@ import ./evidence { Certificate }
 import ./ledger { Level }
 import ./model { Entry, clerk }
 import ./paydays { History, Payday, Source }
-import ./payrun { PayRefusal, PayRun, Record, pay_run }
+import ./payrun { Outcome, PayRefusal, PayRun, Record, outcome, pay_run }
 import ./policy { Policy }
 import ./rates { DailyRate }
 import ./samples { days_after }
@@ -67,10 +67,8 @@ fn clerks_lists(policy: Policy, payday: Payday) -> Lists {
   lists
 }
 
-type Outcome<T> = answered(T) | refused(PayRefusal)
-
-fn outcome_of(policy: Policy, payday: Payday) -> Outcome<PayRun> {
-  :answered(run_of(policy, payday) catch e { return :refused(e) })
+fn outcome_of(policy: Policy, payday: Payday) -> Outcome {
+  outcome(policy, payday.employee, payday.from, payday.to, payday.previous)
 }
 
 test "a run agrees with a clerk" (source: Source, seed: u32, is_priced: Bool) {

@@ -6,7 +6,7 @@ import ./calendar { date_count, first_date, last_date }
 import ./employee { Employee }
 import ./ledger { Level }
 import ./policy { Count, Policy }
-import ./rates { Pence, max_pence }
+import ./rates { DailyRate, DailyRates, Pence, is_rate_on, max_pence }
 import ./statement { Statement, is_paid }
 
 // A missed working day of the run, and what it's worth.
@@ -113,6 +113,11 @@ pub spec fn Terms.lacks_rate(self, record: Record, date: Date) -> Bool {
   }
 }
 
+// If both records lack the rate, it's the current one that's named.
+pub spec fn Terms.is_at_fault(self, record: Record, date: Date) -> Bool {
+  @lacks_rate(record, date) and (record == :current or not @lacks_rate(:current, date))
+}
+
 pub spec fn Terms.has_rates_before(self, end: Int) -> Bool {
   every date: Date {
     if date.day_number() < end {
@@ -191,7 +196,7 @@ fn Terms.lines_on(self, date: Date) -> Lines {
   proved require date <= @to
   claim fails == (@lacks_rate(:current, date) or @lacks_rate(:previous, date))
   claim if fails {
-    fails :no_rate(named, record) and named == date and @lacks_rate(record, date)
+    fails :no_rate(named, record) and named == date and @is_at_fault(record, date)
   }
 
   claim if succeeds {
@@ -270,7 +275,7 @@ fn Terms.settle(self, first: Date) -> PayRun {
 
   claim if fails {
     fails :no_rate(date, record)
-      and @lacks_rate(record, date)
+      and @is_at_fault(record, date)
       and @has_rates_before(date.day_number())
   }
 
@@ -326,7 +331,7 @@ pub fn pay_run(
   // It's refused only for its dates, or for the earliest rate that it needs and lacks.
   claim (fails :ends_before_start) == (to < from)
   claim if fails :no_rate(date, record) {
-    terms.lacks_rate(record, date) and terms.has_rates_before(date.day_number())
+    terms.is_at_fault(record, date) and terms.has_rates_before(date.day_number())
   }
 
   claim if succeeds { terms.has_rates_before(to.day_number() + 1) }
@@ -371,4 +376,48 @@ pub proof fn no_day_is_paid_twice_or_lost(
 
   totals_telescope(policy, records, runs, runs.size)
   nothing_is_owed_before_hire(policy, latest, start)
+}
+
+// How a call of `pay_run` ends, as a value that a claim can compare.
+pub type Outcome = answered(PayRun) | refused(PayRefusal)
+
+pub fn outcome(
+  policy: Policy,
+  employee: Employee,
+  from: Date,
+  to: Date,
+  previous: Employee,
+) -> Outcome {
+  :answered(pay_run(policy, employee, from, to, previous) catch e { return :refused(e) })
+}
+
+// Sickness, rates and certificate arrivals after the cut-off, in either record, change neither a
+// run nor its refusal.
+pub proof fn the_future_changes_no_run(
+  policy: Policy,
+  employee: Employee,
+  later: Employee,
+  from: Date,
+  to: Date,
+  previous: Employee,
+  later_previous: Employee,
+) {
+  require employee.knew_the_same(later, to.day_number() + 1)
+  require previous.knew_the_same(later_previous, to.day_number() + 1)
+
+  claim if outcome(policy, employee, from, to, previous) returns first
+      and outcome(policy, later, from, to, later_previous) returns second {
+    first == second
+  }
+
+  if outcome(policy, employee, from, to, previous) returns first
+      and outcome(policy, later, from, to, later_previous) returns second
+      and from <= to {
+    one = Terms(policy, employee, from, to, previous)
+    two = Terms(policy, later, from, to, later_previous)
+    statements_agree(policy, previous, later_previous, from.day_number(), one.before, two.before)
+    statements_agree(policy, employee, later, to.day_number() + 1, one.after, two.after)
+    prove leads_to(one, first) and leads_to(two, second)
+    same_outcome(one, two, first, second)
+  }
 }

@@ -224,7 +224,7 @@ proof fn Pair.same_opening(self, at: Int) {
 }
 
 proof fn Pair.same_day(self, at: Int, nth: Int) {
-  require @agrees(), @one.certificates == @two.certificates
+  require @agrees(), @one.has_certificates_of(@two)
   require 0 <= at < @a.size, 0 <= nth < @a[at].days.size, @a[at].days[nth].date.day_number() < @cut
   claim at < @b.size
     and nth < @b[at].days.size
@@ -235,6 +235,8 @@ proof fn Pair.same_day(self, at: Int, nth: Int) {
   @same_opening(at)
   prove drains_in_order(@a[at]) and drains_in_order(@b[at])
   @one.certifies_alike(@two, @cut, day.date, @policy.self_certified_days)
+  prove is_covered(@one.certificates, day.date, @policy.certificate_limit_days)
+    == is_covered(@two.certificates, day.date, @policy.certificate_limit_days)
   prove has_right_level(@policy, @one, day) and has_right_level(@policy, @two, @b[at].days[nth])
 }
 

@@ -74,3 +74,118 @@ proof fn totals_telescope(policy: Policy, records: [Employee], runs: [PayRun], c
   paid = runs[..count - 1].sum(done => done.total_pence)
   adds_its_total(policy, records[count], records[count - 1], run, paid)
 }
+
+spec fn agree_on(a: Statement, b: Statement, date: Date) -> Bool {
+  a.level_on(date) == b.level_on(date)
+    and a.day_on(date)?.due == b.day_on(date)?.due
+    and a.rate_on(date) == b.rate_on(date)
+}
+
+spec fn agree_before(a: Statement, b: Statement, cut: Int) -> Bool {
+  every date: Date {
+    if date.day_number() < cut { agree_on(a, b, date) }
+  }
+}
+
+proof fn same_day(
+  policy: Policy,
+  one: Employee,
+  two: Employee,
+  a: Statement,
+  b: Statement,
+  date: Date,
+) {
+  require one.agrees_before(two, date.day_number() + 1), one.has_certificates_of(two)
+  require ledger.assess(policy, one) returns _, ledger.assess(policy, two) returns _
+  require a.spells == ledger.assess(policy, one), b.spells == ledger.assess(policy, two)
+  claim if a.day_on(date) is some(day) {
+    b.day_on(date) is some(other) and ledger.is_paid_alike(day, other)
+  }
+
+  ledger.the_past_is_settled(policy, one, two, date)
+}
+
+proof fn same_rate(one: DailyRates, two: DailyRates, date: Date, a: Pence?, b: Pence?) {
+  require every rate: DailyRate {
+    if rate.from <= date { one.has(rate) == two.has(rate) }
+  }
+
+  require is_rate_on(one, date, a), is_rate_on(two, date, b)
+  claim a == b
+}
+
+proof fn statements_agree(
+  policy: Policy,
+  one: Employee,
+  two: Employee,
+  cut: Int,
+  a: Statement,
+  b: Statement,
+) {
+  require first_date.day_number() <= cut <= last_date.day_number() + 1, one.knew_the_same(two, cut)
+  require Statement(policy, one, cut) returns _, Statement(policy, two, cut) returns _
+  require a == Statement(policy, one, cut), b == Statement(policy, two, cut)
+  claim agree_before(a, b, cut)
+
+  first = one.with_certificates_before(cut)
+  second = two.with_certificates_before(cut)
+  prove first.agrees_before(second, cut) and first.has_certificates_of(second)
+  prove every date: Date {
+    if date.day_number() < cut { agree_on(a, b, date) }
+  } by {
+    same_day(policy, first, second, a, b, date)
+    same_rate(one.daily_rates, two.daily_rates, date, a.rate_on(date), b.rate_on(date))
+  }
+}
+
+spec fn list_alike(one: Terms, two: Terms) -> Bool {
+  one.from == two.from
+    and one.to == two.to
+    and (every day: PricedDay { one.has_day(day) == two.has_day(day) })
+    and (every day: Adjustment { one.has_adjustment(day) == two.has_adjustment(day) })
+    and every day: AwaitedDay { one.has_awaited(day) == two.has_awaited(day) }
+}
+
+proof fn same_rules(one: Terms, two: Terms) {
+  require one.from == two.from, one.to == two.to, one.limit == two.limit, one.from <= one.to
+  require agree_before(one.before, two.before, one.from.day_number())
+  require agree_before(one.after, two.after, one.to.day_number() + 1)
+  claim list_alike(one, two)
+  claim every date: Date {
+    every record: Record {
+      one.lacks_rate(record, date) == two.lacks_rate(record, date)
+        and (date <= one.to or not one.lacks_rate(record, date))
+    }
+  }
+}
+
+proof fn same_run(one: Terms, two: Terms, a: PayRun, b: PayRun) {
+  require list_alike(one, two), one.are_listed_in(a), two.are_listed_in(b), a.adds_up(), b.adds_up()
+  claim a == b
+
+  same_members_sorted(a.days, b.days, (x, y) => x.date < y.date)
+  same_members_sorted(a.adjustments, b.adjustments, (x, y) => x.date < y.date)
+  same_members_sorted(a.awaited, b.awaited, (x, y) => x.date < y.date)
+}
+
+spec fn leads_to(terms: Terms, ending: Outcome) -> Bool {
+  match ending {
+    :answered(run) => terms.has_rates_before(terms.to.day_number() + 1)
+      and terms.are_listed_in(run)
+      and run.adds_up()
+    :refused(:no_rate(date, record)) =>
+      terms.is_at_fault(record, date) and terms.has_rates_before(date.day_number())
+    :refused(:ends_before_start) => false
+  }
+}
+
+proof fn same_outcome(one: Terms, two: Terms, first: Outcome, second: Outcome) {
+  require one.from == two.from, one.to == two.to, one.limit == two.limit, one.from <= one.to
+  require agree_before(one.before, two.before, one.from.day_number())
+  require agree_before(one.after, two.after, one.to.day_number() + 1)
+  require leads_to(one, first), leads_to(two, second)
+  claim first == second
+
+  same_rules(one, two)
+  if first is :answered(a) and second is :answered(b) { same_run(one, two, a, b) }
+}
