@@ -4,8 +4,9 @@ import time { Date }
 import ./calendar { Span }
 import ./employee { Employee }
 import ./evidence { Certificate }
-import ./ledger { Level }
+import ./ledger { Level, assess }
 import ./model { Entry, clerk }
+import ./outlook { outlook_on }
 import ./paydays { History, Payday, Source }
 import ./payrun { Outcome, PayRefusal, PayRun, Record, outcome, pay_run }
 import ./policy { Policy }
@@ -158,4 +159,12 @@ test "a certificate gets just what's awaited, until each deadline" (source: Sour
       expect restored_by(policy, payday, received) == in_time.map(day => (day.date, Int(day.pence)))
     }
   }
+}
+
+test "rates make no difference to the ledger or an outlook" (source: Source, seed: u32) {
+  History { policy, paydays } = History(source, seed, true)
+  Payday { to, employee, .. } = paydays[paydays.size - 1]
+  unpriced = Employee { ..employee, daily_rates: [] }
+  expect assess(policy, employee) == assess(policy, unpriced)
+  expect outlook_on(policy, employee, to) == outlook_on(policy, unpriced, to)
 }
