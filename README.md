@@ -1,11 +1,12 @@
 # Linked sick pay spells
 
 A library, and a small command, for payroll clerks. It joins nearby absences into spells, labels each
-missed working day with its pay level, and says what's left for another absence.
+missed working day with its pay level, says what's left for another absence, and prices each pay run.
 
     stet build
     tmp/main days samples/policy.json samples/ann.json
     tmp/main outlook samples/policy.json samples/ann.json 2027-03-29
+    tmp/main pay samples/policy.json samples/ann-with-rates.json 2027-03-01 2027-03-31
 
 `days` lists each spell, with its days and its allowance:
 
@@ -41,8 +42,80 @@ would be withheld, the last line is `No certificate needed`.
 The command exits with 2 for bad input, 3 if its report or its help couldn't be written, and 141 if
 the reader of a pipe went away.
 
+## Pay runs
+`pay POLICY EMPLOYEE FROM TO [--previous RECORD]` prices the working days that were missed from FROM to
+TO. TO is the cut-off, so a certificate that was received after it doesn't count yet. A day is worth
+the rate on its own date at full pay, and half of that, rounded up to a penny, at half pay.
+
+Keep a copy of the record that each run used:
+
+    $ tmp/main pay samples/policy.json samples/ann-with-rates.json 2027-03-01 2027-03-18
+    Pay run from 2027-03-01 to 2027-03-18
+
+    2027-03-01 mon  waiting day    0.00
+    2027-03-02 tue  waiting day    0.00
+    2027-03-08 mon  waiting day    0.00
+    2027-03-09 tue  full pay     100.01
+    2027-03-10 wed  full pay     100.01
+    2027-03-11 thu  full pay     100.01
+    2027-03-12 fri  full pay     100.01
+    2027-03-15 mon  withheld       0.00
+    2027-03-16 tue  withheld       0.00
+    2027-03-17 wed  withheld       0.00
+
+    Awaiting a certificate
+    2027-03-15 mon  by 2027-03-20  100.01
+    2027-03-16 tue  by 2027-03-21   50.01
+    2027-03-17 wed  by 2027-03-22   60.00
+
+    Full pay     4  400.04
+    Half pay     0    0.00
+    Not paid     6    0.00
+    Adjustments  0    0.00
+    Total           400.04
+    $ cp samples/ann-with-rates.json tmp/last-run.json
+
+Start the next run on the following day, and give it that copy. Ann's certificate came on the 21st,
+which was in time for two of the three days:
+
+    $ tmp/main pay samples/policy.json samples/ann-with-rates.json 2027-03-19 2027-03-21 \
+        --previous tmp/last-run.json
+    Pay run from 2027-03-19 to 2027-03-21
+
+    2027-03-19 fri  withheld  0.00
+
+    Earlier days
+    2027-03-16 tue  was withheld, now half pay  50.01
+    2027-03-17 wed  was withheld, now half pay  60.00
+
+    Awaiting a certificate
+    2027-03-19 fri  by 2027-03-24  60.00
+
+    Full pay     0    0.00
+    Half pay     0    0.00
+    Not paid     1    0.00
+    Adjustments  2  110.01
+    Total           110.01
+
+Each day before FROM is taken to have been paid as the previous record has it, at that record's rates,
+with the certificates that were received before FROM. `Earlier days` has those whose level or worth now
+differs, and the difference, which may be negative. `Awaiting a certificate` has the withheld days that
+one could still restore, with the last date for that and what each would be worth. They add nothing to
+the total.
+
+A run is refused if TO is before FROM, or if either record lacks a rate that it needs. The message
+names the earliest such date and its file. Old history needs no rates: a paid day before FROM is passed
+over if it has the same level in both records, and a rate in neither.
+
+A pay run has these limits:
+- The amounts are sick pay only. They leave out wages for the days that were worked, and deductions.
+- Without `--previous`, the previous record is EMPLOYEE itself, so a late entry or a correction goes
+  unnoticed. That includes a backdated rate, and a certificate that came before FROM but was entered
+  after the last run.
+- One policy serves for both records, so a change of policy adjusts no earlier day.
+
 ## The two files
-Both are JSON, and samples/ has one of each. A policy needs all of these:
+Both are JSON, and samples/ has examples. A policy needs all of these:
 
 | Field | Meaning |
 |-|-|
@@ -63,6 +136,7 @@ who's still away, make `to` the last day that you know of.
 | `absences` | `from` and `to` |
 | `partial_returns` | `from`, `to`, and in `works`, the weekdays worked in that time |
 | `certificates` | `from`, `to`, and the date that it was `received` |
+| `daily_rates` | `from`, and a day's full pay in `pence` (0 to 100,000,000) until the next rate starts |
 
 A record is refused if an absence starts on any date of a partial return, and covers a day of the
 working week that any partial return says was worked. That could be a relapse, or one week of a long
@@ -76,10 +150,11 @@ accepted, and gives way to its worked days: they get no pay level, and there's n
 ## The library
 It works on plain values, and reads no file or clock. Add it to a Stet project with
 `stet add FOLDER employer/sickpay`, where the scope `employer` is yours to choose.
-[sickpay.stet](sickpay.stet) lists its types, and its two main calls are `assess` and `outlook_on`:
+[sickpay.stet](sickpay.stet) lists its types, and its main calls are `assess`, `outlook_on` and
+`pay_run`:
 
 ```stet
-import employer/sickpay { Employee, Policy, assess, outlook_on }
+import employer/sickpay { Employee, Policy, assess, outlook_on, pay_run }
 import time { Date }
 
 pub fn show(policy: Policy, employee: Employee, today: Date) {
@@ -89,13 +164,20 @@ pub fn show(policy: Policy, employee: Employee, today: Date) {
 
   Console.print("{outlook_on(policy, employee, today).left.full_days} days of full pay are left")
 }
+
+pub fn pence_to_pay(policy: Policy, employee: Employee, from: Date, to: Date, previous: Employee) -> Int {
+  pay_run(policy, employee, from, to, previous).total_pence
+}
 ```
+
+A `PayRun` has all of the report's lists and totals, in pence. A refusal is a `PayRefusal`, which has
+the date and the record if a rate is missing.
 
 An `Employee` can't hold a record that the command refuses: decoding one fails, and building one
 panics. To find a possible relapse and its date beforehand, call `first_possible_relapse`.
 
 Time grows with the square of a record's entries. Fifty years with 9,000 absences and as many
-certificates take about half a second.
+certificates take about half a second, and a pay run takes twice as long as `assess`.
 
 ## What's proved and what's tested
 These are proved of `assess`, for every policy and record:
@@ -137,22 +219,39 @@ hire. They hold for any later record that has the same past:
   earlier day is withheld either. An absence isn't full-time if a partial return says that one of its
   working days was worked.
 
+These are proved of `pay_run`. A day's level is the one that `assess` gives it, with only the
+certificates that count, and its rate is the last in that record to have started by then.
+- Its days, its adjustments and its awaited days are exactly those that "Pay runs" describes, with
+  those amounts and deadlines, once each and in date order. The subtotals and the total add them up.
+- It's refused exactly when TO is before FROM, or a record lacks a rate that's needed. It names the
+  earliest such date, and a record that lacks the rate.
+- No day is paid twice or lost. If runs follow each other without a gap, each given the record that
+  the last one used, their totals add up to that of one run over the whole time on the latest record.
+  The first run and the single run each have to start by the date of hire in the record that they're
+  given as the previous one. None of the runs may be refused.
+- Sickness, rates and certificate arrivals after the cut-off, in either record, change neither a run
+  nor its refusal, so long as the records are accepted.
+
 It's proved that `first_possible_relapse` finds an absence exactly when one starts during a partial
 return and covers a working day that was worked, and that it gives the earliest.
 
-It's also proved that all three calls always end, and never panic, short of running out of memory.
+It's also proved that all four calls always end, and never panic, short of running out of memory.
 
-The proofs stop at those three functions, and rely on the claims of Stet's `time` module for the
-calendar. The rules about two ledgers are the `pub proof fn`s in src/ledger.stet and
-src/outlook.stet, and their lemmas are in src/proofs/.
+The proofs stop at those four functions, and rely on the claims of Stet's `time` module for the
+calendar. The rules about two ledgers are the `pub proof fn`s in src/ledger.stet, src/outlook.stet
+and src/payrun.stet, and their lemmas are in src/proofs/.
 
 These are checked at run time, as a file is read or a value is built: dates don't end before they
 start, sickness isn't before the date of hire, no absence is a possible relapse, a week has a day in
-it, a policy has no negative number, and no two bands start together.
+it, a policy has no negative number, a rate is in range, and no two bands or rates start together.
 
 These are only tested:
 - The spells and their days agree with a separate model that goes a day at a time. That is
   tried on generated records of two kinds: a few crowded months, and careers of many years
   with windows of 12 to 48 months and phased returns of 4 to 26 weeks.
+- Pay runs agree with a separate model, on generated series of runs whose record is corrected between
+  them. Over such a series each single day gets what one run would give it, and a certificate gets the
+  next run to pay just the awaited days whose deadline it meets.
+- That rates make no difference to `assess` or `outlook_on`.
 - That another project can add the library and call it.
 - The command: reading the files, refusing bad ones, what's printed, and the exit codes.

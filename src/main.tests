@@ -3,12 +3,13 @@ import server/scenarios { CommandResult, run_command, start_command, write_file 
 
 const sample_policy: [u8] = embed "../samples/policy.json"
 const sample_employee: [u8] = embed "../samples/ann.json"
+const sample_with_rates: [u8] = embed "../samples/ann-with-rates.json"
 
 fn with_tool(scene: fn()) {
   scenarios.run(main, autostart: false, () => {
     write_file("policy", sample_policy)
     write_file("ann", sample_employee)
-    write_file("base", ann_with([march_rate, first_rate]))
+    write_file("base", sample_with_rates)
     scene()
   })
 }
@@ -378,8 +379,9 @@ test "pay settles the days that a certificate restored during the run" with scen
     Adjustments  2  110.01
     Total           110.01
     """
+  option = each("", " --previous base")
   with_tool(() => {
-    expect run_command("pay policy base 2027-03-19 2027-03-21") == printed(expected)
+    expect run_command("pay policy base 2027-03-19 2027-03-21{option}") == printed(expected)
   })
 }
 
