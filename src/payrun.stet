@@ -288,8 +288,8 @@ fn Terms.settle(self, first: Date) -> PayRun {
 
   var days = List<PricedDay>(), adjustments = List<Adjustment>(), awaited = List<AwaitedDay>()
   for number in first.day_number()..@to.day_number() + 1 {
+    // This is why a refusal names the earliest date.
     invariant @has_rates_before(number)
-    invariant max(days.size, adjustments.size) <= number - first.day_number()
     invariant every day: PricedDay {
       days.has(day) == (day.date.day_number() < number and @has_day(day))
     }

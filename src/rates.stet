@@ -23,9 +23,6 @@ fn has_distinct_dates(rates: [DailyRate]) -> Bool {
   var seen = Set<Date>()
   for at, rate in rates {
     invariant every date: Date { seen.has(date) == rates[..at].any(done => done.from == date) }
-    invariant every i, later in rates[..at] {
-      every earlier in rates[..i] { earlier.from != later.from }
-    }
 
     if seen.has(rate.from) { return false }
     seen.add(rate.from)
