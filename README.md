@@ -100,8 +100,8 @@ which was in time for two of the three days:
 Each day before FROM is taken to have been paid as the previous record has it, at that record's rates,
 with the certificates that were received before FROM. `Earlier days` has those whose level or worth now
 differs, and the difference, which may be negative. `Awaiting a certificate` has the withheld days that
-one could still restore, with the last date for that and what each would be worth. They add nothing to
-the total.
+one could still restore, with the last date for that (9999-12-31 at most) and what each would be worth.
+They add nothing to the total.
 
 A run is refused if TO is before FROM, or if either record lacks a rate that it needs. The message
 names the earliest such date and its file. Old history needs no rates: a paid day before FROM is passed

@@ -51,6 +51,30 @@ pub fn Terms.new(
   to: Date,
   previous: Employee,
 ) -> Terms {
+  // The claims of `pay_run` rest on these.
+  spec by_last_run = previous.certificates.filter(sent => sent.received < from)
+  spec by_cut_off = employee.certificates.filter(sent => sent.received <= to)
+  claim result.before.spells
+    == ledger.assess(policy, Employee { ..previous, certificates: by_last_run })
+  claim result.after.spells
+    == ledger.assess(policy, Employee { ..employee, certificates: by_cut_off })
+  claim every date: Date {
+    is_rate_on(previous.daily_rates, date, result.before.rate_on(date))
+      and is_rate_on(employee.daily_rates, date, result.after.rate_on(date))
+  }
+
+  claim result.from == from and result.to == to and result.limit == policy.certificate_limit_days
+
+  proof filter_same(
+    previous.certificates,
+    sent => sent.received < from,
+    sent => sent.received.day_number() < from.day_number(),
+  )
+  proof filter_same(
+    employee.certificates,
+    sent => sent.received <= to,
+    sent => sent.received.day_number() < to.day_number() + 1,
+  )
   Terms {
     before: Statement(policy, previous, from.day_number()),
     after: Statement(policy, employee, to.day_number() + 1),

@@ -58,7 +58,15 @@ pub fn Statement.day_on(self, date: Date) -> Day? {
   if day.date == date { day } else { none }
 }
 
-pub fn Statement.level_on(self, date: Date) -> Level? { @day_on(date)?.level }
+pub fn Statement.level_on(self, date: Date) -> Level? {
+  claim every level: Level {
+    (result == level) == any spell in @spells {
+      any day in spell.days { day.date == date and day.level == level }
+    }
+  }
+
+  @day_on(date)?.level
+}
 
 // Returns none if no rate had started by then.
 pub fn Statement.rate_on(self, date: Date) -> Pence? {
