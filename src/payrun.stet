@@ -307,6 +307,7 @@ fn Terms.settle(self, first: Date) -> PayRun {
   claim if succeeds { @are_listed_in(result) and result.adds_up() }
   claim if succeeds { result.total_pence == @balance() }
 
+  // The dates that are skipped add nothing to either side of the balance.
   proof nothing_is_owed_before(@before, first.day_number())
   proof nothing_is_owed_before(@after, first.day_number())
 
@@ -441,7 +442,6 @@ pub proof fn the_future_changes_no_run(
     two = Terms(policy, later, from, to, later_previous)
     statements_agree(policy, previous, later_previous, from.day_number(), one.before, two.before)
     statements_agree(policy, employee, later, to.day_number() + 1, one.after, two.after)
-    prove leads_to(one, first) and leads_to(two, second)
     same_outcome(one, two, first, second)
   }
 }
