@@ -2,12 +2,14 @@
 import server/scenarios { CommandResult, run_command, start_command, write_file }
 
 const sample_policy: [u8] = embed "../samples/policy.json"
+const sample_on_trust: [u8] = embed "../samples/policy-on-trust.json"
 const sample_employee: [u8] = embed "../samples/ann.json"
 const sample_with_rates: [u8] = embed "../samples/ann-with-rates.json"
 
 fn with_tool(scene: fn()) {
   scenarios.run(main, autostart: false, () => {
     write_file("policy", sample_policy)
+    write_file("trusting", sample_on_trust)
     write_file("ann", sample_employee)
     write_file("base", sample_with_rates)
     scene()
@@ -564,6 +566,27 @@ test "pay refuses a run that ends before it starts, and a previous record that's
       == refused("the run ends on 2027-03-01, before it starts on 2027-03-31")
     expect run_command("pay policy base 2027-03-01 2027-03-31 --previous nobody")
       == refused("nobody: no such file or folder")
+  })
+}
+
+test "every command refuses a pay_on_trust that isn't true or false" with scenarios {
+  value = each(`"yes"`, `"true"`, "1", "0", "null")
+  reason = if value == "null" { "is null" } else { "must be true or false" }
+  command = each(
+    "days trusting base",
+    "outlook trusting base 2027-03-29",
+    "pay trusting base 2027-03-01 2027-03-18",
+  )
+  with_tool(() => {
+    write_file("trusting", sample_on_trust.replace("true", value))
+    expect run_command(command) == refused(`trusting: "pay_on_trust": ` + reason)
+  })
+}
+
+test "pay_on_trust makes no difference to days or outlook" with scenarios {
+  command = each("days policy base", "outlook policy base 2027-03-29")
+  with_tool(() => {
+    expect run_command(command.replace("policy", "trusting")) == run_command(command)
   })
 }
 

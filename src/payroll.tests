@@ -168,3 +168,11 @@ test "rates make no difference to the ledger or an outlook" (source: Source, see
   expect assess(policy, employee) == assess(policy, unpriced)
   expect outlook_on(policy, employee, to) == outlook_on(policy, unpriced, to)
 }
+
+test "paying on trust makes no difference to the ledger or an outlook" (source: Source, seed: u32) {
+  History { policy, paydays } = History(source, seed, true)
+  Payday { to, employee, .. } = paydays[paydays.size - 1]
+  opposite = Policy { ..policy, pay_on_trust: not policy.pay_on_trust }
+  expect assess(policy, employee) == assess(opposite, employee)
+  expect outlook_on(policy, employee, to) == outlook_on(opposite, employee, to)
+}

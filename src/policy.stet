@@ -20,6 +20,7 @@ pub data Policy {
   // the most calendar days after a missed day that its certificate may arrive
   certificate_limit_days: Count,
   bands: List<Band>,
+  pay_on_trust: Bool = false,  // whether a pay run pays the days that await a certificate
 }
   where bands.all(band => bands.count(other => other.from_months == band.from_months) == 1),
     "has two bands that start at the same length of service"
