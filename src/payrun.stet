@@ -5,7 +5,7 @@ import time { Date }
 import ./calendar { date_count, first_date, last_date }
 import ./employee { Employee }
 import ./ledger { Level }
-import ./policy { Count, Policy }
+import ./policy { Policy }
 import ./rates { DailyRate, DailyRates, Pence, is_rate_on, max_pence }
 import ./statement { Statement, is_paid }
 
@@ -41,8 +41,9 @@ pub type PayRefusal =
   | no_rate(date: Date, record: Record)  // the earliest date that needs one
 
 // What a run goes by: `before` is what had been paid when it began, and `after` is what's owed at
-// its cut-off. `limit` is the policy's time limit for a certificate.
-pub data Terms { before: Statement, after: Statement, from: Date, to: Date, limit: Count }
+// its cut-off.
+pub data Terms { before: Statement, after: Statement, from: Date, to: Date }
+  where before.cut == from.day_number() and after.cut == to.day_number() + 1
 
 pub fn Terms.new(
   policy: Policy,
@@ -63,7 +64,9 @@ pub fn Terms.new(
       and is_rate_on(employee.daily_rates, date, result.after.rate_on(date))
   }
 
-  claim result.from == from and result.to == to and result.limit == policy.certificate_limit_days
+  claim result.from == from and result.to == to
+  claim result.before.limit == policy.certificate_limit_days
+    and result.after.limit == policy.certificate_limit_days
 
   proof filter_same(
     previous.certificates,
@@ -80,7 +83,6 @@ pub fn Terms.new(
     after: Statement(policy, employee, to.day_number() + 1),
     from,
     to,
-    limit: policy.certificate_limit_days,
   }
 }
 
@@ -105,21 +107,11 @@ pub spec fn Terms.has_adjustment(self, day: Adjustment) -> Bool {
     and (day.was != day.now or day.pence != 0)
 }
 
-// The last day on which a certificate for `date` can be received.
-pub spec fn Terms.deadline(self, date: Date) -> Int {
-  min(date.day_number() + @limit, last_date.day_number())
-}
-
-pub spec fn Terms.awaits(self, date: Date) -> Bool {
-  @after.level_on(date) == :uncertified and date <= @to and @to.day_number() < @deadline(date)
-}
-
 pub spec fn Terms.has_awaited(self, day: AwaitedDay) -> Bool {
   opaque
-  restored: Level = if @after.day_on(day.date)?.due == :full { :full } else { :half }
-  @awaits(day.date)
-    and day.deadline.day_number() == @deadline(day.date)
-    and day.pence == @after.worth_at(day.date, restored)
+  @after.awaits(day.date)
+    and day.deadline.day_number() == @after.deadline(day.date)
+    and day.pence == @after.worth_at(day.date, @after.restored_level(day.date))
 }
 
 // Says that the run needs a rate for the date, and that the record has none.
@@ -131,7 +123,7 @@ pub spec fn Terms.lacks_rate(self, record: Record, date: Date) -> Bool {
     date < @from and was == now and @before.rate_on(date) is none and @after.rate_on(date) is none
   match record {
     :current => @after.rate_on(date) is none
-      and (date <= @to and is_paid(now) and not is_old_history or @awaits(date))
+      and (date <= @to and is_paid(now) and not is_old_history or @after.awaits(date))
     :previous =>
       @before.rate_on(date) is none and date < @from and is_paid(was) and not is_old_history
   }
@@ -203,14 +195,8 @@ fn Terms.adjustment_on(self, date: Date) -> Adjustment? {
 }
 
 fn Terms.awaited_on(self, date: Date) -> AwaitedDay? {
-  day = try @after.day_on(date)
-  if day.level != :uncertified { return none }
-
-  // No certificate can be received after the last date.
-  deadline = date.plus_days(@limit) else last_date
-  if deadline <= @to { return none }
-  restored: Level = if day.due == :full { :full } else { :half }
-  AwaitedDay { date, deadline, pence: @price(:current, date, restored) }
+  prospect = try @after.prospect_on(date)
+  AwaitedDay { date, deadline: prospect.deadline, pence: @price(:current, date, prospect.level) }
 }
 
 // What one date adds to each of a run's lists.

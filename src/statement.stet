@@ -3,10 +3,16 @@ import time { Date }
 import ./calendar { first_date, last_date }
 import ./employee { Employee }
 import ./ledger { Day, Level, Spell }
-import ./policy { Policy }
+import ./policy { Count, Policy }
 import ./rates { DailyRate, Pence, is_rate_on }
 
-pub type Statement { pub readonly spells: List<Spell>, pub readonly rates: List<DailyRate> }
+pub type Statement {
+  pub readonly spells: List<Spell>,
+  pub readonly rates: List<DailyRate>,
+  // the number of the first day whose certificates don't count, which can be after the last date
+  pub readonly cut: Int,
+  pub readonly limit: Count,  // the policy's time limit for a certificate
+}
   // Everything is in date order, so it can be searched by halves.
   claim is_in_order(@spells)
   claim every i, later in @rates {
@@ -25,8 +31,6 @@ spec fn is_in_order(spells: [Spell]) -> Bool {
     }
 }
 
-// `cut` is the number of the first day whose certificates don't count. It can be after the last
-// date.
 pub fn Statement.new(policy: Policy, employee: Employee, cut: Int) -> Statement {
   claim result.spells == ledger.assess(policy, employee.with_certificates_before(cut))
   claim every date: Date {
@@ -34,10 +38,13 @@ pub fn Statement.new(policy: Policy, employee: Employee, cut: Int) -> Statement 
   }
 
   claim every date: Date { is_rate_on(employee.daily_rates, date, result.rate_on(date)) }
+  claim result.cut == cut and result.limit == policy.certificate_limit_days
 
   Statement {
     spells: ledger.assess(policy, employee.with_certificates_before(cut)),
     rates: employee.daily_rates.sorted_by(rate => rate.from),
+    cut,
+    limit: policy.certificate_limit_days,
   }
 }
 
@@ -73,6 +80,38 @@ pub fn Statement.rate_on(self, date: Date) -> Pence? {
   claim is_rate_on(@rates, date, result)
 
   @rates.get(@rates.partition_point(rate => rate.from <= date) - 1)?.pence
+}
+
+// The last day on which a certificate for `date` can be received.
+pub spec fn Statement.deadline(self, date: Date) -> Int {
+  min(date.day_number() + @limit, last_date.day_number())
+}
+
+pub spec fn Statement.awaits(self, date: Date) -> Bool {
+  @level_on(date) == :uncertified and date.day_number() < @cut <= @deadline(date)
+}
+
+pub spec fn Statement.restored_level(self, date: Date) -> Level {
+  if @day_on(date)?.due == :full { :full } else { :half }
+}
+
+// The level that a withheld day would get, if a certificate came by `deadline`.
+pub data Prospect { level: Level, deadline: Date }
+
+// Returns none unless the day is withheld, and a certificate that's still to come could restore it.
+pub fn Statement.prospect_on(self, date: Date) -> Prospect? {
+  claim (result is not none) == @awaits(date)
+  claim if result is some(prospect) {
+    prospect.level == @restored_level(date) and prospect.deadline.day_number() == @deadline(date)
+  }
+
+  day = try @day_on(date)
+  if day.level != :uncertified { return none }
+
+  // No certificate can be received after the last date.
+  deadline = date.plus_days(@limit) else last_date
+  if not (date.day_number() < @cut <= deadline.day_number()) { return none }
+  Prospect { level: if day.due == :full { :full } else { :half }, deadline }
 }
 
 pub spec fn is_paid(level: Level?) -> Bool { level == :full or level == :half }

@@ -82,7 +82,7 @@ spec fn agree_on(a: Statement, b: Statement, date: Date) -> Bool {
 }
 
 spec fn agree_before(a: Statement, b: Statement, cut: Int) -> Bool {
-  every date: Date {
+  a.limit == b.limit and every date: Date {
     if date.day_number() < cut { agree_on(a, b, date) }
   }
 }
@@ -147,7 +147,7 @@ spec fn list_alike(one: Terms, two: Terms) -> Bool {
 }
 
 proof fn same_rules(one: Terms, two: Terms) {
-  require one.from == two.from, one.to == two.to, one.limit == two.limit, one.from <= one.to
+  require one.from == two.from, one.to == two.to, one.from <= one.to
   require agree_before(one.before, two.before, one.from.day_number())
   require agree_before(one.after, two.after, one.to.day_number() + 1)
   claim list_alike(one, two)
@@ -180,7 +180,7 @@ spec fn leads_to(terms: Terms, ending: Outcome) -> Bool {
 }
 
 proof fn same_outcome(one: Terms, two: Terms, first: Outcome, second: Outcome) {
-  require one.from == two.from, one.to == two.to, one.limit == two.limit, one.from <= one.to
+  require one.from == two.from, one.to == two.to, one.from <= one.to
   require agree_before(one.before, two.before, one.from.day_number())
   require agree_before(one.after, two.after, one.to.day_number() + 1)
   require leads_to(one, first), leads_to(two, second)
