@@ -9,13 +9,22 @@ import ./policy { Policy }
 import ./rates { DailyRate, DailyRates, Pence, is_rate_on, max_pence }
 import ./statement { Statement, is_paid }
 
-// A missed working day of the run, and what it's worth.
-pub data PricedDay { date: Date, level: Level, pence: Pence }
+// A missed working day of the run, and what it's worth. A day that's paid on trust keeps the level
+// `uncertified`.
+pub data PricedDay { date: Date, level: Level, pence: Pence, is_on_trust: Bool = false }
 
-// An earlier day whose level or worth has changed. A level is none if the day wasn't missed.
-pub data Adjustment { date: Date, was: Level?, now: Level?, pence: Int }
+// An earlier day whose level or worth has changed, or that has gone on or off trust. A level is
+// none if the day wasn't missed.
+pub data Adjustment {
+  date: Date,
+  was: Level?,
+  now: Level?,
+  pence: Int,
+  was_on_trust: Bool = false,
+  is_on_trust: Bool = false,
+}
 
-// A withheld day, and what it would be worth if a certificate came by `deadline`.
+// An uncertified day, and what it would be worth if a certificate came by `deadline`.
 pub data AwaitedDay { date: Date, deadline: Date, pence: Pence }
 
 pub data Subtotal { days: Int, pence: Int }
@@ -29,7 +38,8 @@ pub data PayRun {
   awaited: List<AwaitedDay>,  // adds nothing to the total
   full_pay: Subtotal,
   half_pay: Subtotal,
-  not_paid: Subtotal,  // the rest of `days`
+  on_trust: Subtotal? = none,  // none unless the policy pays on trust
+  not_paid: Subtotal,          // the rest of `days`
   adjusted: Subtotal,
   total_pence: Int,
 }
@@ -67,6 +77,8 @@ pub fn Terms.new(
   claim result.from == from and result.to == to
   claim result.before.limit == policy.certificate_limit_days
     and result.after.limit == policy.certificate_limit_days
+  claim result.before.pays_on_trust == policy.pay_on_trust
+    and result.after.pays_on_trust == policy.pay_on_trust
 
   proof filter_same(
     previous.certificates,
@@ -95,6 +107,7 @@ pub spec fn Terms.has_day(self, day: PricedDay) -> Bool {
   opaque
   @from <= day.date <= @to
     and @after.level_on(day.date) == day.level
+    and day.is_on_trust == @after.trusts(day.date)
     and day.pence == @after.worth_on(day.date)
 }
 
@@ -103,8 +116,10 @@ pub spec fn Terms.has_adjustment(self, day: Adjustment) -> Bool {
   day.date < @from
     and day.was == @before.level_on(day.date)
     and day.now == @after.level_on(day.date)
+    and day.was_on_trust == @before.trusts(day.date)
+    and day.is_on_trust == @after.trusts(day.date)
     and day.pence == @after.worth_on(day.date) - @before.worth_on(day.date)
-    and (day.was != day.now or day.pence != 0)
+    and (day.was != day.now or day.was_on_trust != day.is_on_trust or day.pence != 0)
 }
 
 pub spec fn Terms.has_awaited(self, day: AwaitedDay) -> Bool {
@@ -124,8 +139,8 @@ pub spec fn Terms.lacks_rate(self, record: Record, date: Date) -> Bool {
   match record {
     :current => @after.rate_on(date) is none
       and (date <= @to and is_paid(now) and not is_old_history or @after.awaits(date))
-    :previous =>
-      @before.rate_on(date) is none and date < @from and is_paid(was) and not is_old_history
+    :previous => @before.rate_on(date) is none
+      and (date < @from and is_paid(was) and not is_old_history or @before.trusts(date))
   }
 }
 
@@ -152,6 +167,7 @@ pub spec fn rises(dates: [Date]) -> Bool {
 pub spec fn Terms.are_listed_in(self, run: PayRun) -> Bool {
   run.from == @from
     and run.to == @to
+    and (run.on_trust is not none) == @after.pays_on_trust
     and (every day: PricedDay { run.days.has(day) == @has_day(day) })
     and (every day: Adjustment { run.adjustments.has(day) == @has_adjustment(day) })
     and (every day: AwaitedDay { run.awaited.has(day) == @has_awaited(day) })
@@ -161,11 +177,14 @@ pub spec fn Terms.are_listed_in(self, run: PayRun) -> Bool {
 }
 
 pub spec fn PayRun.adds_up(self) -> Bool {
+  on_trust = @on_trust else Subtotal { days: 0, pence: 0 }
   @full_pay.days == @days.count(day => day.level == :full)
     and @full_pay.pence == @days.filter(day => day.level == :full).sum(day => day.pence)
     and @half_pay.days == @days.count(day => day.level == :half)
     and @half_pay.pence == @days.filter(day => day.level == :half).sum(day => day.pence)
-    and @not_paid.days == @days.size - @full_pay.days - @half_pay.days
+    and on_trust.days == @days.count(day => day.is_on_trust)
+    and on_trust.pence == @days.filter(day => day.is_on_trust).sum(day => day.pence)
+    and @not_paid.days == @days.size - @full_pay.days - @half_pay.days - on_trust.days
     and @not_paid.pence == 0
     and @adjusted.days == @adjustments.size
     and @adjusted.pence == @adjustments.sum(day => day.pence)
@@ -180,18 +199,28 @@ fn Terms.price(self, record: Record, date: Date, level: Level?) -> Pence {
 fn Terms.priced_on(self, date: Date) -> PricedDay? {
   if date < @from { return none }
   level = try @after.level_on(date)
-  PricedDay { date, level, pence: @price(:current, date, level) }
+  trusted = @after.trusted_level(date)
+  pence = @price(:current, date, trusted else level)
+  PricedDay { date, level, pence, is_on_trust: trusted is not none }
 }
 
 fn Terms.adjustment_on(self, date: Date) -> Adjustment? {
   if date >= @from { return none }
   was = @before.level_on(date)
   now = @after.level_on(date)
+  trusted_before = @before.trusted_level(date)
+  trusted_now = @after.trusted_level(date)
+  paid = trusted_before else was
+  owed = trusted_now else now
+  was_on_trust = trusted_before is not none
+  is_on_trust = trusted_now is not none
 
   // This also passes over a day that's paid alike and has a rate in neither record, so old history
   // needs no rates.
-  if was == now and @before.price(date, was) == @after.price(date, now) { return none }
-  Adjustment { date, was, now, pence: @price(:current, date, now) - @price(:previous, date, was) }
+  is_alike = was == now and was_on_trust == is_on_trust
+  if is_alike and @before.price(date, paid) == @after.price(date, owed) { return none }
+  pence = @price(:current, date, owed) - @price(:previous, date, paid)
+  Adjustment { date, was, now, pence, was_on_trust, is_on_trust }
 }
 
 fn Terms.awaited_on(self, date: Date) -> AwaitedDay? {
@@ -246,9 +275,11 @@ fn Terms.totalled(
   take awaited: List<AwaitedDay>,
 ) -> PayRun {
   proved require days.size <= date_count and adjustments.size <= date_count
-  proved require every day in days { is_paid(day.level) or day.pence == 0 }
+  proved require every day in days { has_one_subtotal(day) }
+  proved require @after.pays_on_trust or every day in days { not day.is_on_trust }
   proved require every day in adjustments { -max_pence <= day.pence <= max_pence }
   claim result.from == @from and result.to == @to
+  claim (result.on_trust is not none) == @after.pays_on_trust
   claim result.days == old days
     and result.adjustments == old adjustments
     and result.awaited == old awaited
@@ -257,7 +288,8 @@ fn Terms.totalled(
   proof levels_divide(days)
   full_pay = subtotal(days.filter(day => day.level == :full))
   half_pay = subtotal(days.filter(day => day.level == :half))
-  not_paid = subtotal(days.filter(day => day.level is not :full | :half))
+  on_trust = subtotal(days.filter(day => day.is_on_trust))
+  not_paid = subtotal(days.filter(day => day.level is not :full | :half and not day.is_on_trust))
   adjusted = Subtotal { days: adjustments.size, pence: adjustments.sum(day => day.pence) }
   total_pence = days.sum(day => day.pence) + adjusted.pence
   PayRun {
@@ -268,6 +300,7 @@ fn Terms.totalled(
     awaited,
     full_pay,
     half_pay,
+    on_trust: if @after.pays_on_trust { on_trust } else { none },
     not_paid,
     adjusted,
     total_pence,
@@ -329,7 +362,8 @@ fn Terms.settle(self, first: Date) -> PayRun {
 }
 
 // `to` is the cut-off, so only the certificates that were received by then count. The days before
-// `from` are taken to have been paid as `previous` had them when the last run ended.
+// `from` are taken to have been paid as `previous` had them when the last run ended, and on trust
+// if the policy says so and they were awaited then.
 pub fn pay_run(
   policy: Policy,
   employee: Employee,

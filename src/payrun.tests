@@ -130,3 +130,87 @@ test "no deadline is after the last date" {
     == [last_date, last_date]
   expect run_over(span("9999-12-01", "9999-12-31"), employee, patient).awaited.is_empty()
 }
+
+const trusting = Policy { ..strict, pay_on_trust: true }
+
+test "an awaited day is paid on trust, and has a subtotal of its own" {
+  run = run_over(march(1, 9), ann_certified_late([rate("2026-03-10", 101)]), trusting)
+  expect amounts(run) == [0, 0, 101, 101, 101, 101, 51]
+  expect run.days.last()
+    == PricedDay { date: date("2027-03-09"), level: :uncertified, pence: 51, is_on_trust: true }
+  expect run.awaited.map(day => Int(day.pence)) == [101, 101, 51]
+  expect run.full_pay == Subtotal { days: 2, pence: 202 }
+  expect run.half_pay == Subtotal { days: 0, pence: 0 }
+  expect run.on_trust == Subtotal { days: 3, pence: 253 }
+  expect run.not_paid == Subtotal { days: 2, pence: 0 }
+  expect run.total_pence == 455
+}
+
+test "there's a subtotal on trust just when the policy pays on trust" {
+  expect run_over(march(1, 9), ann([]), trusting).on_trust == Subtotal { days: 0, pence: 0 }
+  expect run_over(march(1, 9), ann_at([rate("2026-03-10", 1)]), strict).on_trust is none
+}
+
+// An adjustment to a day of March that had been paid on trust.
+fn off_trust(day: Int, now: Level?, pence: Int) -> Adjustment {
+  Adjustment { date: march(day, day).from, was: :uncertified, now, pence, was_on_trust: true }
+}
+
+test "a day that was paid on trust isn't paid again when its certificate comes" {
+  run = run_over(march(8, 8), ann_certified_late([rate("2026-03-10", 100)]), trusting)
+  expect run.adjustments == [off_trust(3, :full, 0), off_trust(4, :full, 0)]
+  expect run.total_pence == 100
+}
+
+test "pay on trust is taken back by the run that reaches its last date, and by no other" {
+  pence: Pence = each(100, 0)
+  employee = ann_at([rate("2026-03-10", pence)])
+  expect run_over(march(4, 7), employee, trusting).adjustments.is_empty()
+  expect run_over(march(8, 8), employee, trusting).adjustments
+    == [off_trust(3, :uncertified, -pence)]
+  expect run_over(march(9, 9), employee, trusting).adjustments
+    == [off_trust(4, :uncertified, -pence)]
+  expect run_over(march(17, 31), employee, trusting).adjustments.is_empty()
+}
+
+// The 10th and the 11th are awaited when this run begins, and only the 11th at its cut-off.
+fn trusting_run(employee: Employee, previous: Employee) -> PayRun {
+  pay_run(trusting, employee, date("2027-03-15"), date("2027-03-15"), previous)
+}
+
+test "a correction settles the days on trust too" {
+  paid = ann_at([rate("2026-03-10", 100)])
+  lapsed = off_trust(10, :uncertified, -50)
+  expect trusting_run(paid, paid).adjustments == [lapsed]
+  expect trusting_run(ann_at([rate("2026-03-10", 120)]), paid).adjustments
+    == [lapsed, Adjustment { ..off_trust(11, :uncertified, 10), is_on_trust: true }]
+  expect trusting_run(ann([]), paid).adjustments.filter(day => day.pence != 0)
+    == [off_trust(10, none, -50), off_trust(11, none, -50)]
+
+  entered_late = trusting_run(paid, ann([]))
+  expect entered_late.adjustments.filter(day => day.is_on_trust).map(day => (day.was, day.pence))
+    == [(none, 50)]
+  expect entered_late.on_trust == Subtotal { days: 0, pence: 0 }
+  expect entered_late.total_pence == 50
+}
+
+test "a day that was paid on trust needs its rate in the previous record" {
+  unpriced = ann_at([])
+  priced = ann_at([rate("2026-03-10", 100)])
+  expect trusting_run(each(priced, unpriced), unpriced) fails :no_rate(
+    Date { day: 10, .. },
+    :previous,
+  )
+  expect trusting_run(unpriced, priced) fails :no_rate(Date { day: 11, .. }, :current)
+  expect run_over(march(17, 31), unpriced, trusting).total_pence == 0
+}
+
+test "nothing stays on trust at the last date" {
+  employee = Employee {
+    ..ann_at([rate("2026-03-10", 1)]),
+    absences: [span("9999-12-27", "9999-12-31")],
+  }
+
+  expect run_over(span("9999-12-01", "9999-12-30"), employee, trusting).total_pence == 2
+  expect run_over(span("9999-12-31", "9999-12-31"), employee, trusting).total_pence == -2
+}

@@ -12,6 +12,7 @@ pub type Statement {
   // the number of the first day whose certificates don't count, which can be after the last date
   pub readonly cut: Int,
   pub readonly limit: Count,  // the policy's time limit for a certificate
+  pub readonly pays_on_trust: Bool,
 }
   // Everything is in date order, so it can be searched by halves.
   claim is_in_order(@spells)
@@ -39,12 +40,14 @@ pub fn Statement.new(policy: Policy, employee: Employee, cut: Int) -> Statement 
 
   claim every date: Date { is_rate_on(employee.daily_rates, date, result.rate_on(date)) }
   claim result.cut == cut and result.limit == policy.certificate_limit_days
+  claim result.pays_on_trust == policy.pay_on_trust
 
   Statement {
     spells: ledger.assess(policy, employee.with_certificates_before(cut)),
     rates: employee.daily_rates.sorted_by(rate => rate.from),
     cut,
     limit: policy.certificate_limit_days,
+    pays_on_trust: policy.pay_on_trust,
   }
 }
 
@@ -114,6 +117,21 @@ pub fn Statement.prospect_on(self, date: Date) -> Prospect? {
   Prospect { level: if day.due == :full { :full } else { :half }, deadline }
 }
 
+pub spec fn Statement.trusts(self, date: Date) -> Bool { @pays_on_trust and @awaits(date) }
+
+// The level that a day is priced at.
+pub spec fn Statement.paid_level(self, date: Date) -> Level? {
+  if @trusts(date) { @restored_level(date) } else { @level_on(date) }
+}
+
+// Returns the level that a day is paid at on trust, or none if it isn't paid on trust.
+pub fn Statement.trusted_level(self, date: Date) -> Level? {
+  claim (result is not none) == @trusts(date)
+  claim if result is some(level) { level == @restored_level(date) }
+
+  if @pays_on_trust { @prospect_on(date)?.level } else { none }
+}
+
 pub spec fn is_paid(level: Level?) -> Bool { level == :full or level == :half }
 
 // A day with no rate counts as nothing here. A run that needs its rate is refused.
@@ -122,7 +140,7 @@ pub spec fn Statement.worth_at(self, date: Date, level: Level?) -> Int {
   if level == :full { rate } else if level == :half { rate - rate / 2 } else { 0 }
 }
 
-pub spec fn Statement.worth_on(self, date: Date) -> Int { @worth_at(date, @level_on(date)) }
+pub spec fn Statement.worth_on(self, date: Date) -> Int { @worth_at(date, @paid_level(date)) }
 
 // What all of the days before the one numbered `end` are worth.
 pub spec fn Statement.worth_before(self, end: Int) -> Int {

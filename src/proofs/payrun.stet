@@ -12,12 +12,20 @@ proof fn nothing_is_owed_before(statement: Statement, end: Int) {
   if end > first_date.day_number() { nothing_is_owed_before(statement, end - 1) }
 }
 
+// Says that the day is paid for its level, or on trust, or not at all.
+spec fn has_one_subtotal(day: PricedDay) -> Bool {
+  if day.is_on_trust { not is_paid(day.level) } else { is_paid(day.level) or day.pence == 0 }
+}
+
 proof fn levels_divide(days: [PricedDay]) {
-  require every day in days { is_paid(day.level) or day.pence == 0 }
+  require every day in days { has_one_subtotal(day) }
   decreases days.size
 
-  spec rest = days.filter(day => day.level is not :full | :half)
-  claim days.count(day => day.level == :full) + days.count(day => day.level == :half) + rest.size
+  spec rest = days.filter(day => day.level is not :full | :half and not day.is_on_trust)
+  claim days.count(day => day.level == :full)
+      + days.count(day => day.level == :half)
+      + days.count(day => day.is_on_trust)
+      + rest.size
     == days.size
   claim rest.sum(day => day.pence) == 0
 
@@ -82,7 +90,7 @@ spec fn agree_on(a: Statement, b: Statement, date: Date) -> Bool {
 }
 
 spec fn agree_before(a: Statement, b: Statement, cut: Int) -> Bool {
-  a.limit == b.limit and every date: Date {
+  a.limit == b.limit and a.pays_on_trust == b.pays_on_trust and every date: Date {
     if date.day_number() < cut { agree_on(a, b, date) }
   }
 }
