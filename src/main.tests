@@ -357,8 +357,10 @@ test "pay prices the run's days, and lists those that await a certificate" with 
     Adjustments  0    0.00
     Total           400.04
     """
+  policy = each("policy", "untrusting")
   with_tool(() => {
-    expect run_command("pay policy base 2027-03-01 2027-03-18") == printed(expected)
+    write_file("untrusting", sample_on_trust.replace("true", "false"))
+    expect run_command("pay {policy} base 2027-03-01 2027-03-18") == printed(expected)
   })
 }
 
@@ -566,6 +568,168 @@ test "pay refuses a run that ends before it starts, and a previous record that's
       == refused("the run ends on 2027-03-01, before it starts on 2027-03-31")
     expect run_command("pay policy base 2027-03-01 2027-03-31 --previous nobody")
       == refused("nobody: no such file or folder")
+  })
+}
+
+test "pay shows the days on trust, and still lists them as awaited" with scenarios {
+  expected = """
+    Pay run from 2027-03-01 to 2027-03-18
+
+    2027-03-01 mon  waiting day    0.00
+    2027-03-02 tue  waiting day    0.00
+    2027-03-08 mon  waiting day    0.00
+    2027-03-09 tue  full pay     100.01
+    2027-03-10 wed  full pay     100.01
+    2027-03-11 thu  full pay     100.01
+    2027-03-12 fri  full pay     100.01
+    2027-03-15 mon  on trust     100.01
+    2027-03-16 tue  on trust      50.01
+    2027-03-17 wed  on trust      60.00
+
+    Awaiting a certificate
+    2027-03-15 mon  by 2027-03-20  100.01
+    2027-03-16 tue  by 2027-03-21   50.01
+    2027-03-17 wed  by 2027-03-22   60.00
+
+    Full pay     4  400.04
+    Half pay     0    0.00
+    On trust     3  210.02
+    Not paid     3    0.00
+    Adjustments  0    0.00
+    Total           610.06
+    """
+  with_tool(() => {
+    expect run_command("pay trusting base 2027-03-01 2027-03-18") == printed(expected)
+  })
+}
+
+// What a trusting run from March 1 prints after the 12th, which is the last self-certified day.
+fn after_the_12th(to: Str) -> CommandResult {
+  result = run_command("pay trusting base 2027-03-01 {to}")
+  (_, rest) = result.stdout.cut_text("2027-03-12 fri  full pay     100.01\n")
+  CommandResult { ..result, stdout: rest else result.stdout }
+}
+
+test "a day is on trust until the cut-off is its last date" with scenarios {
+  with_tool(() => {
+    expect after_the_12th("2027-03-19") == printed("""
+      2027-03-15 mon  on trust     100.01
+      2027-03-16 tue  on trust      50.01
+      2027-03-17 wed  on trust      60.00
+      2027-03-19 fri  on trust      60.00
+
+      Awaiting a certificate
+      2027-03-15 mon  by 2027-03-20  100.01
+      2027-03-16 tue  by 2027-03-21   50.01
+      2027-03-17 wed  by 2027-03-22   60.00
+      2027-03-19 fri  by 2027-03-24   60.00
+
+      Full pay     4  400.04
+      Half pay     0    0.00
+      On trust     4  270.02
+      Not paid     3    0.00
+      Adjustments  0    0.00
+      Total           670.06
+      """)
+    expect after_the_12th("2027-03-20") == printed("""
+      2027-03-15 mon  withheld       0.00
+      2027-03-16 tue  on trust      50.01
+      2027-03-17 wed  on trust      60.00
+      2027-03-19 fri  on trust      60.00
+
+      Awaiting a certificate
+      2027-03-16 tue  by 2027-03-21  50.01
+      2027-03-17 wed  by 2027-03-22  60.00
+      2027-03-19 fri  by 2027-03-24  60.00
+
+      Full pay     4  400.04
+      Half pay     0    0.00
+      On trust     3  170.01
+      Not paid     4    0.00
+      Adjustments  0    0.00
+      Total           570.05
+      """)
+  })
+}
+
+test "a day whose certificate has come isn't on trust" with scenarios {
+  with_tool(() => {
+    expect after_the_12th("2027-03-21") == printed("""
+      2027-03-15 mon  withheld       0.00
+      2027-03-16 tue  half pay      50.01
+      2027-03-17 wed  half pay      60.00
+      2027-03-19 fri  on trust      60.00
+
+      Awaiting a certificate
+      2027-03-19 fri  by 2027-03-24  60.00
+
+      Full pay     4  400.04
+      Half pay     2  110.01
+      On trust     1   60.00
+      Not paid     4    0.00
+      Adjustments  0    0.00
+      Total           570.05
+      """)
+  })
+}
+
+test "the On trust line is there even if nothing is awaited" with scenarios {
+  with_tool(() => {
+    expect after_the_12th("2027-03-31") == printed("""
+      2027-03-15 mon  withheld       0.00
+      2027-03-16 tue  half pay      50.01
+      2027-03-17 wed  half pay      60.00
+      2027-03-19 fri  withheld       0.00
+
+      Full pay     4  400.04
+      Half pay     2  110.01
+      On trust     0    0.00
+      Not paid     5    0.00
+      Adjustments  0    0.00
+      Total           510.05
+      """)
+    write_file("trusting", sample_on_trust.replace(`limit_days": 5`, `limit_days": 0`))
+    expect after_the_12th("2027-03-17") == printed("""
+      2027-03-15 mon  withheld       0.00
+      2027-03-16 tue  withheld       0.00
+      2027-03-17 wed  withheld       0.00
+
+      Full pay     4  400.04
+      Half pay     0    0.00
+      On trust     0    0.00
+      Not paid     6    0.00
+      Adjustments  0    0.00
+      Total           400.04
+      """)
+  })
+}
+
+// With the 610.06 that was paid up to the 18th, these make the 510.05 of one run over the month.
+test "later runs settle the days that were paid on trust" with scenarios {
+  option = each("", " --previous base")
+  with_tool(() => {
+    expect run_command("pay trusting base 2027-03-19 2027-03-21{option}") == printed("""
+      Pay run from 2027-03-19 to 2027-03-21
+
+      2027-03-19 fri  on trust  60.00
+
+      Earlier days
+      2027-03-15 mon  was on trust, now withheld  -100.01
+      2027-03-16 tue  was on trust, now half pay     0.00
+      2027-03-17 wed  was on trust, now half pay     0.00
+
+      Awaiting a certificate
+      2027-03-19 fri  by 2027-03-24  60.00
+
+      Full pay     0     0.00
+      Half pay     0     0.00
+      On trust     1    60.00
+      Not paid     0     0.00
+      Adjustments  3  -100.01
+      Total            -40.01
+      """)
+    expect last_line(run_command("pay trusting base 2027-03-22 2027-03-31{option}"))
+      == "Total -60.00"
   })
 }
 

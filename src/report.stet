@@ -112,7 +112,8 @@ type Pounds = Decimal(2)
 
 fn amount(pence: Int) -> Text { Pounds.units(pence).text() }
 
-fn name_of(level: Level?) -> Str {
+fn name_of(level: Level?, is_on_trust: Bool) -> Str {
+  if is_on_trust { return "on trust" }
   if level is some(missed) { level_name(missed) } else { "not missed" }
 }
 
@@ -127,19 +128,26 @@ fn subtotal_row(title: Str, subtotal: Subtotal) -> List<Text> {
 }
 
 pub fn pay_run_text(run: PayRun) -> Text {
-  days: List<List<Text>> =
-    run.days.map(day => [with_weekday(day.date), level_name(day.level), amount(day.pence)])
+  days: List<List<Text>> = run.days.map(day => [
+    with_weekday(day.date),
+    name_of(day.level, day.is_on_trust),
+    amount(day.pence),
+  ])
   adjustments: List<List<Text>> = run.adjustments.map(day => [
     with_weekday(day.date),
-    "was {name_of(day.was)}, now {name_of(day.now)}",
+    "was {name_of(day.was, day.was_on_trust)}, now {name_of(day.now, day.is_on_trust)}",
     amount(day.pence),
   ])
 
   awaited: List<List<Text>> =
     run.awaited.map(day => [with_weekday(day.date), "by {day.deadline}", amount(day.pence)])
-  totals: List<List<Text>> = [
+  var totals: List<List<Text>> = [
     subtotal_row("Full pay", run.full_pay),
     subtotal_row("Half pay", run.half_pay),
+  ]
+
+  if run.on_trust is some(on_trust) { totals.push(subtotal_row("On trust", on_trust)) }
+  totals += [
     subtotal_row("Not paid", run.not_paid),
     subtotal_row("Adjustments", run.adjusted),
     ["Total", "", amount(run.total_pence)],
