@@ -49,7 +49,7 @@ pub fn History.new(source: Source, seed: u32, is_priced: Bool) -> History {
     from = days_after(to, 1)
   }
 
-  History { policy, paydays }
+  History { policy: Policy { ..policy, pay_on_trust: rng.chance(0.5) }, paydays }
 }
 
 // A date from the date of hire on, which is near some sickness or a certificate's arrival.

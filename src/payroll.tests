@@ -33,9 +33,21 @@ fn worth(employee: Employee, record: Record, date: Date, level: Level?) -> Int {
   if level == :full { rate } else { rate / 2 + rate % 2 }
 }
 
+// A day's level, and whether it's paid on trust.
+type Label = (Level?, Bool)
+
+// How a day is shown at a cut-off, and the level that it's priced at.
+fn standing(policy: Policy, found: Entry?, cut_off: Date) -> (Label, Level?) {
+  entry = found else return ((none, false), none)
+  is_on_trust = policy.pay_on_trust
+    and entry.level == :uncertified
+    and time.days_between(entry.date, cut_off) < policy.certificate_limit_days
+  ((entry.level, is_on_trust), if is_on_trust { entry.rate } else { entry.level })
+}
+
 data Lists {
-  days: List<(Date, Level, Int)> = [],
-  adjustments: List<(Date, Level?, Level?, Int)> = [],
+  days: List<(Date, Label, Int)> = [],
+  adjustments: List<(Date, Label, Label, Int)> = [],
   awaited: List<(Date, Date, Int)> = [],
 }
 
@@ -46,6 +58,8 @@ fn clerks_lists(policy: Policy, payday: Payday) -> Lists {
   owed = entries_by(policy, employee, to)
   var lists = Lists {}
   for date in Set.of(paid.keys() + owed.keys()).keys().filter(date => date <= to).sorted() {
+    (was, paid_at) = standing(policy, paid.get(date), days_after(from, -1))
+    (now, owed_at) = standing(policy, owed.get(date), to)
     if owed.get(date) is some(entry) {
       deadline = days_after(date, policy.certificate_limit_days)
       if entry.level == :uncertified and deadline > to {
@@ -53,15 +67,13 @@ fn clerks_lists(policy: Policy, payday: Payday) -> Lists {
       }
 
       if date >= from {
-        lists.days.push((date, entry.level, worth(employee, :current, date, entry.level)))
+        lists.days.push((date, now, worth(employee, :current, date, owed_at)))
       }
     }
 
-    was = paid.get(date)?.level
-    now = owed.get(date)?.level
     is_unpriced = rate_of(employee, date) is none and rate_of(previous, date) is none
     if date >= from or was == now and is_unpriced { continue }
-    pence = worth(employee, :current, date, now) - worth(previous, :previous, date, was)
+    pence = worth(employee, :current, date, owed_at) - worth(previous, :previous, date, paid_at)
     if was != now or pence != 0 { lists.adjustments.push((date, was, now, pence)) }
   }
 
@@ -81,9 +93,11 @@ test "a run agrees with a clerk" (source: Source, seed: u32, is_priced: Bool) {
     }
 
     run = run_of(policy, payday)
-    expect run.days.map(day => (day.date, day.level, Int(day.pence))) == expected.days
-    expect run.adjustments.map(day => (day.date, day.was, day.now, day.pence))
-      == expected.adjustments
+    expect run.days.map(day => (day.date, (some(day.level), day.is_on_trust), Int(day.pence)))
+      == expected.days
+    expect run.adjustments.map(
+      day => (day.date, (day.was, day.was_on_trust), (day.now, day.is_on_trust), day.pence)
+    ) == expected.adjustments
     expect run.awaited.map(day => (day.date, day.deadline, Int(day.pence))) == expected.awaited
     expect run.total_pence
       == expected.days.sum(day => day.2) + expected.adjustments.sum(day => day.3)
@@ -141,11 +155,13 @@ test "what comes after the cut-off doesn't change a run" (
 }
 
 // What the next run would add to earlier days, if a certificate for all of them came on `received`.
+// That's with nothing paid on trust, so it's all that they'd then be worth.
 fn restored_by(policy: Policy, payday: Payday, received: Date) -> List<(Date, Int)> {
   on_file = payday.employee.certificates.filter(sent => sent.received <= payday.to)
   sent = Certificate { from: payday.employee.hired, to: payday.to, received }
   employee = Employee { ..payday.employee, certificates: on_file + [sent] }
-  next = pay_run(policy, employee, days_after(payday.to, 1), received, payday.employee)
+  wary = Policy { ..policy, pay_on_trust: false }
+  next = pay_run(wary, employee, days_after(payday.to, 1), received, payday.employee)
   next.adjustments.map(day => (day.date, day.pence))
 }
 
@@ -158,6 +174,25 @@ test "a certificate gets just what's awaited, until each deadline" (source: Sour
       in_time = awaited.filter(day => received <= day.deadline)
       expect restored_by(policy, payday, received) == in_time.map(day => (day.date, Int(day.pence)))
     }
+  }
+}
+
+test "trust advances just what's awaited, and only until it's settled" (source: Source, seed: u32) {
+  History { policy, paydays } = History(source, seed, true)
+  var advanced = Map<Date, Int>()
+  for payday in paydays {
+    trusting = run_of(Policy { ..policy, pay_on_trust: true }, payday)
+    wary = run_of(Policy { ..policy, pay_on_trust: false }, payday)
+    for (run, sign) in [(trusting, 1), (wary, -1)] {
+      for day in run.days { advanced.get_or_insert(day.date, 0) += sign * day.pence }
+      for day in run.adjustments { advanced.get_or_insert(day.date, 0) += sign * day.pence }
+    }
+
+    advanced.retain((_, pence) => pence != 0)
+    expect advanced
+      == Map.of(wary.awaited.filter(day => day.pence != 0), day => (day.date, Int(day.pence)))
+    expect trusting.awaited == wary.awaited
+    expect (trusting.full_pay, trusting.half_pay) == (wary.full_pay, wary.half_pay)
   }
 }
 

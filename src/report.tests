@@ -80,8 +80,14 @@ fn money(pence: Int) -> Text {
   "{sign}{pence.abs() / 100}.{(pence.abs() % 100).zero_pad(2)}"
 }
 
-fn worded(level: Level?) -> Str {
-  names = ["waiting day", "full pay", "half pay", "unpaid", "withheld"]
+fn worded(level: Level?, is_on_trust: Bool) -> Str {
+  names = [
+    "waiting day",
+    "full pay",
+    "half pay",
+    "unpaid",
+    if is_on_trust { "on trust" } else { "withheld" },
+  ]
   if level is some(missed) { names[Int(missed)] } else { "not missed" }
 }
 
@@ -90,22 +96,32 @@ test "all of a pay run is printed, and nothing else" (source: Source, seed: u32)
   for payday in paydays {
     run = pay_run(policy, payday.employee, payday.from, payday.to, payday.previous)
     var expected: List<Text> = ["Pay run from {payday.from} to {payday.to}"]
-    expected += run.days.map(day => "{dated(day.date)} {worded(day.level)} {money(day.pence)}")
+    expected += run.days.map(
+      day => "{dated(day.date)} {worded(day.level, day.is_on_trust)} {money(day.pence)}"
+    )
     if not run.adjustments.is_empty() { expected.push("Earlier days") }
     for day in run.adjustments {
-      expected.push(
-        "{dated(day.date)} was {worded(day.was)}, now {worded(day.now)} {money(day.pence)}"
-      )
+      was = worded(day.was, day.was_on_trust)
+      now = worded(day.now, day.is_on_trust)
+      expected.push("{dated(day.date)} was {was}, now {now} {money(day.pence)}")
     }
 
     if not run.awaited.is_empty() { expected.push("Awaiting a certificate") }
     expected += run.awaited.map(day => "{dated(day.date)} by {day.deadline} {money(day.pence)}")
     full = run.days.filter(day => day.level == :full)
     half = run.days.filter(day => day.level == :half)
+    trusted = run.days.filter(day => day.is_on_trust)
     expected += [
       "Full pay {full.size} {money(full.sum(day => day.pence))}",
       "Half pay {half.size} {money(half.sum(day => day.pence))}",
-      "Not paid {run.days.size - full.size - half.size} 0.00",
+    ]
+
+    if policy.pay_on_trust {
+      expected.push("On trust {trusted.size} {money(trusted.sum(day => day.pence))}")
+    }
+
+    expected += [
+      "Not paid {run.days.size - full.size - half.size - trusted.size} 0.00",
       "Adjustments {run.adjustments.size} {money(run.adjustments.sum(day => day.pence))}",
       "Total {money(run.total_pence)}",
     ]
