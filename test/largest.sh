@@ -62,6 +62,14 @@ echo "{\"hired\": \"0000-01-01\", $every_day}" > well.json
 "$PROGRAM" pay generous.json well.json 9999-12-31 9999-12-31 --previous priced.json | tail -n 5 > out
 grep -q '^Adjustments  3652424  -3652424000000.00$' out
 
+# Every date but the last is paid on trust, and the run for the last date takes all of that back.
+sed 's/"certificate_limit_days": 5/"certificate_limit_days": 9999999, "pay_on_trust": true/' \
+  unlimited.json > trusting.json
+"$PROGRAM" pay trusting.json priced.json 0000-01-01 9999-12-30 | tail -n 6 > out
+grep -q '^On trust  *3652424  3652424000000.00$' out
+"$PROGRAM" pay trusting.json priced.json 9999-12-31 9999-12-31 | tail -n 6 > out
+grep -q '^Adjustments  3652424  -3652424000000.00$' out
+
 # The crowded record has a rate for each absence, and each of them rises by a penny.
 for pence in 100 101; do
   cat > "rates$pence.json" <<END

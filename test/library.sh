@@ -61,6 +61,11 @@ fn main() {
     for day in run.awaited { Console.print("{day.date} awaits {day.pence} until {day.deadline}") }
     Console.print("total {run.total_pence}")
   }
+
+  trusting = sickpay.pay_run(Policy { ..policy, pay_on_trust: true }, employee, march(10), march(16), employee)
+  for day in trusting.days { Console.print("{day.date} {day.pence}, on trust: {day.is_on_trust}") }
+  for day in trusting.adjustments { Console.print("{day.date} adjusted by {day.pence}, was on trust: {day.was_on_trust}") }
+  if trusting.on_trust is some(subtotal) { Console.print("{subtotal.pence} on trust") }
 }
 END
 
@@ -77,6 +82,9 @@ possible relapse from 2027-03-15
 2027-03-16 awaits 9001 until 2027-03-21
 total 9001
 the current record has no rate for 2027-03-09
+2027-03-16 9001, on trust: true
+2027-03-09 adjusted by 0, was on trust: true
+9001 on trust
 END
 stet run > printed
 diff expected printed
