@@ -149,6 +149,7 @@ proof fn statements_agree(
 spec fn list_alike(one: Terms, two: Terms) -> Bool {
   one.from == two.from
     and one.to == two.to
+    and one.after.pays_on_trust == two.after.pays_on_trust
     and (every day: PricedDay { one.has_day(day) == two.has_day(day) })
     and (every day: Adjustment { one.has_adjustment(day) == two.has_adjustment(day) })
     and every day: AwaitedDay { one.has_awaited(day) == two.has_awaited(day) }
