@@ -4,6 +4,7 @@ part proofs/payrun
 import time { Date }
 import ./calendar { date_count, first_date, last_date }
 import ./employee { Employee }
+import ./evidence { Certificate }
 import ./ledger { Level }
 import ./policy { Policy }
 import ./rates { DailyRate, DailyRates, Pence, is_rate_on, max_pence }
@@ -383,6 +384,18 @@ pub fn pay_run(
   claim if succeeds { terms.are_listed_in(result) and result.adds_up() }
   claim if succeeds { result.total_pence == terms.balance() }
 
+  // Nothing is paid on trust unless the policy says so, and the clerk is told to chase that amount.
+  claim if succeeds {
+    every day in result.days {
+      if day.is_on_trust {
+        policy.pay_on_trust
+          and any chased in result.awaited { chased.date == day.date and chased.pence == day.pence }
+      }
+    }
+  } by {
+    trusted_days_are_awaited(terms, result)
+  }
+
   if to < from { fail PayRefusal.ends_before_start }
   first = min(from, min(employee.hired, previous.hired))
   Terms(policy, employee, from, to, previous).settle(first)
@@ -421,6 +434,44 @@ pub proof fn no_day_is_paid_twice_or_lost(
 
   totals_telescope(policy, records, runs, runs.size)
   nothing_is_owed_before_hire(policy, latest, start)
+}
+
+// A day is on trust at a cut-off only if a certificate could still come for it. One that comes the
+// next day restores it, and it's then worth just what was paid. `sent` has that certificate, as
+// well as those that had come.
+pub proof fn only_what_a_certificate_would_earn_is_trusted(
+  policy: Policy,
+  employee: Employee,
+  cut_off: Date,
+  date: Date,
+  sent: Employee,
+  added: Certificate,
+) {
+  spec cut = cut_off.day_number() + 1
+  spec owed = Statement(policy, employee, cut)
+  spec is_sent = added.from <= date <= added.to
+    and added.received.day_number() == cut
+    and sent == Employee { ..employee, certificates: sent.certificates }
+    and every other: Certificate {
+      sent.certificates.has(other)
+        == (employee.certificates.has(other) and other.received <= cut_off or other == added)
+    }
+
+  claim if owed.trusts(date) { cut_off < last_date }
+  claim if owed.trusts(date) and is_sent {
+    any spell in ledger.assess(policy, sent) {
+      any day in spell.days {
+        day.date == date
+          and is_paid(day.level)
+          and owed.worth_at(date, day.level) == owed.worth_on(date)
+      }
+    }
+  }
+
+  if owed.trusts(date) and is_sent {
+    counted = employee.with_certificates_before(cut)
+    withheld_day_is_restored(policy, counted, owed, date, sent, added)
+  }
 }
 
 // How a call of `pay_run` ends, as a value that a claim can compare.

@@ -83,6 +83,45 @@ proof fn totals_telescope(policy: Policy, records: [Employee], runs: [PayRun], c
   adds_its_total(policy, records[count], records[count - 1], run, paid)
 }
 
+proof fn trusted_days_are_awaited(terms: Terms, run: PayRun) {
+  require terms.are_listed_in(run)
+  claim every day in run.days {
+    if day.is_on_trust {
+      terms.after.pays_on_trust
+        and any chased in run.awaited { chased.date == day.date and chased.pence == day.pence }
+    }
+  } by {
+    prove terms.has_day(day)
+    if day.is_on_trust {
+      deadline = Date.from_day_number(terms.after.deadline(day.date))
+      prove run.awaited.has(AwaitedDay { date: day.date, deadline, pence: day.pence })
+    }
+  }
+}
+
+proof fn withheld_day_is_restored(
+  policy: Policy,
+  counted: Employee,
+  owed: Statement,
+  date: Date,
+  sent: Employee,
+  added: Certificate,
+) {
+  require ledger.assess(policy, counted) returns _, owed.spells == ledger.assess(policy, counted)
+  require owed.level_on(date) == :uncertified, added.from <= date <= added.to
+  require added.received.day_number() <= date.day_number() + policy.certificate_limit_days
+  require sent == Employee { ..counted, certificates: sent.certificates }
+  require every other: Certificate {
+    sent.certificates.has(other) == (counted.certificates.has(other) or other == added)
+  }
+
+  claim any spell in ledger.assess(policy, sent) {
+    any day in spell.days { day.date == date and day.level == owed.restored_level(date) }
+  }
+
+  ledger.a_certificate_changes_no_other_day(policy, counted, sent, added)
+}
+
 spec fn agree_on(a: Statement, b: Statement, date: Date) -> Bool {
   a.level_on(date) == b.level_on(date)
     and a.day_on(date)?.due == b.day_on(date)?.due
