@@ -101,7 +101,7 @@ Each day before FROM is taken to have been paid as the previous record has it, a
 with the certificates that were received before FROM. `Earlier days` has those whose level or worth now
 differs, and the difference, which may be negative. `Awaiting a certificate` has the withheld days that
 one could still restore, with the last date for that (9999-12-31 at most) and what each would be worth.
-They add nothing to the total.
+That list adds nothing to the total.
 
 A run is refused if TO is before FROM, or if either record lacks a rate that it needs. The message
 names the earliest such date and its file. Old history needs no rates: a paid day before FROM is passed
@@ -114,8 +114,73 @@ A pay run has these limits:
   after the last run.
 - One policy serves for both records, so a change of policy adjusts no earlier day.
 
+## Paying on trust
+With `"pay_on_trust": true` in the policy, a day that's awaiting a certificate is paid now, at what it
+would be worth. It's still listed as awaited, so that you can chase it. A day that no certificate could
+still restore is withheld. The setting makes no difference to `days` or `outlook`.
+
+    $ tmp/main pay samples/policy-on-trust.json samples/ann-with-rates.json 2027-03-01 2027-03-18
+    Pay run from 2027-03-01 to 2027-03-18
+
+    2027-03-01 mon  waiting day    0.00
+    2027-03-02 tue  waiting day    0.00
+    2027-03-08 mon  waiting day    0.00
+    2027-03-09 tue  full pay     100.01
+    2027-03-10 wed  full pay     100.01
+    2027-03-11 thu  full pay     100.01
+    2027-03-12 fri  full pay     100.01
+    2027-03-15 mon  on trust     100.01
+    2027-03-16 tue  on trust      50.01
+    2027-03-17 wed  on trust      60.00
+
+    Awaiting a certificate
+    2027-03-15 mon  by 2027-03-20  100.01
+    2027-03-16 tue  by 2027-03-21   50.01
+    2027-03-17 wed  by 2027-03-22   60.00
+
+    Full pay     4  400.04
+    Half pay     0    0.00
+    On trust     3  210.02
+    Not paid     3    0.00
+    Adjustments  0    0.00
+    Total           610.06
+    $ cp samples/ann-with-rates.json tmp/last-run.json
+
+`On trust` counts the run's own days, which are in no other subtotal. Later runs settle them. A
+certificate that comes in time adds nothing, since its day has been paid. **Without one, the run that
+reaches the day's last date takes the money back,** even if that makes its total negative:
+
+    $ tmp/main pay samples/policy-on-trust.json samples/ann-with-rates.json 2027-03-19 2027-03-21 \
+        --previous tmp/last-run.json
+    Pay run from 2027-03-19 to 2027-03-21
+
+    2027-03-19 fri  on trust  60.00
+
+    Earlier days
+    2027-03-15 mon  was on trust, now withheld  -100.01
+    2027-03-16 tue  was on trust, now half pay     0.00
+    2027-03-17 wed  was on trust, now half pay     0.00
+
+    Awaiting a certificate
+    2027-03-19 fri  by 2027-03-24  60.00
+
+    Full pay     0     0.00
+    Half pay     0     0.00
+    On trust     1    60.00
+    Not paid     0     0.00
+    Adjustments  3  -100.01
+    Total            -40.01
+
+A run takes every day that the previous record awaited on the day before FROM to have been paid on
+trust, and needs its rate in that record. So:
+- It's safe to change the setting when an employee's last run awaited nothing. Otherwise, add up that
+  run's `Awaiting a certificate`, and correct the next run by hand, once. Add that sum if you turned
+  the setting on, and deduct it if you turned it off.
+- Always give `--previous`. Without it, an absence that was entered late is taken to have been paid on
+  trust, and a run may take back money that was never paid.
+
 ## The two files
-Both are JSON, and samples/ has examples. A policy needs all of these:
+Both are JSON, and samples/ has examples. A policy needs all of these but the last:
 
 | Field | Meaning |
 |-|-|
@@ -125,6 +190,7 @@ Both are JSON, and samples/ has examples. A policy needs all of these:
 | `self_certified_days` | The calendar days at the start of an absence that need no certificate |
 | `certificate_limit_days` | The most calendar days after a missed day that its certificate may arrive |
 | `bands` | `full_days` and `half_days`, in working days, from `from_months` of service |
+| `pay_on_trust` | `true` to pay the days that await a certificate. It's `false` if it's left out |
 
 An employee's record needs the first two of these. `from` and `to` are both included, so for somebody
 who's still away, make `to` the last day that you know of.
@@ -172,6 +238,9 @@ pub fn pence_to_pay(policy: Policy, employee: Employee, from: Date, to: Date, pr
 
 A `PayRun` has all of the report's lists and totals, in pence. A refusal is a `PayRefusal`, which has
 the date and the record if a rate is missing.
+
+A day that's paid on trust keeps the level `uncertified`, and has `is_on_trust` set. An `Adjustment`
+has that and `was_on_trust`. A run's `on_trust` subtotal is none unless the policy pays on trust.
 
 An `Employee` can't hold a record that the command refuses: decoding one fails, and building one
 panics. To find a possible relapse and its date beforehand, call `first_possible_relapse`.
@@ -221,14 +290,19 @@ hire. They hold for any later record that has the same past:
 
 These are proved of `pay_run`. A day's level is the one that `assess` gives it, with only the
 certificates that count, and its rate is the last in that record to have started by then.
-- Its days, its adjustments and its awaited days are exactly those that "Pay runs" describes, with
-  those amounts and deadlines, once each and in date order. The subtotals and the total add them up.
+- Its days, its adjustments and its awaited days are exactly those that "Pay runs" and "Paying on
+  trust" describe, with those amounts and deadlines, once each and in date order. The subtotals and the
+  total add them up.
+- A day is on trust only if the policy says so, and a certificate that came the day after the cut-off
+  would restore it. It's paid just what it would then be worth. Each of the run's own days on trust is
+  listed as awaited, for the same amount.
 - It's refused exactly when TO is before FROM, or a record lacks a rate that's needed. It names the
   earliest such date, and a record that lacks the rate.
 - No day is paid twice or lost. If runs follow each other without a gap, each given the record that
   the last one used, their totals add up to that of one run over the whole time on the latest record.
   The first run and the single run each have to start by the date of hire in the record that they're
-  given as the previous one. None of the runs may be refused.
+  given as the previous one. None of the runs may be refused, and all have the same policy, which may
+  pay on trust.
 - Sickness, rates and certificate arrivals after the cut-off, in either record, change neither a run
   nor its refusal, so long as the records are accepted.
 
@@ -252,6 +326,7 @@ These are only tested:
 - Pay runs agree with a separate model, on generated series of runs whose record is corrected between
   them. Over such a series each single day gets what one run would give it, and a certificate gets the
   next run to pay just the awaited days whose deadline it meets.
-- That rates make no difference to `assess` or `outlook_on`.
+- At each cut-off in such a series, paying on trust has put each day ahead by just what's awaited for it.
+- That rates and `pay_on_trust` make no difference to `assess` or `outlook_on`.
 - That another project can add the library and call it.
 - The command: reading the files, refusing bad ones, what's printed, and the exit codes.
