@@ -330,6 +330,7 @@ fn first_withheld(
         if covered_to is none { return date }
       }
       :exhausted => {
+        // No later day is due pay either, so none can be withheld.
         proof stays_exhausted(balance, employee.works, start, date)
         return none
       }
