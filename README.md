@@ -324,9 +324,9 @@ These are only tested:
   tried on generated records of two kinds: a few crowded months, and careers of many years
   with windows of 12 to 48 months and phased returns of 4 to 26 weeks.
 - Pay runs agree with a separate model, on generated series of runs whose record is corrected between
-  them. Over such a series each single day gets what one run would give it, and a certificate gets the
-  next run to pay just the awaited days whose deadline it meets.
-- At each cut-off in such a series, paying on trust has put each day ahead by just what's awaited for it.
+  them. Over such a series each single day gets what one run would give it. Without trust, a
+  certificate gets the next run to pay just the awaited days whose deadline it meets. With it, each day
+  is ahead at every cut-off by just what's awaited for it.
 - That rates and `pay_on_trust` make no difference to `assess` or `outlook_on`.
 - That another project can add the library and call it.
 - The command: reading the files, refusing bad ones, what's printed, and the exit codes.

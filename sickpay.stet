@@ -78,6 +78,7 @@ pub fn outlook_on(policy: Policy, employee: Employee, date: Date) -> Outlook fai
 // Returns what's to be paid for the days `from` to `to`, and for earlier days that have changed,
 // counting only the certificates that were received by `to`. `previous` is the record as the last
 // run used it. If you pass `employee` again, a late entry or a correction goes unnoticed.
+// If the policy pays on trust, the last run is taken to have done so too.
 pub fn pay_run(
   policy: Policy,
   employee: Employee,
