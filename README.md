@@ -249,7 +249,8 @@ Time grows with the square of a record's entries. Fifty years with 9,000 absence
 certificates take about half a second, and a pay run takes twice as long as `assess`.
 
 ## What's proved and what's tested
-These are proved of `assess`, for every policy and record:
+These are proved of `assess`, for every policy and record. A day is *due* the pay that the allowance
+has for it, and it uses that allowance even if its pay is withheld.
 - Every missed working day is listed once, with one pay level, and no other day is listed. A day is
   missed if it's in the working week, an absence or a partial return covers it, and no partial return
   says that it was worked.
@@ -257,14 +258,14 @@ These are proved of `assess`, for every policy and record:
   refusal above, which is checked whenever an `Employee` is read or built.
 - Every absence is in a spell. Absences that are near enough share a spell, and an absence joins one
   only by being near an earlier absence. Two are near if at most `link_gap_days` lie between them, or
-  if no working day does.
+  if no working day does. A partial return counts as an absence here.
 - A spell's first missed days are its waiting days, and there are never more than the policy says.
 - A spell begins with the allowance for the service on its first day, less what earlier spells used
   in the window, which starts `rolling_months` calendar months before. Its days are due all of that
   full pay, then all of that half pay, and then nothing. What's used and what's left add up to what
   it began with.
-- The rolling window that ends on a paid day holds no more days at that rate than the employee's
-  service had earned when the day's spell began.
+- The rolling window that ends on a full-pay day holds no more full-pay days than the employee's
+  service had earned when that day's spell began. The same goes for half pay.
 - A day that's due pay gets it exactly when it's self-certified, or a certificate covers it and came
   within the limit. It's self-certified exactly when it's in the first `self_certified_days` of
   sickness that no return to work has broken.
@@ -275,18 +276,18 @@ These are proved of `assess`, for every policy and record:
 - A day's pay doesn't depend on later sickness, or on how the same sickness is split into entries,
   so long as the record is accepted.
 
-These are proved of `outlook_on`, which refuses a date exactly when it's before the date of
-hire. They hold for any later record that has the same past:
+These are proved of `outlook_on`, which refuses a date exactly when it's before the date of hire.
+They hold as long as the policy, the working week and the record's past stay the same:
 - Sickness on the outlook's date continues the spell that it names, or begins a new one if it says so.
   That spell began with the allowance shown, and has what's shown as left on that morning.
-- Until the employee comes back, the certificate date is the first working day that would be due full
-  or half pay, isn't self-certified, and has no certificate in the record that came within the limit.
+- The date of `Certificate needed` is the first day of a full-time absence that would be due full or
+  half pay, isn't self-certified, and has no certificate in the record that came within the limit.
   It's never earlier than the outlook's own date.
 - A full-time absence from the outlook's date stays in that spell, and each of its days is due the
-  level shown for it. If no further certificate comes, the first day withheld is the certificate date,
-  and none is if there's no such date or the absence ends before it. With further certificates, no
-  earlier day is withheld either. An absence isn't full-time if a partial return says that one of its
-  working days was worked.
+  level shown for it. If no further certificate comes, the first day withheld is the date of
+  `Certificate needed`. None is withheld if there's no such date, or if the absence ends before it.
+  With further certificates, no earlier day is withheld either. An absence isn't full-time if a partial
+  return says that one of its working days was worked.
 
 These are proved of `pay_run`. A day's level is the one that `assess` gives it, with only the
 certificates that count, and its rate is the last in that record to have started by then.
@@ -298,13 +299,18 @@ certificates that count, and its rate is the last in that record to have started
   listed as awaited, for the same amount.
 - It's refused exactly when TO is before FROM, or a record lacks a rate that's needed. It names the
   earliest such date, and a record that lacks the rate.
-- No day is paid twice or lost. If runs follow each other without a gap, each given the record that
-  the last one used, their totals add up to that of one run over the whole time on the latest record.
-  The first run and the single run each have to start by the date of hire in the record that they're
-  given as the previous one. None of the runs may be refused, and all have the same policy, which may
-  pay on trust.
+- No day is paid twice or lost. This is proved of the totals, with or without trust: a series of runs
+  pays as much as one run over the whole time on the latest record, if none is refused. The series and
+  the single run both have to start by the date of hire, or by the earliest one if it was corrected.
 - Sickness, rates and certificate arrivals after the cut-off, in either record, change neither a run
   nor its refusal, so long as the records are accepted.
+
+A run doesn't know what was really paid before. It works that out again, from today's policy and the
+previous record. So its adjustments, and the total of a series, are proved right only if each run
+starts the day after the last one ended, is given the record that it used, and has the same policy.
+**Nothing checks those three things.** With `pay_on_trust`, changing another field of the policy, such
+as the certificate limit or the bands, can take back money that was never paid
+([REVIEWS.md](REVIEWS.md)).
 
 It's proved that `first_possible_relapse` finds an absence exactly when one starts during a partial
 return and covers a working day that was worked, and that it gives the earliest.
