@@ -60,3 +60,76 @@ README.md or NOTES.md gives each of these rules, but each can cost somebody mone
    the return was planned and didn't happen.
 6. **A day that's never paid still uses allowance.** Ann was paid 4 of her 5 full days in March, but
    her outlook for 06-01 has none left, although no certificate could still restore the fifth.
+
+## 2027-01-07, a second review, at deb5f2d
+Two bugs were found. The first is like the one above, which is still open, but it needs no trust. Ann
+and the dates are as above. *Bob* was hired on 2020-01-06, and works Monday to Friday at 100.00 a day.
+The policy is samples/policy.json, unless a change is given.
+
+### What was tried
+- Changing the policy between runs with trust off, and in the middle of a spell.
+- README.md's correction by hand for a change of `pay_on_trust`, on 1,000 generated series of five
+  runs, with 426 corrections. Every series added up.
+- Links, pipes, a slow pipe, one pipe given twice, the program's own output, a record written out
+  twice, UTF-16, odd file names, other ways to write a date, a weekday or an amount, and `--previous`
+  empty, misspelled or misplaced. Each was read rightly or refused. Of two `--previous`, the last counts.
+- From another project: saving a record and a policy as JSON and reading them back, decoding bad
+  records, and editing an `Employee` into a relapse, which panics as building one does.
+- Following the advice in the relapse refusal, public holidays, and a long record with an open end.
+
+### Bug 1: without trust, a change of policy pays a day twice, or never
+The employer cuts self-certification from 14 days to 7. The record doesn't change, the runs follow each
+other, `--previous` is given, and the first run awaits nothing.
+
+    ann=samples/ann-with-rates.json
+    sed 's/self_certified_days": 7/self_certified_days": 14/' samples/policy.json > tmp/fortnight.json
+    tmp/main pay tmp/fortnight.json $ann 2027-03-01 2027-03-18
+    tmp/main pay samples/policy.json $ann 2027-03-19 2027-03-31 --previous $ann
+
+The first run pays half pay for the 16th and the 17th, 50.01 and 60.00.
+
+**The right answer** for the second is a total of 0.00, or else a refusal. Rule 9 in NOTES.md is that no
+day is paid twice, and README.md says that "a change of policy adjusts no earlier day". Its proved
+section does assume one policy, but the only harm that it names is with `pay_on_trust`.
+
+**The program** exits with 0, and pays both days again, with a total of 110.01:
+
+    Earlier days
+    2027-03-16 tue  was withheld, now half pay  50.01
+    2027-03-17 wed  was withheld, now half pay  60.00
+
+With the two policies swapped, those days are lost. The first run awaits them, their certificate comes
+in time, and both policies say that they're due, but the second run doesn't mention them. Ann gets
+460.04 in all. One run gives 510.05 by the old policy, and 670.06 by the new.
+
+### Bug 2: the library decodes a record that the command refuses, and underpays
+Spell `"certificates"` as `"certificate"` in Ann's file. In another project, read it with
+`json.decode<Employee>`, and give it to `pay_run` for 03-01 to 03-31.
+
+**The right answer** is that decoding fails. README.md says "An `Employee` can't hold a record that the
+command refuses: decoding one fails", and NOTES.md says that an unknown field is refused. The command
+does refuse this file.
+
+**The program** decodes it with no certificates, and `total_pence` is 40004, where her record should
+give 51005. With `"absence"` for `"absences"` it's 0, and a policy with `"pay_on_trust"` misspelled is
+read as false. Nothing tells a caller that only `json.decode_strict` refuses these.
+
+### More gaps for the owner to decide
+7. **The relapse refusal's advice can lead into gap 5.** Bob is off from 03-01 to 03-05, with a
+   certificate on file for all of his sickness. His return has two steps: Mondays and Tuesdays from
+   03-08 to 03-12, and Mondays to Wednesdays from 03-15 to 03-26. A relapse from 03-10 to 03-19 is
+   refused, with "end the partial return before it". End the first step on 03-09, and the record is
+   accepted, but the 15th to the 17th get no pay level. March pays 900.00, where 1200.00 is due.
+8. **New bands change a spell that's under way.** SPEC.md says that a spell keeps the allowance it began
+   with, but a policy has no dates. Bob is off from 03-15 to 04-30, with a certificate. If his band's
+   `full_days` is cut from 20 to 10 after March's run, April pays 1000.00 in place of 1600.00, and `days`
+   says that the spell began with 10. README.md doesn't say to keep the old policy for such a spell.
+9. **A public holiday that's left out of an absence counts as a return to work.** Bob is off from 03-19
+   to 04-05, with no certificate, and gets 200.00. If that's entered as two absences, without Good Friday
+   and Easter Monday (03-26 and 03-29), self-certification starts again, and he gets 700.00.
+10. **A certificate may be received any time before its days.** Mistype the year of Ann's `received` as
+    2026, or 0027, and it's in time for the 15th. March pays 610.06 in place of 510.05.
+11. **An absence that ends on 9999-12-31 makes every pay run slow.** README.md says to give the last
+    known day, but accepts this. March's run takes 190 MB, and 1.4 s with 60 earlier absences and as many
+    certificates, 8 s with 500, and 138 s with 9,000. If the absence ends on 03-31, the last of those
+    gives the same report in 0.3 s.
