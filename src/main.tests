@@ -733,6 +733,103 @@ test "later runs settle the days that were paid on trust" with scenarios {
   })
 }
 
+// A run on an unchanged record, after the policy has gone from one file to another.
+fn after_change(was: Str, now: Str, record: Str, from: Str, to: Str) -> CommandResult {
+  run_command(
+    "pay {now} {record} 2027-{from} 2027-{to} --previous {record} --previous-policy {was}"
+  )
+}
+
+// With the 400.04 that was paid up to the 18th, the first of these makes 510.05.
+test "turning trust on takes back nothing, and pays the days that are still awaited"
+    with scenarios {
+  with_tool(() => {
+    expect after_change("policy", "trusting", "base", "03-19", "03-31") == printed("""
+      Pay run from 2027-03-19 to 2027-03-31
+
+      2027-03-19 fri  withheld  0.00
+
+      Earlier days
+      2027-03-16 tue  was withheld, now half pay  50.01
+      2027-03-17 wed  was withheld, now half pay  60.00
+
+      Full pay     0    0.00
+      Half pay     0    0.00
+      On trust     0    0.00
+      Not paid     1    0.00
+      Adjustments  2  110.01
+      Total           110.01
+      """)
+    expect after_change("policy", "trusting", "base", "03-19", "03-19") == printed("""
+      Pay run from 2027-03-19 to 2027-03-19
+
+      2027-03-19 fri  on trust  60.00
+
+      Earlier days
+      2027-03-15 mon  was withheld, now on trust  100.01
+      2027-03-16 tue  was withheld, now on trust   50.01
+      2027-03-17 wed  was withheld, now on trust   60.00
+
+      Awaiting a certificate
+      2027-03-15 mon  by 2027-03-20  100.01
+      2027-03-16 tue  by 2027-03-21   50.01
+      2027-03-17 wed  by 2027-03-22   60.00
+      2027-03-19 fri  by 2027-03-24   60.00
+
+      Full pay     0    0.00
+      Half pay     0    0.00
+      On trust     1   60.00
+      Not paid     0    0.00
+      Adjustments  3  210.02
+      Total           270.02
+      """)
+  })
+}
+
+// With the 610.06 that was paid up to the 18th, the first of these makes 510.05.
+test "turning trust off pays no day twice, and takes back those still awaited" with scenarios {
+  with_tool(() => {
+    expect after_change("trusting", "policy", "base", "03-19", "03-31") == printed("""
+      Pay run from 2027-03-19 to 2027-03-31
+
+      2027-03-19 fri  withheld  0.00
+
+      Earlier days
+      2027-03-15 mon  was on trust, now withheld  -100.01
+      2027-03-16 tue  was on trust, now half pay     0.00
+      2027-03-17 wed  was on trust, now half pay     0.00
+
+      Full pay     0     0.00
+      Half pay     0     0.00
+      Not paid     1     0.00
+      Adjustments  3  -100.01
+      Total           -100.01
+      """)
+    expect after_change("trusting", "policy", "base", "03-19", "03-19") == printed("""
+      Pay run from 2027-03-19 to 2027-03-19
+
+      2027-03-19 fri  withheld  0.00
+
+      Earlier days
+      2027-03-15 mon  was on trust, now withheld  -100.01
+      2027-03-16 tue  was on trust, now withheld   -50.01
+      2027-03-17 wed  was on trust, now withheld   -60.00
+
+      Awaiting a certificate
+      2027-03-15 mon  by 2027-03-20  100.01
+      2027-03-16 tue  by 2027-03-21   50.01
+      2027-03-17 wed  by 2027-03-22   60.00
+      2027-03-19 fri  by 2027-03-24   60.00
+
+      Full pay     0     0.00
+      Half pay     0     0.00
+      Not paid     1     0.00
+      Adjustments  3  -210.02
+      Total           -210.02
+      """)
+  })
+}
+
 test "every command refuses a pay_on_trust that isn't true or false" with scenarios {
   value = each(`"yes"`, `"true"`, "1", "0", "null")
   reason = if value == "null" { "is null" } else { "must be true or false" }
