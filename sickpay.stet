@@ -78,7 +78,7 @@ pub fn outlook_on(policy: Policy, employee: Employee, date: Date) -> Outlook fai
 // Returns what's to be paid for the days `from` to `to`, and for earlier days that have changed,
 // counting only the certificates that were received by `to`. `previous` is the record as the last
 // run used it. If you pass `employee` again, a late entry or a correction goes unnoticed.
-// If the policy pays on trust, the last run is taken to have done so too.
+// The last run is taken to have used the same policy.
 pub fn pay_run(
   policy: Policy,
   employee: Employee,
@@ -89,14 +89,40 @@ pub fn pay_run(
   claim never panics
   claim terminates
   claim if succeeds {
-    payrun.pay_run(policy, employee, from, to, previous) returns run and result == run
+    payrun.pay_run(policy, employee, from, to, previous, policy.pay_on_trust) returns run
+      and result == run
   }
 
   claim if fails refusal {
-    payrun.pay_run(policy, employee, from, to, previous) fails same and refusal == same
+    payrun.pay_run(policy, employee, from, to, previous, policy.pay_on_trust) fails same
+      and refusal == same
   }
 
-  payrun.pay_run(policy, employee, from, to, previous)
+  payrun.pay_run(policy, employee, from, to, previous, policy.pay_on_trust)
+}
+
+// Like `pay_run`, where the last run used `previous_policy`.
+pub fn pay_run_with_previous_policy(
+  policy: Policy,
+  employee: Employee,
+  from: Date,
+  to: Date,
+  previous: Employee,
+  previous_policy: Policy,
+) -> PayRun fails PayRefusal {
+  spec was_trusting = previous_policy.pay_on_trust
+  claim never panics
+  claim terminates
+  claim if succeeds {
+    payrun.pay_run(policy, employee, from, to, previous, was_trusting) returns run and result == run
+  }
+
+  claim if fails refusal {
+    payrun.pay_run(policy, employee, from, to, previous, was_trusting) fails same
+      and refusal == same
+  }
+
+  payrun.pay_run(policy, employee, from, to, previous, previous_policy.pay_on_trust)
 }
 
 // An `Employee` can't have an absence that starts during a partial return and covers a day that was

@@ -2,7 +2,10 @@
 import cli
 import io
 import json { Json }
-import sickpay { Employee, PartialReturn, PayRun, Policy, Span, Week, assess, outlook_on, pay_run }
+import sickpay {
+  Employee, PartialReturn, PayRun, Policy, Span, Week, assess, outlook_on,
+  pay_run_with_previous_policy,
+}
 import system
 import time { Date }
 import ./report
@@ -18,11 +21,16 @@ type Command =
   | pay(policy: cli.File, employee: cli.File, from: Date, to: Date, PayOptions)
 
 data PayOptions {
-  previous: cli.File?,  // the employee's record as the last run used it
+  previous: cli.File?,         // the employee's record as the last run used it
+  previous_policy: cli.File?,  // the policy that the last run used
 }
 
 Options is cli.Cli { command as "COMMAND" }
-PayOptions is cli.Cli { previous as "--previous RECORD" }
+
+PayOptions is cli.Cli {
+  previous as "--previous RECORD"
+  previous_policy as "--previous-policy FILE"
+}
 
 // A file that can't be read, or input that can't be right.
 type BadInput { message: Text }
@@ -64,7 +72,15 @@ fn pay(
 ) -> PayRun {
   employee = load_employee(employee_file)
   previous = options.previous.map(file => load_employee(file))
-  pay_run(policy, employee, from, to, previous else employee) catch e {
+  previous_policy = options.previous_policy.map(file => load_policy(file)) else policy
+  pay_run_with_previous_policy(
+    policy,
+    employee,
+    from,
+    to,
+    previous else employee,
+    previous_policy,
+  ) catch e {
     message = match e {
       :ends_before_start => "the run ends on {to}, before it starts on {from}"
       :no_rate(date, record) => {

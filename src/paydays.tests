@@ -1,4 +1,5 @@
-// Generated pay runs that follow each other from the date of hire, while the record is corrected.
+// Generated pay runs that follow each other from the date of hire, while the record is corrected
+// and `pay_on_trust` is turned on and off.
 import random { Rng }
 import time { Date }
 import ./calendar { Span }
@@ -12,15 +13,20 @@ import ./samples { days_after }
 import ./worlds { World }
 
 // What a clerk gives one run.
-pub data Payday { from: Date, to: Date, employee: Employee, previous: Employee }
-
-pub data History { policy: Policy, paydays: List<Payday> }
+pub data Payday {
+  policy: Policy,
+  employee: Employee,
+  from: Date,
+  to: Date,
+  previous: Employee,
+  previous_policy: Policy,
+}
 
 // The source of a history: a few crowded months, or a career.
 pub type Source = crowded(World) | career(u32)
 
 // If `is_priced`, every record has a rate from its date of hire.
-pub fn History.new(source: Source, seed: u32, is_priced: Bool) -> History {
+pub fn history(source: Source, seed: u32, is_priced: Bool) -> List<Payday> {
   Career { policy, employee: first } = match source {
     :crowded(world) => Career { policy: world.policy(), employee: world.employee() }
     :career(career_seed) => Career(career_seed)
@@ -42,14 +48,19 @@ pub fn History.new(source: Source, seed: u32, is_priced: Bool) -> History {
     employee.certificates.push(Certificate { from: days_after(to, -rng.below(9)), to, received })
   }
 
+  // Half of the histories keep one setting throughout.
+  is_fickle = rng.chance(0.5)
+  var today = policy.with_trust(rng.chance(0.5))
   for to in cut_offs.sorted() {
     previous = employee
+    previous_policy = today
+    if is_fickle { today = policy.with_trust(rng.chance(0.5)) }
     for _ in 0..rng.below(3) { correct(edit rng, edit employee) }
-    paydays.push(Payday { from, to, employee, previous })
+    paydays.push(Payday { policy: today, employee, from, to, previous, previous_policy })
     from = days_after(to, 1)
   }
 
-  History { policy: Policy { ..policy, pay_on_trust: rng.chance(0.5) }, paydays }
+  paydays
 }
 
 // A date from the date of hire on, which is near some sickness or a certificate's arrival.

@@ -7,14 +7,15 @@ import ./evidence { Certificate }
 import ./ledger { Level, assess }
 import ./model { Entry, clerk }
 import ./outlook { outlook_on }
-import ./paydays { History, Payday, Source }
-import ./payrun { Outcome, PayRefusal, PayRun, Record, outcome, pay_run }
+import ./paydays { Payday, Source, history }
+import ./payrun { Outcome, PayRefusal, PayRun, Record, pay_run }
 import ./policy { Policy }
 import ./rates { DailyRate }
 import ./samples { days_after }
 
-fn run_of(policy: Policy, payday: Payday) -> PayRun {
-  pay_run(policy, payday.employee, payday.from, payday.to, payday.previous)
+fn run_of(payday: Payday) -> PayRun {
+  Payday { policy, employee, from, to, previous, previous_policy } = payday
+  pay_run(policy, employee, from, to, previous, previous_policy.pay_on_trust)
 }
 
 fn entries_by(policy: Policy, employee: Employee, cut_off: Date) -> Map<Date, Entry> {
@@ -52,13 +53,13 @@ data Lists {
 }
 
 // This calls none of the library's functions.
-fn clerks_lists(policy: Policy, payday: Payday) -> Lists {
-  Payday { from, to, employee, previous } = payday
+fn clerks_lists(payday: Payday) -> Lists {
+  Payday { policy, employee, from, to, previous, previous_policy } = payday
   paid = entries_by(policy, previous, days_after(from, -1))
   owed = entries_by(policy, employee, to)
   var lists = Lists {}
   for date in Set.of(paid.keys() + owed.keys()).keys().filter(date => date <= to).sorted() {
-    (was, paid_at) = standing(policy, paid.get(date), days_after(from, -1))
+    (was, paid_at) = standing(previous_policy, paid.get(date), days_after(from, -1))
     (now, owed_at) = standing(policy, owed.get(date), to)
     if owed.get(date) is some(entry) {
       deadline = days_after(date, policy.certificate_limit_days)
@@ -80,19 +81,18 @@ fn clerks_lists(policy: Policy, payday: Payday) -> Lists {
   lists
 }
 
-fn outcome_of(policy: Policy, payday: Payday) -> Outcome {
-  outcome(policy, payday.employee, payday.from, payday.to, payday.previous)
+fn outcome_of(payday: Payday) -> Outcome {
+  :answered(run_of(payday) catch e { return :refused(e) })
 }
 
 test "a run agrees with a clerk" (source: Source, seed: u32, is_priced: Bool) {
-  History { policy, paydays } = History(source, seed, is_priced)
-  for payday in paydays {
-    expected = clerks_lists(policy, payday) catch e {
-      expect outcome_of(policy, payday) == :refused(e)
+  for payday in history(source, seed, is_priced) {
+    expected = clerks_lists(payday) catch e {
+      expect outcome_of(payday) == :refused(e)
       continue
     }
 
-    run = run_of(policy, payday)
+    run = run_of(payday)
     expect run.days.map(day => (day.date, (some(day.level), day.is_on_trust), Int(day.pence)))
       == expected.days
     expect run.adjustments.map(
@@ -105,17 +105,17 @@ test "a run agrees with a clerk" (source: Source, seed: u32, is_priced: Bool) {
 }
 
 test "over a series of runs, each day gets what one run would give it" (source: Source, seed: u32) {
-  History { policy, paydays } = History(source, seed, true)
+  paydays = history(source, seed, true)
   var received = Map<Date, Int>(), total = 0
   for payday in paydays {
-    run = run_of(policy, payday)
+    run = run_of(payday)
     for day in run.days { received.get_or_insert(day.date, 0) += day.pence }
     for day in run.adjustments { received.get_or_insert(day.date, 0) += day.pence }
     total += run.total_pence
   }
 
   last = paydays[paydays.size - 1]
-  whole = run_of(policy, Payday { ..last, from: last.employee.hired, previous: last.employee })
+  whole = run_of(Payday { ..last, from: last.employee.hired, previous: last.employee })
   expect total == whole.total_pence
   received.retain((_, pence) => pence != 0)
   expect received
@@ -146,43 +146,46 @@ test "what comes after the cut-off doesn't change a run" (
   seed: u32,
   is_priced: Bool,
 ) {
-  History { policy, paydays } = History(source, seed, is_priced)
-  for payday in paydays {
+  for payday in history(source, seed, is_priced) {
     employee = with_another_future(payday.employee, payday.to)
     previous = with_another_future(payday.previous, payday.to)
-    expect outcome_of(policy, Payday { ..payday, employee, previous }) == outcome_of(policy, payday)
+    expect outcome_of(Payday { ..payday, employee, previous }) == outcome_of(payday)
   }
 }
 
 // What the next run would add to earlier days, if a certificate for all of them came on `received`.
 // That's with nothing paid on trust, so it's all that they'd then be worth.
-fn restored_by(policy: Policy, payday: Payday, received: Date) -> List<(Date, Int)> {
+fn restored_by(payday: Payday, received: Date) -> List<(Date, Int)> {
   on_file = payday.employee.certificates.filter(sent => sent.received <= payday.to)
   sent = Certificate { from: payday.employee.hired, to: payday.to, received }
   employee = Employee { ..payday.employee, certificates: on_file + [sent] }
-  wary = Policy { ..policy, pay_on_trust: false }
-  next = pay_run(wary, employee, days_after(payday.to, 1), received, payday.employee)
+  wary = payday.policy.with_trust(false)
+  next = pay_run(wary, employee, days_after(payday.to, 1), received, payday.employee, false)
   next.adjustments.map(day => (day.date, day.pence))
 }
 
 test "a certificate gets just what's awaited, until each deadline" (source: Source, seed: u32) {
-  History { policy, paydays } = History(source, seed, true)
-  for payday in paydays {
-    awaited = run_of(policy, payday).awaited
+  for payday in history(source, seed, true) {
+    awaited = run_of(payday).awaited
     deadline = awaited.last()?.deadline else days_after(payday.to, 1)
     for received in [days_after(payday.to, 1), deadline, days_after(deadline, 1)] {
       in_time = awaited.filter(day => received <= day.deadline)
-      expect restored_by(policy, payday, received) == in_time.map(day => (day.date, Int(day.pence)))
+      expect restored_by(payday, received) == in_time.map(day => (day.date, Int(day.pence)))
     }
   }
 }
 
+fn with_trust_throughout(payday: Payday, pay_on_trust: Bool) -> Payday {
+  policy = payday.policy.with_trust(pay_on_trust)
+  Payday { ..payday, policy, previous_policy: policy }
+}
+
 test "trust advances just what's awaited, and only until it's settled" (source: Source, seed: u32) {
-  History { policy, paydays } = History(source, seed, true)
+  paydays = history(source, seed, true)
   var advanced = Map<Date, Int>()
   for payday in paydays {
-    trusting = run_of(Policy { ..policy, pay_on_trust: true }, payday)
-    wary = run_of(Policy { ..policy, pay_on_trust: false }, payday)
+    trusting = run_of(with_trust_throughout(payday, true))
+    wary = run_of(with_trust_throughout(payday, false))
     for (run, sign) in [(trusting, 1), (wary, -1)] {
       for day in run.days { advanced.get_or_insert(day.date, 0) += sign * day.pence }
       for day in run.adjustments { advanced.get_or_insert(day.date, 0) += sign * day.pence }
@@ -197,16 +200,16 @@ test "trust advances just what's awaited, and only until it's settled" (source: 
 }
 
 test "rates make no difference to the ledger or an outlook" (source: Source, seed: u32) {
-  History { policy, paydays } = History(source, seed, true)
-  Payday { to, employee, .. } = paydays[paydays.size - 1]
+  paydays = history(source, seed, true)
+  Payday { policy, employee, to, .. } = paydays[paydays.size - 1]
   unpriced = Employee { ..employee, daily_rates: [] }
   expect assess(policy, employee) == assess(policy, unpriced)
   expect outlook_on(policy, employee, to) == outlook_on(policy, unpriced, to)
 }
 
 test "paying on trust makes no difference to the ledger or an outlook" (source: Source, seed: u32) {
-  History { policy, paydays } = History(source, seed, true)
-  Payday { to, employee, .. } = paydays[paydays.size - 1]
+  paydays = history(source, seed, true)
+  Payday { policy, employee, to, .. } = paydays[paydays.size - 1]
   opposite = Policy { ..policy, pay_on_trust: not policy.pay_on_trust }
   expect assess(policy, employee) == assess(opposite, employee)
   expect outlook_on(policy, employee, to) == outlook_on(opposite, employee, to)

@@ -62,6 +62,7 @@ pub fn Terms.new(
   from: Date,
   to: Date,
   previous: Employee,
+  was_trusting: Bool,
 ) -> Terms {
   // The claims of `pay_run` rest on these.
   spec by_last_run = previous.certificates.filter(sent => sent.received < from)
@@ -364,15 +365,16 @@ fn Terms.settle(self, first: Date) -> PayRun {
 
 // `to` is the cut-off, so only the certificates that were received by then count. The days before
 // `from` are taken to have been paid as `previous` had them when the last run ended, and on trust
-// if the policy says so and they were awaited then.
+// if that run `was_trusting` and they were awaited then.
 pub fn pay_run(
   policy: Policy,
   employee: Employee,
   from: Date,
   to: Date,
   previous: Employee,
+  was_trusting: Bool,
 ) -> PayRun {
-  spec terms = Terms(policy, employee, from, to, previous)
+  spec terms = Terms(policy, employee, from, to, previous, was_trusting)
 
   // It's refused only for its dates, or for the earliest rate that it needs and lacks.
   claim (fails :ends_before_start) == (to < from)
@@ -398,42 +400,62 @@ pub fn pay_run(
 
   if to < from { fail PayRefusal.ends_before_start }
   first = min(from, min(employee.hired, previous.hired))
-  Terms(policy, employee, from, to, previous).settle(first)
+  Terms(policy, employee, from, to, previous, was_trusting).settle(first)
 }
 
-pub spec fn PayRun.is_answer(self, policy: Policy, employee: Employee, previous: Employee) -> Bool {
-  pay_run(policy, employee, @from, @to, previous) returns _
-    and if pay_run(policy, employee, @from, @to, previous) returns answer { answer == self }
+pub spec fn PayRun.is_answer(
+  self,
+  policy: Policy,
+  employee: Employee,
+  previous: Employee,
+  was_trusting: Bool,
+) -> Bool {
+  pay_run(policy, employee, @from, @to, previous, was_trusting) returns _
+    and if pay_run(policy, employee, @from, @to, previous, was_trusting) returns answer {
+      answer == self
+    }
 }
 
-// Says that each run starts on the day after the last one ended, and is given the record that it
-// used. `records[0]` is the previous record of the first run.
-pub spec fn follow_each_other(policy: Policy, records: [Employee], runs: [PayRun]) -> Bool {
+// Says that each run starts on the day after the last one ended, and is given the record and the
+// setting of `pay_on_trust` that it used. `records[0]` and `trust[0]` are the first run's previous
+// ones.
+pub spec fn follow_each_other(
+  policy: Policy,
+  trust: [Bool],
+  records: [Employee],
+  runs: [PayRun],
+) -> Bool {
   records.size == runs.size + 1
+    and trust.size == runs.size + 1
     and (every at in 1..runs.size {
       runs[at].from.day_number() == runs[at - 1].to.day_number() + 1
     })
-    and every at, run in runs { run.is_answer(policy, records[at + 1], records[at]) }
+    and every at, run in runs {
+      run.is_answer(policy.with_trust(trust[at + 1]), records[at + 1], records[at], trust[at])
+    }
 }
 
-// However the record changes between them, runs from the date of hire add up to one run over the
-// whole time on the latest record.
+// However the record and `pay_on_trust` change between them, runs from the date of hire add up to
+// one run over the whole time, on the latest record and setting.
 pub proof fn no_day_is_paid_twice_or_lost(
   policy: Policy,
+  trust: [Bool],
   records: [Employee],
   runs: [PayRun],
   start: Date,
 ) {
-  require runs.size > 0, follow_each_other(policy, records, runs)
+  require runs.size > 0, follow_each_other(policy, trust, records, runs)
   require runs[0].from <= records[0].hired, start <= records[runs.size].hired
 
   spec latest = records[runs.size]
-  claim if pay_run(policy, latest, start, runs[runs.size - 1].to, latest) returns whole {
+  spec today = policy.with_trust(trust[runs.size])
+  spec end = runs[runs.size - 1].to
+  claim if pay_run(today, latest, start, end, latest, today.pay_on_trust) returns whole {
     runs.sum(run => run.total_pence) == whole.total_pence
   }
 
-  totals_telescope(policy, records, runs, runs.size)
-  nothing_is_owed_before_hire(policy, latest, start)
+  totals_telescope(policy, trust, records, runs, runs.size)
+  nothing_is_owed_before_hire(today, latest, start)
 }
 
 // A day is on trust at a cut-off only if a certificate could still come for it. One that comes the
@@ -483,8 +505,11 @@ pub fn outcome(
   from: Date,
   to: Date,
   previous: Employee,
+  was_trusting: Bool,
 ) -> Outcome {
-  :answered(pay_run(policy, employee, from, to, previous) catch e { return :refused(e) })
+  :answered(pay_run(policy, employee, from, to, previous, was_trusting) catch e {
+    return :refused(e)
+  })
 }
 
 // Sickness, rates and certificate arrivals after the cut-off, in either record, change neither a
@@ -497,20 +522,21 @@ pub proof fn the_future_changes_no_run(
   to: Date,
   previous: Employee,
   later_previous: Employee,
+  was_trusting: Bool,
 ) {
   require employee.knew_the_same(later, to.day_number() + 1)
   require previous.knew_the_same(later_previous, to.day_number() + 1)
 
-  claim if outcome(policy, employee, from, to, previous) returns first
-      and outcome(policy, later, from, to, later_previous) returns second {
+  claim if outcome(policy, employee, from, to, previous, was_trusting) returns first
+      and outcome(policy, later, from, to, later_previous, was_trusting) returns second {
     first == second
   }
 
-  if outcome(policy, employee, from, to, previous) returns first
-      and outcome(policy, later, from, to, later_previous) returns second
+  if outcome(policy, employee, from, to, previous, was_trusting) returns first
+      and outcome(policy, later, from, to, later_previous, was_trusting) returns second
       and from <= to {
-    one = Terms(policy, employee, from, to, previous)
-    two = Terms(policy, later, from, to, later_previous)
+    one = Terms(policy, employee, from, to, previous, was_trusting)
+    two = Terms(policy, later, from, to, later_previous, was_trusting)
     statements_agree(policy, previous, later_previous, from.day_number(), one.before, two.before)
     statements_agree(policy, employee, later, to.day_number() + 1, one.after, two.after)
     same_outcome(one, two, first, second)

@@ -61,3 +61,5 @@ pub fn Policy.window_start(self, start: Date) -> Date {
   // A window that reaches back past the first date holds every date.
   start.plus_months(-@rolling_months) else first_date
 }
+
+pub fn Policy.with_trust(self, pay_on_trust: Bool) -> Policy { Policy { ..self, pay_on_trust } }

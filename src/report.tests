@@ -1,6 +1,6 @@
 // Checks that what's printed is what the library worked out, on generated records.
-import sickpay { assess, outlook_on, pay_run }
-import ./paydays { History, Source }
+import sickpay { assess, outlook_on, pay_run_with_previous_policy }
+import ./paydays { Payday, Source, history }
 import ./worlds { Offset, World, day_at }
 
 // The lines that aren't blank, without their padding.
@@ -92,10 +92,10 @@ fn worded(level: Level?, is_on_trust: Bool) -> Str {
 }
 
 test "all of a pay run is printed, and nothing else" (source: Source, seed: u32) {
-  History { policy, paydays } = History(source, seed, true)
-  for payday in paydays {
-    run = pay_run(policy, payday.employee, payday.from, payday.to, payday.previous)
-    var expected: List<Text> = ["Pay run from {payday.from} to {payday.to}"]
+  for payday in history(source, seed, true) {
+    Payday { policy, employee, from, to, previous, previous_policy } = payday
+    run = pay_run_with_previous_policy(policy, employee, from, to, previous, previous_policy)
+    var expected: List<Text> = ["Pay run from {from} to {to}"]
     expected += run.days.map(
       day => "{dated(day.date)} {worded(day.level, day.is_on_trust)} {money(day.pence)}"
     )

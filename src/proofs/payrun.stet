@@ -51,36 +51,50 @@ proof fn adds_its_total(
   policy: Policy,
   employee: Employee,
   previous: Employee,
+  was_trusting: Bool,
   run: PayRun,
   paid: Int,
 ) {
-  require run.is_answer(policy, employee, previous)
-  require is_owed(policy, previous, run.from.day_number(), paid)
+  require run.is_answer(policy, employee, previous, was_trusting)
+  require is_owed(policy.with_trust(was_trusting), previous, run.from.day_number(), paid)
   claim is_owed(policy, employee, run.to.day_number() + 1, paid + run.total_pence)
 }
 
 // What one run leaves as owed is what the next one takes as paid.
-proof fn totals_telescope(policy: Policy, records: [Employee], runs: [PayRun], count: Int) {
-  require 0 < count <= runs.size, follow_each_other(policy, records, runs)
+proof fn totals_telescope(
+  policy: Policy,
+  trust: [Bool],
+  records: [Employee],
+  runs: [PayRun],
+  count: Int,
+) {
+  require 0 < count <= runs.size, follow_each_other(policy, trust, records, runs)
   require runs[0].from <= records[0].hired
   decreases count
 
   spec run = runs[count - 1]
   claim is_owed(
-    policy,
+    policy.with_trust(trust[count]),
     records[count],
     run.to.day_number() + 1,
     runs[..count].sum(done => done.total_pence),
   )
 
   if count == 1 {
-    nothing_is_owed_before_hire(policy, records[0], run.from)
+    nothing_is_owed_before_hire(policy.with_trust(trust[0]), records[0], run.from)
   } else {
-    totals_telescope(policy, records, runs, count - 1)
+    totals_telescope(policy, trust, records, runs, count - 1)
   }
 
   paid = runs[..count - 1].sum(done => done.total_pence)
-  adds_its_total(policy, records[count], records[count - 1], run, paid)
+  adds_its_total(
+    policy.with_trust(trust[count]),
+    records[count],
+    records[count - 1],
+    trust[count - 1],
+    run,
+    paid,
+  )
 }
 
 proof fn trusted_days_are_awaited(terms: Terms, run: PayRun) {
