@@ -1,10 +1,7 @@
 # Notes
 
 ## Open questions
-- Should a run be told whether the last one paid on trust? One policy serves both records, so a run
-  takes the last one to have had today's `pay_on_trust`. If the setting changes while days are awaited,
-  turning it on leaves the employee short by their amounts, and turning it off leaves them overpaid.
-  For now, README.md says when it's safe to change, and what to correct by hand otherwise.
+None.
 
 ## Rules that always hold
 1. Every working day that I miss gets exactly one pay level, and no other day gets one.
@@ -21,15 +18,15 @@
 8. If the absence that an outlook describes happens and no further certificate comes, the first day
    withheld is the one that the outlook named. If it named none, no day is withheld.
 9. No day is paid twice or lost. If pay runs follow each other without a gap from my date of hire, each
-   given the record that the last one used, their totals add up to that of one run over the whole time
-   on the latest record. That goes for a policy that pays on trust too.
+   given the record and the policy that the last one used, their totals add up to that of one run over
+   the whole time on the latest record and policy, however `pay_on_trust` changes between them.
 10. Sickness, rates and certificate arrivals after a run's cut-off never change that run.
 11. My rates make no difference to `days` or `outlook`.
 12. A rate is never guessed. A run that needs one that a record lacks is refused.
 13. A day is paid on trust only if a certificate could still restore it, and for just what it would
     then be worth.
 14. `pay_on_trust` makes no difference to `days` or `outlook`. If it's false or left out, nothing is
-    paid on trust, and no report mentions it.
+    paid on trust, and a report mentions it only for earlier days that the previous policy paid so.
 
 ## Other rules
 - A day that's withheld for want of a certificate uses allowance, even if no certificate ever comes.
@@ -61,11 +58,12 @@
   An earlier paid day with a rate in only one of the two records is refused, not adjusted.
 - If both records lack a rate on the earliest such date, the refusal names EMPLOYEE's file.
 - No certificate can arrive after 9999-12-31, so a run with that cut-off awaits nothing.
-- With `pay_on_trust`, a day that the previous record awaited on the day before FROM is taken to have
-  been paid on trust. When its certificate comes, it's adjusted by 0.00. If its last date is reached
-  without one, the money is taken back, even if that makes the total negative.
-- An earlier day that's newly awaited, as when an absence is entered late, is paid on trust as an
-  adjustment. One that stays on trust is adjusted only if its worth changes.
+- If the previous policy pays on trust, a day that the previous record awaited on the day before FROM
+  is taken to have been paid on trust. When its certificate comes, it's adjusted by 0.00. If its last
+  date is reached without one, or trust is turned off, the money is taken back, even if that makes the
+  total negative.
+- An earlier day that's newly on trust, as when an absence is entered late or trust is turned on, is
+  paid as an adjustment. One that stays on trust is adjusted only if its worth changes.
 - A day that was paid on trust needs its rate in the previous record.
 - These are refused: sickness or an outlook before the date of hire, dates that end before they start,
   an empty `works`, a negative number, two bands or two rates that start together, and an unknown field.

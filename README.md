@@ -43,9 +43,10 @@ The command exits with 2 for bad input, 3 if its report or its help couldn't be 
 the reader of a pipe went away.
 
 ## Pay runs
-`pay POLICY EMPLOYEE FROM TO [--previous RECORD]` prices the working days that were missed from FROM to
-TO. TO is the cut-off, so a certificate that was received after it doesn't count yet. A day is worth
-the rate on its own date at full pay, and half of that, rounded up to a penny, at half pay.
+`pay POLICY EMPLOYEE FROM TO [--previous RECORD] [--previous-policy FILE]` prices the working days that
+were missed from FROM to TO. TO is the cut-off, so a certificate that was received after it doesn't
+count yet. A day is worth the rate on its own date at full pay, and half of that, rounded up to a
+penny, at half pay.
 
 Keep a copy of the record that each run used:
 
@@ -171,13 +172,37 @@ reaches the day's last date takes the money back,** even if that makes its total
     Adjustments  3  -100.01
     Total            -40.01
 
-A run takes every day that the previous record awaited on the day before FROM to have been paid on
-trust, and needs its rate in that record. So:
-- It's safe to change the setting when an employee's last run awaited nothing. Otherwise, add up that
-  run's `Awaiting a certificate`, and correct the next run by hand, once. Add that sum if you turned
-  the setting on, and deduct it if you turned it off.
-- Always give `--previous`. Without it, an absence that was entered late is taken to have been paid on
-  trust, and a run may take back money that was never paid.
+If the last run paid on trust, a run takes every day that the previous record awaited on the day before
+FROM to have been paid so, and needs its rate in that record. So always give `--previous`. Without it,
+an absence that was entered late is taken to have been paid on trust, and a run may take back money
+that was never paid.
+
+## Changing the policy
+Keep a copy of the policy that each employee's last run used, and give it to the next run as
+`--previous-policy`. If you leave that out, the last run is taken to have used POLICY.
+
+**`pay_on_trust` can change between any two runs.** Days before FROM were paid on trust only if the
+previous policy says so, and `Earlier days` adjusts them to today's setting. Turning it on pays the
+days that are still awaited, and turning it off takes them back until their certificate comes. So that
+list may mention trust once it's off. The `On trust` subtotal goes by POLICY. Here it's turned off
+after Ann's run to the 18th, which paid 610.06:
+
+    $ tmp/main pay samples/policy.json samples/ann-with-rates.json 2027-03-19 2027-03-31 \
+        --previous tmp/last-run.json --previous-policy samples/policy-on-trust.json
+    Pay run from 2027-03-19 to 2027-03-31
+
+    2027-03-19 fri  withheld  0.00
+
+    Earlier days
+    2027-03-15 mon  was on trust, now withheld  -100.01
+    2027-03-16 tue  was on trust, now half pay     0.00
+    2027-03-17 wed  was on trust, now half pay     0.00
+
+    Full pay     0     0.00
+    Half pay     0     0.00
+    Not paid     1     0.00
+    Adjustments  3  -100.01
+    Total           -100.01
 
 ## The two files
 Both are JSON, and samples/ has examples. A policy needs all of these but the last:

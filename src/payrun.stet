@@ -67,8 +67,11 @@ pub fn Terms.new(
   // The claims of `pay_run` rest on these.
   spec by_last_run = previous.certificates.filter(sent => sent.received < from)
   spec by_cut_off = employee.certificates.filter(sent => sent.received <= to)
-  claim result.before.spells
-    == ledger.assess(policy, Employee { ..previous, certificates: by_last_run })
+  claim result.before.spells == ledger.assess(policy.with_trust(was_trusting), Employee {
+    ..previous,
+    certificates: by_last_run,
+  })
+
   claim result.after.spells
     == ledger.assess(policy, Employee { ..employee, certificates: by_cut_off })
   claim every date: Date {
@@ -79,7 +82,7 @@ pub fn Terms.new(
   claim result.from == from and result.to == to
   claim result.before.limit == policy.certificate_limit_days
     and result.after.limit == policy.certificate_limit_days
-  claim result.before.pays_on_trust == policy.pay_on_trust
+  claim result.before.pays_on_trust == was_trusting
     and result.after.pays_on_trust == policy.pay_on_trust
 
   proof filter_same(
@@ -93,7 +96,7 @@ pub fn Terms.new(
     sent => sent.received.day_number() < to.day_number() + 1,
   )
   Terms {
-    before: Statement(policy, previous, from.day_number()),
+    before: Statement(policy.with_trust(was_trusting), previous, from.day_number()),
     after: Statement(policy, employee, to.day_number() + 1),
     from,
     to,
@@ -537,7 +540,14 @@ pub proof fn the_future_changes_no_run(
       and from <= to {
     one = Terms(policy, employee, from, to, previous, was_trusting)
     two = Terms(policy, later, from, to, later_previous, was_trusting)
-    statements_agree(policy, previous, later_previous, from.day_number(), one.before, two.before)
+    statements_agree(
+      policy.with_trust(was_trusting),
+      previous,
+      later_previous,
+      from.day_number(),
+      one.before,
+      two.before,
+    )
     statements_agree(policy, employee, later, to.day_number() + 1, one.after, two.after)
     same_outcome(one, two, first, second)
   }
