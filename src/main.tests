@@ -830,6 +830,81 @@ test "turning trust off pays no day twice, and takes back those still awaited" w
   })
 }
 
+fn refused_as_open(began: Str) -> CommandResult {
+  refused(
+    "the policy has changed, and the spell from {began} is still open."
+      + " Keep the old policy for this employee for now."
+  )
+}
+
+test "another change of policy waits until no absence would continue the spell" with scenarios {
+  (was, now) = each(("fortnight", "policy"), ("policy", "fortnight"))
+  with_tool(() => {
+    write_file("fortnight", sample_policy.replace(`certified_days": 7`, `certified_days": 14`))
+    expect after_change(was, now, "base", "03-19", "03-31") == refused_as_open("2027-03-01")
+    expect after_change(was, now, "base", "04-03", "04-30") == refused_as_open("2027-03-01")
+    expect after_change(was, now, "base", "04-04", "04-30") == empty_run("2027-04-04", "2027-04-30")
+  })
+}
+
+test "it also waits until neither policy awaits a certificate" with scenarios {
+  (was, now) = each(("trusting", "patient"), ("patient", "trusting"))
+  with_tool(() => {
+    write_file("patient", sample_on_trust.replace(`limit_days": 5`, `limit_days": 30`))
+    expect after_change(was, now, "base", "04-18", "04-30") == refused_as_open("2027-03-01")
+    expect after_change(was, now, "base", "04-19", "04-30") == printed("""
+      Pay run from 2027-04-19 to 2027-04-30
+
+      Full pay     0  0.00
+      Half pay     0  0.00
+      On trust     0  0.00
+      Not paid     0  0.00
+      Adjustments  0  0.00
+      Total           0.00
+      """)
+  })
+}
+
+// Saves the file "bob". He works Monday to Friday at 100.00, with a certificate for March and
+// April.
+fn write_certified_bob(sickness: Str) {
+  write_file(
+    "bob",
+    """
+      \{"hired": "2020-01-06", "works": ["mon", "tue", "wed", "thu", "fri"], {sickness},
+      "certificates": [\{"from": "2027-03-01", "to": "2027-04-30", "received": "2027-03-01"}],
+      "daily_rates": [\{"from": "2020-01-06", "pence": 10000}]}
+      """,
+  )
+}
+
+const six_weeks_off = `"absences": [{"from": "2027-03-15", "to": "2027-04-30"}]`
+
+test "new bands don't change a spell that's under way" with scenarios {
+  with_tool(() => {
+    write_certified_bob(six_weeks_off)
+    write_file("cut", sample_policy.replace(`"full_days": 20`, `"full_days": 10`))
+    expect after_change("policy", "cut", "bob", "04-01", "04-30") == refused_as_open("2027-03-15")
+    expect after_change("policy", "cut", "bob", "06-01", "06-30")
+      == empty_run("2027-06-01", "2027-06-30")
+  })
+}
+
+test "the order of bands is no change of policy, and nor is a false pay_on_trust" with scenarios {
+  junior = `{"from_months": 0, "full_days": 5, "half_days": 5}`
+  senior = `{"from_months": 24, "full_days": 20, "half_days": 20}`
+  reordered = sample_on_trust
+    .replace("true", "false")
+    .replace(junior + ",", "")
+    .replace(senior, "{senior}, {junior}")
+  with_tool(() => {
+    write_certified_bob(six_weeks_off)
+    write_file("reordered", reordered)
+    expect last_line(after_change("policy", "reordered", "bob", "04-01", "04-30"))
+      == "Total 1600.00"
+  })
+}
+
 test "every command refuses a pay_on_trust that isn't true or false" with scenarios {
   value = each(`"yes"`, `"true"`, "1", "0", "null")
   reason = if value == "null" { "is null" } else { "must be true or false" }
