@@ -5,6 +5,7 @@ pub module
 import time { Date }
 import ./src/balance
 import ./src/calendar
+import ./src/change
 import ./src/employee
 import ./src/evidence
 import ./src/ledger
@@ -110,19 +111,18 @@ pub fn pay_run_with_previous_policy(
   previous: Employee,
   previous_policy: Policy,
 ) -> PayRun fails PayRefusal {
-  spec was_trusting = previous_policy.pay_on_trust
   claim never panics
   claim terminates
   claim if succeeds {
-    payrun.pay_run(policy, employee, from, to, previous, was_trusting) returns run and result == run
+    change.pay_run(policy, employee, from, to, previous, previous_policy) returns run and result == run
   }
 
   claim if fails refusal {
-    payrun.pay_run(policy, employee, from, to, previous, was_trusting) fails same
+    change.pay_run(policy, employee, from, to, previous, previous_policy) fails same
       and refusal == same
   }
 
-  payrun.pay_run(policy, employee, from, to, previous, previous_policy.pay_on_trust)
+  change.pay_run(policy, employee, from, to, previous, previous_policy)
 }
 
 // An `Employee` can't have an absence that starts during a partial return and covers a day that was

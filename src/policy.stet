@@ -63,3 +63,10 @@ pub fn Policy.window_start(self, start: Date) -> Date {
 }
 
 pub fn Policy.with_trust(self, pay_on_trust: Bool) -> Policy { Policy { ..self, pay_on_trust } }
+
+// Says that two policies differ in nothing but `pay_on_trust` and the order of their bands.
+pub fn Policy.has_rules_of(self, other: Policy) -> Bool {
+  Policy { ..self, bands: other.bands, pay_on_trust: other.pay_on_trust } == other
+    and @bands.all(band => other.bands.has(band))
+    and other.bands.all(band => @bands.has(band))
+}
