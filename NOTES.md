@@ -27,6 +27,8 @@ None.
     then be worth.
 14. `pay_on_trust` makes no difference to `days` or `outlook`. If it's false or left out, nothing is
     paid on trust, and a report mentions it only for earlier days that the previous policy paid so.
+15. While my record stays the same, no change of policy but `pay_on_trust` alters the pay for a spell
+    that began before it, if each run is given the policy and the record that the last one used.
 
 ## Other rules
 - A day that's withheld for want of a certificate uses allowance, even if no certificate ever comes.
@@ -65,5 +67,7 @@ None.
 - An earlier day that's newly on trust, as when an absence is entered late or trust is turned on, is
   paid as an adjustment. One that stays on trust is adjusted only if its worth changes.
 - A day that was paid on trust needs its rate in the previous record.
+- Policies are compared as they're written. A change that couldn't affect this employee, such as to
+  another band, is still refused while a spell is open.
 - These are refused: sickness or an outlook before the date of hire, dates that end before they start,
   an empty `works`, a negative number, two bands or two rates that start together, and an unknown field.

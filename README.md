@@ -113,7 +113,7 @@ A pay run has these limits:
 - Without `--previous`, the previous record is EMPLOYEE itself, so a late entry or a correction goes
   unnoticed. That includes a backdated rate, and a certificate that came before FROM but was entered
   after the last run.
-- One policy serves for both records, so a change of policy adjusts no earlier day.
+- Without `--previous-policy`, a change of policy goes unnoticed. See "Changing the policy".
 
 ## Paying on trust
 With `"pay_on_trust": true` in the policy, a day that's awaiting a certificate is paid now, at what it
@@ -204,6 +204,24 @@ after Ann's run to the 18th, which paid 610.06:
     Adjustments  3  -100.01
     Total           -100.01
 
+**Any other change has to wait until the employee has no open spell.** A spell is open if one of its
+days awaited a certificate on the day before FROM, or if an absence from FROM would continue it. That's
+checked under both policies and in both records. The order of bands is no change, and nor is leaving
+out a false `pay_on_trust`. So, for each employee:
+1. Run with the new policy as POLICY, and the old one as `--previous-policy`.
+2. If a spell is open, the run is refused, and the message gives the first date of the earliest. Run it
+   again with the old policy as POLICY, and try the new one next time. Until then, use the old one for
+   `days` and `outlook` too. A change of `pay_on_trust` needn't wait: make it in a copy of the old one.
+3. Otherwise the run goes ahead, and the change adjusts no earlier day. From then on, the new policy is
+   the previous one too.
+
+A policy has no dates, so there are limits:
+- **Without `--previous-policy`, a change goes unnoticed.** It can then pay days twice, take back money
+  that was never paid, or alter a spell that's under way.
+- After a change, the new policy is used for the whole record. It counts the allowance that earlier
+  spells used, and prices any correction to their days, as if it had always applied. `days` shows those
+  spells by it too, which may not be how they were paid.
+
 ## The two files
 Both are JSON, and samples/ has examples. A policy needs all of these but the last:
 
@@ -263,6 +281,10 @@ pub fn pence_to_pay(policy: Policy, employee: Employee, from: Date, to: Date, pr
 
 A `PayRun` has all of the report's lists and totals, in pence. A refusal is a `PayRefusal`, which has
 the date and the record if a rate is missing.
+
+`pay_run` takes the last run to have used the same policy. If that can change, call
+`pay_run_with_previous_policy(policy, employee, from, to, previous, previous_policy)`, as the command
+does. It can also fail with an `OpenSpell`, whose `began` is the date in the command's message.
 
 A day that's paid on trust keeps the level `uncertified`, and has `is_on_trust` set. An `Adjustment`
 has that and `was_on_trust`. A run's `on_trust` subtotal is none unless the policy pays on trust.

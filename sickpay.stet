@@ -53,6 +53,7 @@ pub type AwaitedDay = payrun.AwaitedDay
 pub type Subtotal = payrun.Subtotal
 pub type PayRefusal = payrun.PayRefusal
 pub type Record = payrun.Record
+pub type OpenSpell = change.OpenSpell
 
 // Returns the employee's spells in date order, with the pay level of each day that they missed.
 pub fn assess(policy: Policy, employee: Employee) -> List<Spell> {
@@ -102,7 +103,8 @@ pub fn pay_run(
   payrun.pay_run(policy, employee, from, to, previous, policy.pay_on_trust)
 }
 
-// Like `pay_run`, where the last run used `previous_policy`.
+// Like `pay_run`, where the last run used `previous_policy`. A change of `pay_on_trust` is adjusted
+// for. Any other change is refused while a spell is open, so keep the old policy until it isn't.
 pub fn pay_run_with_previous_policy(
   policy: Policy,
   employee: Employee,
@@ -110,11 +112,12 @@ pub fn pay_run_with_previous_policy(
   to: Date,
   previous: Employee,
   previous_policy: Policy,
-) -> PayRun fails PayRefusal {
+) -> PayRun fails PayRefusal | OpenSpell {
   claim never panics
   claim terminates
   claim if succeeds {
-    change.pay_run(policy, employee, from, to, previous, previous_policy) returns run and result == run
+    change.pay_run(policy, employee, from, to, previous, previous_policy) returns run
+      and result == run
   }
 
   claim if fails refusal {

@@ -1,8 +1,11 @@
 // Checks changes of policy on generated series of runs.
 import random { Rng }
 import ./calendar { last_date }
+import ./model { clerk }
+import ./outlook { outlook_on }
 import ./paydays { Payday, Source, history }
 import ./policy { Band, Count }
+import ./samples { ann, date, days_after, march, span, standard }
 
 fn other_than(edit rng: Rng, count: Count) -> Count {
   if count > 0 and rng.chance(0.5) { rng.below(count) } else { count + rng.between(1, 14) }
@@ -38,7 +41,7 @@ test "a spell is paid by the rules that it began under" (source: Source, seed: u
   for at, payday in paydays {
     Payday { from, to, .. } = payday
     tried = if at >= first_try { wanted } else { former }
-    run = pay_run(tried, employee, from, to, employee, used) catch _ { none }
+    run = pay_run(tried, employee, from, to, employee, used) catch OpenSpell(_) { none }
     if run is not none and tried != used {
       used = tried
       changed = from
@@ -54,4 +57,90 @@ test "a spell is paid by the rules that it began under" (source: Source, seed: u
   for day in pay_run(former, employee, employee.hired, end, employee, former).days {
     if earlier.any(spell => spell.span.has(day.date)) { expect received[day.date] == day.pence }
   }
+}
+
+// The first dates of the open spells, by a clerk's own ledger and the outlook for `from`.
+fn open_by_hand(policy: Policy, employee: Employee, from: Date) -> List<Date> {
+  certificates = employee.certificates.filter(sent => sent.received < from)
+  awaiting = clerk(policy, Employee { ..employee, certificates }).filter(
+    entry => entry.level == :uncertified
+      and entry.date < from <= days_after(entry.date, policy.certificate_limit_days)
+  )
+  var open = awaiting.map(entry => entry.spell_began)
+  if outlook_on(policy, employee, from).continues_spell_from is some(began) { open.push(began) }
+  open
+}
+
+fn refused_for(payday: Payday) -> Date? {
+  Payday { policy, employee, from, to, previous, previous_policy } = payday
+  _ = pay_run(policy, employee, from, to, previous, previous_policy) catch e {
+    return if e is OpenSpell { began } { began } else { none }
+  }
+
+  none
+}
+
+test "new rules are refused for the earliest open spell, even if a rate is missing" (
+  source: Source,
+  seed: u32,
+  choice: u32,
+  is_priced: Bool,
+) {
+  var rng = random.new(choice)
+  for payday in history(source, seed, is_priced) {
+    Payday { employee, from, previous, previous_policy, .. } = payday
+    policy = amended(edit rng, payday.policy)
+    open = [policy, previous_policy].flat_map(
+      rules => open_by_hand(rules, employee, from) + open_by_hand(rules, previous, from)
+    )
+    expect refused_for(Payday { ..payday, policy }) == open.min()
+  }
+}
+
+test "the order of bands changes no run" (source: Source, seed: u32) {
+  for payday in history(source, seed, true) {
+    Payday { policy, employee, from, to, previous, previous_policy } = payday
+    reordered = Policy { ..policy, bands: policy.bands.reversed() }
+    expect pay_run(reordered, employee, from, to, previous, previous_policy)
+      == pay_run(policy, employee, from, to, previous, previous_policy)
+  }
+}
+
+fn april_under(policy: Policy, employee: Employee, previous: Employee) -> Payday {
+  Payday {
+    policy,
+    employee,
+    from: date("2027-04-01"),
+    to: date("2027-04-30"),
+    previous,
+    previous_policy: standard,
+  }
+}
+
+const no_waiting = Policy { ..standard, waiting_days: 0 }
+
+test "a spell in just one record is open, even with no working day, but not one that's to come" {
+  weekend = ann([march(27, 28)])
+  expect refused_for(april_under(no_waiting, weekend, ann([]))) == date("2027-03-27")
+  expect refused_for(april_under(no_waiting, ann([]), weekend)) == date("2027-03-27")
+  to_come = ann([span("2027-04-01", "2027-04-09")])
+  expect refused_for(april_under(no_waiting, to_come, to_come)) is none
+}
+
+test "a spell that awaits a certificate is open, even if another has begun since" {
+  patient = Policy { ..standard, self_certified_days: 0, certificate_limit_days: 30 }
+  employee = ann([march(29, 30), march(1, 3)])
+  expect refused_for(april_under(patient, employee, employee)) == date("2027-03-01")
+}
+
+test "a run that ends before it starts is refused for that, even if a spell is open" {
+  employee = ann([march(1, 31)])
+  expect pay_run(
+    no_waiting,
+    employee,
+    date("2027-03-19"),
+    date("2027-03-18"),
+    employee,
+    standard,
+  ) fails PayRefusal.ends_before_start
 }

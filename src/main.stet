@@ -3,7 +3,7 @@ import cli
 import io
 import json { Json }
 import sickpay {
-  Employee, PartialReturn, PayRun, Policy, Span, Week, assess, outlook_on,
+  Employee, OpenSpell, PartialReturn, PayRefusal, PayRun, Policy, Span, Week, assess, outlook_on,
   pay_run_with_previous_policy,
 }
 import system
@@ -82,8 +82,10 @@ fn pay(
     previous_policy,
   ) catch e {
     message = match e {
-      :ends_before_start => "the run ends on {to}, before it starts on {from}"
-      :no_rate(date, record) => {
+      PayRefusal(:ends_before_start) => "the run ends on {to}, before it starts on {from}"
+      OpenSpell { began } => "the policy has changed, and the spell from {began} is still open."
+        + " Keep the old policy for this employee for now."
+      PayRefusal(:no_rate(date, record)) => {
         file = if record == :previous { options.previous else employee_file } else { employee_file }
         "{file.text()}: has no daily rate for {date}"
       }
