@@ -905,6 +905,47 @@ test "the order of bands is no change of policy, and nor is a false pay_on_trust
   })
 }
 
+fn refused_without_previous(from: Str) -> CommandResult {
+  refused(
+    "a policy pays on trust, and a working day was missed before {from}."
+      + " Give --previous the record that the last run used."
+  )
+}
+
+test "with trust, a run after a missed day needs --previous" with scenarios {
+  with_tool(() => {
+    expect last_line(run_command("pay trusting base 2027-03-01 2027-03-31")) == "Total 510.05"
+    for from in ["2027-03-02", "2027-03-19"] {
+      expect run_command("pay trusting base {from} 2027-03-31") == refused_without_previous(from)
+    }
+
+    write_file(
+      "well",
+      `{"hired": "2025-09-01", "works": ["mon", "tue", "wed", "thu", "fri"], "daily_rates": [`
+        + "{march_rate}, {first_rate}]}",
+    )
+    expect last_line(run_command("pay trusting base 2027-03-19 2027-03-31 --previous well"))
+      == "Total 510.05"
+    expect last_line(run_command("pay policy base 2027-03-19 2027-03-31")) == "Total 110.01"
+  })
+}
+
+test "the dates are refused first, then no --previous, then an open spell, then no rate"
+    with scenarios {
+  with_tool(() => {
+    write_file("patient", sample_on_trust.replace(`limit_days": 5`, `limit_days": 30`))
+    expect run_command("pay policy ann 2027-03-19 2027-03-18 --previous-policy patient")
+      == refused("the run ends on 2027-03-18, before it starts on 2027-03-19")
+    command = "pay policy ann 2027-03-19 2027-03-31"
+    expect run_command("{command} --previous-policy patient")
+      == refused_without_previous("2027-03-19")
+    expect run_command("{command} --previous-policy patient --previous ann")
+      == refused_as_open("2027-03-01")
+    expect run_command("{command} --previous-policy trusting --previous ann")
+      == refused("ann: has no daily rate for 2027-03-15")
+  })
+}
+
 test "every command refuses a pay_on_trust that isn't true or false" with scenarios {
   value = each(`"yes"`, `"true"`, "1", "0", "null")
   reason = if value == "null" { "is null" } else { "must be true or false" }
