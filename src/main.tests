@@ -1,5 +1,7 @@
 // These tests run the real main on a simulated machine.
 import server/scenarios { CommandResult, run_command, start_command, write_file }
+import ./model { clerk }
+import ./paydays { Payday, Source, history }
 
 const sample_policy: [u8] = embed "../samples/policy.json"
 const sample_on_trust: [u8] = embed "../samples/policy-on-trust.json"
@@ -927,6 +929,26 @@ test "with trust, a run after a missed day needs --previous" with scenarios {
     expect last_line(run_command("pay trusting base 2027-03-19 2027-03-31 --previous well"))
       == "Total 510.05"
     expect last_line(run_command("pay policy base 2027-03-19 2027-03-31")) == "Total 110.01"
+  })
+}
+
+// Any of the record's sickness may have been entered since the last run, and so never paid.
+test "without --previous, no run takes money back" (source: Source, seed: u32, choice: u8)
+    with scenarios {
+  paydays = history(source, seed, true)
+  Payday { policy, employee, from, to, previous_policy, .. } = paydays[Int(choice) % paydays.size]
+  was_off = clerk(policy, employee).any(entry => entry.date < from)
+  with_tool(() => {
+    write_file("now", json.encode(policy))
+    write_file("was", json.encode(previous_policy))
+    write_file("record", json.encode(employee))
+    result = run_command("pay now record {from} {to} --previous-policy was")
+    expect not result.stdout.contains(" -")
+    if was_off and (policy.pay_on_trust or previous_policy.pay_on_trust) {
+      expect result == refused_without_previous("{from}")
+    } else {
+      expect result.exit_code == 0
+    }
   })
 }
 
