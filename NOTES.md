@@ -67,6 +67,8 @@ None.
 - An earlier day that's newly on trust, as when an absence is entered late or trust is turned on, is
   paid as an adjustment. One that stays on trust is adjusted only if its worth changes.
 - A day that was paid on trust needs its rate in the previous record.
+- With trust, any missed day before FROM calls for `--previous`, even a waiting day or one from years
+  ago. Sickness on days off alone doesn't.
 - Policies are compared as they're written. A change that couldn't affect this employee, such as to
   another band, is still refused while a spell is open.
 - These are refused: sickness or an outlook before the date of hire, dates that end before they start,

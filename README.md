@@ -104,9 +104,13 @@ differs, and the difference, which may be negative. `Awaiting a certificate` has
 one could still restore, with the last date for that (9999-12-31 at most) and what each would be worth.
 That list adds nothing to the total.
 
-A run is refused if TO is before FROM, or if either record lacks a rate that it needs. The message
-names the earliest such date and its file. Old history needs no rates: a paid day before FROM is passed
-over if it has the same level in both records, and a rate in neither.
+A run is refused for the first of these that applies:
+1. TO is before FROM.
+2. It needs `--previous`, and hasn't been given it. See "Paying on trust".
+3. The policy has changed while a spell is open. See "Changing the policy".
+4. Either record lacks a rate that it needs. The message names the earliest such date and its file. Old
+   history needs no rates: a paid day before FROM is passed over if it has the same level in both
+   records, and a rate in neither.
 
 A pay run has these limits:
 - The amounts are sick pay only. They leave out wages for the days that were worked, and deductions.
@@ -173,9 +177,9 @@ reaches the day's last date takes the money back,** even if that makes its total
     Total            -40.01
 
 If the last run paid on trust, a run takes every day that the previous record awaited on the day before
-FROM to have been paid so, and needs its rate in that record. So always give `--previous`. Without it,
-an absence that was entered late is taken to have been paid on trust, and a run may take back money
-that was never paid.
+FROM to have been paid so, and needs its rate in that record. An absence that was entered late was
+never paid, and only the previous record shows that. So **if either policy pays on trust, and EMPLOYEE
+has a missed working day before FROM, a run without `--previous` is refused.**
 
 ## Changing the policy
 Keep a copy of the policy that each employee's last run used, and give it to the next run as
@@ -285,6 +289,9 @@ the date and the record if a rate is missing.
 `pay_run` takes the last run to have used the same policy. If that can change, call
 `pay_run_with_previous_policy(policy, employee, from, to, previous, previous_policy)`, as the command
 does. It can also fail with an `OpenSpell`, whose `began` is the date in the command's message.
+
+Both calls always take a previous record, and can't tell whether it's the real one. If either policy
+pays on trust and `has_missed_before(employee, from)`, don't pass `employee` in its place.
 
 A day that's paid on trust keeps the level `uncertified`, and has `is_on_trust` set. An `Adjustment`
 has that and `was_on_trust`. A run's `on_trust` subtotal is none unless the policy pays on trust.

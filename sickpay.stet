@@ -79,7 +79,8 @@ pub fn outlook_on(policy: Policy, employee: Employee, date: Date) -> Outlook fai
 
 // Returns what's to be paid for the days `from` to `to`, and for earlier days that have changed,
 // counting only the certificates that were received by `to`. `previous` is the record as the last
-// run used it. If you pass `employee` again, a late entry or a correction goes unnoticed.
+// run used it. If you pass `employee` again, a late entry or a correction goes unnoticed, and with
+// `pay_on_trust` the run may take back money that was never paid. See `has_missed_before`.
 // The last run is taken to have used the same policy.
 pub fn pay_run(
   policy: Policy,
@@ -126,6 +127,16 @@ pub fn pay_run_with_previous_policy(
   }
 
   change.pay_run(policy, employee, from, to, previous, previous_policy)
+}
+
+// Says whether a working day was missed before `date`. If so, and either policy pays on trust, a
+// run from that date needs the record that the last run really used.
+pub fn has_missed_before(employee: Employee, date: Date) -> Bool {
+  claim never panics
+  claim terminates
+  claim result == employee.has_missed_before(date)
+
+  employee.has_missed_before(date)
 }
 
 // An `Employee` can't have an absence that starts during a partial return and covers a day that was

@@ -318,3 +318,10 @@ pub fn Employee.before(self, date: Date) -> Employee {
 
   so_far
 }
+
+pub fn Employee.has_missed_before(self, date: Date) -> Bool {
+  claim result == any earlier: Date { earlier < date and @has_missed(earlier) }
+
+  so_far = @before(date)
+  so_far.unbroken_absences().any(absence => not so_far.missed_days(absence).is_empty())
+}

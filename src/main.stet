@@ -73,6 +73,17 @@ fn pay(
   employee = load_employee(employee_file)
   previous = options.previous.map(file => load_employee(file))
   previous_policy = options.previous_policy.map(file => load_policy(file)) else policy
+
+  // An absence that was entered late would be taken to have been paid on trust. A run that ends
+  // before it starts is refused for that instead.
+  has_trust = policy.pay_on_trust or previous_policy.pay_on_trust
+  if previous is none and has_trust and from <= to and sickpay.has_missed_before(employee, from) {
+    fail BadInput {
+      message: "a policy pays on trust, and a working day was missed before {from}."
+        + " Give --previous the record that the last run used.",
+    }
+  }
+
   pay_run_with_previous_policy(
     policy,
     employee,

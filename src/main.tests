@@ -708,9 +708,8 @@ test "the On trust line is there even if nothing is awaited" with scenarios {
 
 // With the 610.06 that was paid up to the 18th, these make the 510.05 of one run over the month.
 test "later runs settle the days that were paid on trust" with scenarios {
-  option = each("", " --previous base")
   with_tool(() => {
-    expect run_command("pay trusting base 2027-03-19 2027-03-21{option}") == printed("""
+    expect run_command("pay trusting base 2027-03-19 2027-03-21 --previous base") == printed("""
       Pay run from 2027-03-19 to 2027-03-21
 
       2027-03-19 fri  on trust  60.00
@@ -730,7 +729,7 @@ test "later runs settle the days that were paid on trust" with scenarios {
       Adjustments  3  -100.01
       Total            -40.01
       """)
-    expect last_line(run_command("pay trusting base 2027-03-22 2027-03-31{option}"))
+    expect last_line(run_command("pay trusting base 2027-03-22 2027-03-31 --previous base"))
       == "Total -60.00"
   })
 }

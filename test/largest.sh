@@ -67,8 +67,21 @@ sed 's/"certificate_limit_days": 5/"certificate_limit_days": 9999999, "pay_on_tr
   unlimited.json > trusting.json
 "$PROGRAM" pay trusting.json priced.json 0000-01-01 9999-12-30 | tail -n 6 > out
 grep -q '^On trust  *3652424  3652424000000.00$' out
-"$PROGRAM" pay trusting.json priced.json 9999-12-31 9999-12-31 | tail -n 6 > out
+"$PROGRAM" pay trusting.json priced.json 9999-12-31 9999-12-31 --previous priced.json | tail -n 6 > out
 grep -q '^Adjustments  3652424  -3652424000000.00$' out
+
+# Expects a run to be refused, with the first argument in its message.
+refused() {
+  message=$1 code=0
+  shift
+  "$PROGRAM" pay "$@" 2> err || code=$?
+  test "$code" = 2
+  grep -qe "$message" err
+}
+
+refused --previous trusting.json priced.json 9999-12-31 9999-12-31
+refused 'spell from 0000-01-01' trusting.json priced.json 9999-12-31 9999-12-31 \
+  --previous priced.json --previous-policy policy.json
 
 # The crowded record has a rate for each absence, and each of them rises by a penny.
 for pence in 100 101; do
@@ -78,4 +91,9 @@ for pence in 100 101; do
 END
 done
 "$PROGRAM" pay unlimited.json rates101.json 2030-01-01 2030-01-31 --previous rates100.json > out
+grep -q '^Adjustments  8400  84.00$' out
+
+# The rules change too, so both records are searched for an open spell under both policies.
+"$PROGRAM" pay unlimited.json rates101.json 2030-01-01 2030-01-31 --previous rates100.json \
+  --previous-policy policy.json > out
 grep -q '^Adjustments  8400  84.00$' out
