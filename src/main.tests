@@ -967,6 +967,28 @@ test "the dates are refused first, then no --previous, then an open spell, then 
   })
 }
 
+// Bob is off from March 1 to 5, comes back in two steps, and has a relapse from the 10th to the
+// 19th.
+fn write_relapse_in_two_steps(first_ends: Int, second_starts: Int) {
+  write_certified_bob("""
+    "absences": [\{{dates(1, 5)}}, \{{dates(10, 19)}}],
+    "partial_returns": [\{{dates(8, first_ends)}, "works": ["mon", "tue"]},
+      \{{dates(second_starts, 26)}, "works": ["mon", "tue", "wed"]}]
+    """)
+}
+
+test "a relapse is to be taken out of every step of a return" with scenarios {
+  command = "pay policy bob 2027-03-01 2027-03-31"
+  with_tool(() => {
+    write_relapse_in_two_steps(12, 15)
+    result = run_command(command)
+    expect result.exit_code == 2 and result.stderr.contains("2027-03-10")
+    expect result.stderr.contains("every partial return")
+    write_relapse_in_two_steps(9, 20)
+    expect last_line(run_command(command)) == "Total 1200.00"
+  })
+}
+
 test "every command refuses a pay_on_trust that isn't true or false" with scenarios {
   value = each(`"yes"`, `"true"`, "1", "0", "null")
   reason = if value == "null" { "is null" } else { "must be true or false" }
