@@ -2,6 +2,9 @@
 import server/scenarios { CommandResult, run_command, start_command, write_file }
 import ./model { clerk }
 import ./paydays { Payday, Source, history }
+import ./relapses { must_be_refused, taken_out }
+import ./samples { days_after }
+import ./worlds { Several, World }
 
 const sample_policy: [u8] = embed "../samples/policy.json"
 const sample_on_trust: [u8] = embed "../samples/policy-on-trust.json"
@@ -275,7 +278,7 @@ test "every command refuses rates that can't be right" with scenarios {
 fn refused_as_relapse(date: Str) -> CommandResult {
   refused(
     "cat: the absence from {date} starts during a partial return, and covers a day that was worked."
-      + " For a relapse, end the partial return before it."
+      + " For a relapse, take its dates out of every partial return."
       + " Otherwise, take the worked days out of the absence."
   )
 }
@@ -317,6 +320,37 @@ test "a relapse is paid once the partial return is ended before it" with scenari
     result = run_command("days policy cat")
     expect result.stdout.contains(relapse)
     expect last_line(result) == "Left 0 9 20"
+  })
+}
+
+fn write_relapse(employee: Employee, relapse: Span, partial_returns: [PartialReturn]) {
+  sickness = json.encode(Sickness { works: employee.works, absences: [relapse], partial_returns })
+  write_file("cat", "\{\"hired\": \"{employee.hired}\", {sickness[1..]}")
+}
+
+test "doing as the refusal says gives a level to every working day of a relapse" (
+  world: World,
+  offset: Several,
+  length: Several,
+) with scenarios {
+  employee = Employee { ..world.employee(), absences: [] }
+  Employee { works, partial_returns, .. } = employee
+  relapses = partial_returns
+    .map(back => min(days_after(back.from, offset), back.to))
+    .map(from => Span { from, to: days_after(from, 2 * length) })
+  relapse =
+    relapses.first_where(absence => must_be_refused(absence, works, partial_returns)) else return
+  working = relapse.from.through(relapse.to).filter(date => works.has(sickpay.weekday_of(date)))
+  others =
+    clerk(world.policy(), employee).map(entry => entry.date).filter(date => not relapse.has(date))
+  with_tool(() => {
+    write_relapse(employee, relapse, partial_returns)
+    expect run_command("days policy cat") == refused_as_relapse("{relapse.from}")
+    write_relapse(employee, relapse, taken_out(relapse, partial_returns))
+    listed = run_command("days policy cat").stdout
+      .lines()
+      .filter_map(line => Date.read(line.first_bytes(10)))
+    expect listed == (working + others).sorted()
   })
 }
 

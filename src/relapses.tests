@@ -3,6 +3,7 @@
 import time { Date }
 import ./calendar { Span, Week }
 import ./employee { PartialReturn }
+import ./samples { days_after }
 
 fn falls_in(week: Week, date: Date) -> Bool { week.any(day => Int(day) + 1 == date.weekday()) }
 
@@ -31,4 +32,12 @@ pub fn clarified(works: Week, absences: [Span], partial_returns: [PartialReturn]
   }
 
   entered
+}
+
+// Takes a relapse's dates out of every partial return.
+pub fn taken_out(relapse: Span, partial_returns: [PartialReturn]) -> List<PartialReturn> {
+  before = partial_returns.filter(back => back.from < relapse.from)
+  after = partial_returns.filter(back => back.to > relapse.to)
+  before.map(back => PartialReturn { ..back, to: min(back.to, days_after(relapse.from, -1)) })
+    + after.map(back => PartialReturn { ..back, from: max(back.from, days_after(relapse.to, 1)) })
 }
