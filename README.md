@@ -253,9 +253,9 @@ who's still away, make `to` the last day that you know of.
 
 A record is refused if an absence starts on any date of a partial return, and covers a day of the
 working week that any partial return says was worked. That could be a relapse, or one week of a long
-illness. The message gives the first date of the earliest such absence. For a relapse, end the partial
-return on the day before it, and add another if the employee comes back part-time. Otherwise, take the
-worked days out of the absence.
+illness. The message gives the first date of the earliest such absence. For a relapse, take its dates
+out of every partial return, including the later steps of a phased one: end each before the relapse,
+start it afterwards, split it in two, or remove it. Otherwise, take the worked days out of the absence.
 
 That check has a limit. An absence that starts outside every partial return and runs into one is
 accepted, and gives way to its worked days: they get no pay level, and there's no warning.

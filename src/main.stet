@@ -57,7 +57,8 @@ fn load_employee(file: cli.File) -> Employee {
       else fail e
     fail BadInput {
       message: "{file.text()}: the absence from {from} starts during a partial return,"
-        + " and covers a day that was worked. For a relapse, end the partial return before it."
+        + " and covers a day that was worked."
+        + " For a relapse, take its dates out of every partial return."
         + " Otherwise, take the worked days out of the absence.",
     }
   }
