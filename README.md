@@ -268,7 +268,13 @@ It works on plain values, and reads no file or clock. Add it to a Stet project w
 
 ```stet
 import employer/sickpay { Employee, Policy, assess, outlook_on, pay_run }
+import io
+import json
 import time { Date }
+
+// Only `decode_strict` refuses all that the command does.
+pub fn read_policy(file: Path) -> Policy { json.decode_strict<Policy>(io.read(file)) }
+pub fn read_employee(file: Path) -> Employee { json.decode_strict<Employee>(io.read(file)) }
 
 pub fn show(policy: Policy, employee: Employee, today: Date) {
   for spell in assess(policy, employee) {
@@ -283,6 +289,12 @@ pub fn pence_to_pay(policy: Policy, employee: Employee, from: Date, to: Date, pr
 }
 ```
 
+**Read both files with `json.decode_strict`,** as above, and list them under `may read` in your
+package.stet. `json.decode`, `json.try_decode` and the `decode` methods of parsed JSON skip a name that
+they don't know, and so does `decode_strict` with `ignores_unknown_names`. With those, a record that has
+`"certificate"` for `"certificates"` is read as having none, and is underpaid with no warning. A
+misspelled `pay_on_trust` is read as false.
+
 A `PayRun` has all of the report's lists and totals, in pence. A refusal is a `PayRefusal`, which has
 the date and the record if a rate is missing.
 
@@ -296,8 +308,9 @@ pays on trust and `has_missed_before(employee, from)`, don't pass `employee` in 
 A day that's paid on trust keeps the level `uncertified`, and has `is_on_trust` set. An `Adjustment`
 has that and `was_on_trust`. A run's `on_trust` subtotal is none unless the policy pays on trust.
 
-An `Employee` can't hold a record that the command refuses: decoding one fails, and building one
-panics. To find a possible relapse and its date beforehand, call `first_possible_relapse`.
+An `Employee` can't hold values that the command refuses, such as a possible relapse: decoding them
+fails, and building them panics. To find a possible relapse and its date beforehand, call
+`first_possible_relapse`.
 
 Time grows with the square of a record's entries. Fifty years with 9,000 absences and as many
 certificates take about half a second, and a pay run takes twice as long as `assess`.
