@@ -1,7 +1,10 @@
 // A pay run whose policy may not be the one that the last run used.
+part proofs/change
+
 import time { Date }
-import ./calendar { Span }
+import ./calendar { Span, first_date, last_date }
 import ./employee { Employee }
+import ./evidence { Certificate, is_covered }
 import ./ledger { Spell }
 import ./linking
 import ./payrun { PayRefusal, PayRun }
@@ -127,5 +130,16 @@ pub proof fn new_rules_alter_no_earlier_spell(
     every spell in spells {
       if spell.span.from < first.from { not lists_a_day_of(run, spell.span) }
     }
+  }
+
+  if pay_run(policy, employee, first.from, first.to, employee, previous_policy) returns _
+      and payrun.pay_run(
+        either, employee, later.from, later.to, employee, was_trusting,
+      ) returns run {
+    rules = if either.has_rules_of(policy) { policy } else { previous_policy }
+    known = Statement(rules, employee, first.from.day_number())
+    prove first_open_spell(rules, employee, first.from) is none
+    earlier_spells_are_over(rules, either, employee, known, first.from)
+    lists_nothing_earlier(rules, either, employee, known, first.from, later, was_trusting, run)
   }
 }

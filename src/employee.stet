@@ -323,5 +323,12 @@ pub fn Employee.has_missed_before(self, date: Date) -> Bool {
   claim result == any earlier: Date { earlier < date and @has_missed(earlier) }
 
   so_far = @before(date)
-  so_far.unbroken_absences().any(absence => not so_far.missed_days(absence).is_empty())
+  for absence in so_far.unbroken_absences() {
+    if so_far.missed_days(absence).first() is some(missed) {
+      prove missed < date and @has_missed(missed)
+      return true
+    }
+  }
+
+  false
 }

@@ -386,6 +386,26 @@ pub proof fn a_certificate_changes_no_other_day(
   }
 }
 
+// Neither `pay_on_trust`, the order of bands nor any certificate changes a spell's dates, or what
+// its days are due.
+pub proof fn the_rules_decide_what_is_due(
+  policy: Policy,
+  same: Policy,
+  employee: Employee,
+  sent: Employee,
+) {
+  require same.has_rules_of(policy)
+  require sent == Employee { ..employee, certificates: sent.certificates }
+
+  spec a = assess(policy, employee)
+  spec b = assess(same, sent)
+  claim b.size == a.size
+    and every at, spell in a { b[at].span == spell.span and draws_alike(spell, b[at]) }
+
+  same_rules_same_ledger(same, policy, sent, b)
+  Pair { policy, one: employee, a, two: sent, b, cut: last_date.day_number() + 1 }.same_throughout()
+}
+
 // Says that `level` is what the day should get once the certificate has arrived.
 pub spec fn is_changed_rightly(policy: Policy, added: Certificate, day: Day, level: Level) -> Bool {
   is_restored = day.level == :uncertified

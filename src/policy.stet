@@ -66,6 +66,14 @@ pub fn Policy.with_trust(self, pay_on_trust: Bool) -> Policy { Policy { ..self, 
 
 // Says that two policies differ in nothing but `pay_on_trust` and the order of their bands.
 pub fn Policy.has_rules_of(self, other: Policy) -> Bool {
+  claim result
+    == (@waiting_days == other.waiting_days
+      and @link_gap_days == other.link_gap_days
+      and @rolling_months == other.rolling_months
+      and @self_certified_days == other.self_certified_days
+      and @certificate_limit_days == other.certificate_limit_days
+      and every band: Band { @bands.has(band) == other.bands.has(band) })
+
   Policy { ..self, bands: other.bands, pay_on_trust: other.pay_on_trust } == other
     and @bands.all(band => other.bands.has(band))
     and other.bands.all(band => @bands.has(band))

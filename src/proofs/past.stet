@@ -263,6 +263,22 @@ proof fn Pair.same_throughout(self) {
   }
 }
 
+proof fn same_allowance(one: Policy, two: Policy, months: Int) {
+  require one.has_rules_of(two)
+  claim one.allowance_after(months) == two.allowance_after(months)
+}
+
+proof fn same_rules_same_ledger(one: Policy, two: Policy, employee: Employee, spells: [Spell]) {
+  require one.has_rules_of(two), is_ledger(one, employee, spells)
+  claim is_ledger(two, employee, spells)
+
+  prove every at, spell in spells {
+    opens_rightly(two, employee.hired, spells[..at], spell.span.from, spell.opening)
+  } by {
+    same_allowance(one, two, spell.opening.service_months)
+  }
+}
+
 proof fn covered_with(
   before: [Certificate],
   after: [Certificate],
