@@ -21,12 +21,6 @@ proof fn nothing_is_awaited(
 ) {
   require has_none_open(policy, employee, known, from)
   claim not known.awaits(date)
-
-  if known.day_on(date) is some(day)
-      and known.spells.first_where(spell => spell.days.has(day)) is some(spell) {
-    prove not is_open(policy, employee, known, from, spell)
-    prove not known.awaits(day.date)
-  }
 }
 
 // Later certificates add no cover for a day whose limit had passed.
