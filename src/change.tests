@@ -4,6 +4,7 @@ import ./calendar { last_date }
 import ./model { clerk }
 import ./outlook { outlook_on }
 import ./paydays { Payday, Source, history }
+import ./payroll { with_another_future }
 import ./policy { Band, Count }
 import ./samples { ann, date, days_after, march, span, standard }
 
@@ -94,6 +95,20 @@ test "new rules are refused for the earliest open spell, even if a rate is missi
       rules => open_by_hand(rules, employee, from) + open_by_hand(rules, previous, from)
     )
     expect refused_for(Payday { ..payday, policy }) == open.min()
+  }
+}
+
+test "what comes after the cut-off opens or closes no spell" (
+  source: Source,
+  seed: u32,
+  choice: u32,
+) {
+  var rng = random.new(choice)
+  for payday in history(source, seed, true) {
+    changed = Payday { ..payday, policy: amended(edit rng, payday.policy) }
+    employee = with_another_future(payday.employee, payday.to)
+    previous = with_another_future(payday.previous, payday.to)
+    expect refused_for(Payday { ..changed, employee, previous }) == refused_for(changed)
   }
 }
 

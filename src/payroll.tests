@@ -123,7 +123,7 @@ test "over a series of runs, each day gets what one run would give it" (source: 
 }
 
 // The same record up to the cut-off, with other sickness, rates and certificates after it.
-fn with_another_future(employee: Employee, cut_off: Date) -> Employee {
+pub fn with_another_future(employee: Employee, cut_off: Date) -> Employee {
   next = days_after(cut_off, 1)
   past = employee.before(next)
   for_everything = Certificate {

@@ -9,7 +9,7 @@ stet add "$library" employer/sickpay
 
 cat > src/main.stet <<'END'
 import time { Date }
-import employer/sickpay { Band, Certificate, DailyRate, Employee, NotYetHired, PartialReturn, Policy, Span }
+import employer/sickpay { Band, Certificate, DailyRate, Employee, NotYetHired, OpenSpell, PartialReturn, Policy, Span }
 
 fn march(day: Int) -> Date { Date.read("2027-03-{day.zero_pad(2)}") else panic("it's in March") }
 
@@ -52,7 +52,11 @@ fn main() {
 
   for record in [employee, Employee { ..employee, daily_rates: [] }] {
     run = sickpay.pay_run(policy, record, march(10), march(16), employee) catch e {
-      if e is :no_rate(date, lacking) { Console.print("the {lacking.name} record has no rate for {date}") }
+      match e {
+        :no_rate(date, lacking) => Console.print("the {lacking.name} record has no rate for {date}")
+        :ends_before_start => Console.print("it ends before it starts")
+      }
+
       continue
     }
 
@@ -66,6 +70,17 @@ fn main() {
   for day in trusting.days { Console.print("{day.date} {day.pence}, on trust: {day.is_on_trust}") }
   for day in trusting.adjustments { Console.print("{day.date} adjusted by {day.pence}, was on trust: {day.was_on_trust}") }
   if trusting.on_trust is some(subtotal) { Console.print("{subtotal.pence} on trust") }
+
+  for last in [Policy { ..policy, pay_on_trust: true }, Policy { ..policy, waiting_days: 2 }] {
+    run = sickpay.pay_run_with_previous_policy(policy, employee, march(10), march(16), employee, last) catch OpenSpell(e) {
+      Console.print("the spell from {e.began} is open")
+      continue
+    }
+
+    Console.print("total {run.total_pence}, with trust turned off")
+  }
+
+  for date in [march(8), march(9)] { Console.print("missed before {date}: {sickpay.has_missed_before(employee, date)}") }
 }
 END
 
@@ -85,6 +100,10 @@ the current record has no rate for 2027-03-09
 2027-03-16 9001, on trust: true
 2027-03-09 adjusted by 0, was on trust: true
 9001 on trust
+total 0, with trust turned off
+the spell from 2027-03-08 is open
+missed before 2027-03-08: false
+missed before 2027-03-09: true
 END
 stet run > printed
 diff expected printed
