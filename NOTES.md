@@ -19,7 +19,8 @@ None.
    withheld is the one that the outlook named. If it named none, no day is withheld.
 9. No day is paid twice or lost. If pay runs follow each other without a gap from my date of hire, each
    given the record and the policy that the last one used, their totals add up to that of one run over
-   the whole time on the latest record and policy, however `pay_on_trust` changes between them.
+   the whole time on the latest record and policy. `pay_on_trust` may change between them, and rule 15
+   covers any other change of policy.
 10. Sickness, rates and certificate arrivals after a run's cut-off never change that run.
 11. My rates make no difference to `days` or `outlook`.
 12. A rate is never guessed. A run that needs one that a record lacks is refused.

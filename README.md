@@ -313,7 +313,8 @@ fails, and building them panics. To find a possible relapse and its date beforeh
 `first_possible_relapse`.
 
 Time grows with the square of a record's entries. Fifty years with 9,000 absences and as many
-certificates take about half a second, and a pay run takes twice as long as `assess`.
+certificates take about half a second, and a pay run takes twice as long as `assess`. One that
+checks for open spells takes about six times as long.
 
 ## What's proved and what's tested
 These are proved of `assess`, for every policy and record. A day is *due* the pay that the allowance
@@ -356,37 +357,45 @@ They hold as long as the policy, the working week and the record's past stay the
   With further certificates, no earlier day is withheld either. An absence isn't full-time if a partial
   return says that one of its working days was worked.
 
-These are proved of `pay_run`. A day's level is the one that `assess` gives it, with only the
-certificates that count, and its rate is the last in that record to have started by then.
-- Its days, its adjustments and its awaited days are exactly those that "Pay runs" and "Paying on
-  trust" describe, with those amounts and deadlines, once each and in date order. The subtotals and the
-  total add them up.
+These are proved of `pay_run`, and of `pay_run_with_previous_policy` unless it refuses an open spell.
+A day's level is the one that `assess` gives it, with only the certificates that count, and its rate is
+the last in that record to have started by then.
+- Its days, its adjustments and its awaited days are exactly those that "Pay runs", "Paying on trust"
+  and "Changing the policy" describe, with those amounts and deadlines, once each and in date order.
+  The subtotals and the total add them up.
 - A day is on trust only if the policy says so, and a certificate that came the day after the cut-off
   would restore it. It's paid just what it would then be worth. Each of the run's own days on trust is
   listed as awaited, for the same amount.
 - It's refused exactly when TO is before FROM, or a record lacks a rate that's needed. It names the
   earliest such date, and a record that lacks the rate.
-- No day is paid twice or lost. This is proved of the totals, with or without trust: a series of runs
-  pays as much as one run over the whole time on the latest record, if none is refused. The series and
-  the single run both have to start by the date of hire, or by the earliest one if it was corrected.
+- No day is paid twice or lost. This is proved of the totals, however `pay_on_trust` changes between
+  runs, if the rest of the policy doesn't: a series of runs pays as much as one run over the whole time
+  on the latest record and policy, if none is refused. The series and the single run both have to start
+  by the date of hire, or by the earliest one if it was corrected.
 - Sickness, rates and certificate arrivals after the cut-off, in either record, change neither a run
   nor its refusal, so long as the records are accepted.
 
-A run doesn't know what was really paid before. It works that out again, from today's policy and the
-previous record. So its adjustments, and the total of a series, are proved right only if each run
-starts the day after the last one ended, is given the record that it used, and has the same policy.
-**Nothing checks those three things.** With `pay_on_trust`, changing another field of the policy, such
-as the certificate limit or the bands, can take back money that was never paid
-([REVIEWS.md](REVIEWS.md)).
+These are proved of a change to more than `pay_on_trust` and the order of bands:
+- Unless TO is before FROM, the run is refused for an open spell exactly when there is one, under either
+  policy and in either record. It names the earliest. No other run is refused for that.
+- If the run goes ahead and the record stays the same, neither it nor any later run pays, adjusts or
+  awaits a day of a spell that began before its FROM. Nor would one have done by the old policy.
+
+A run doesn't know what was really paid before. It works that out again, from the previous record,
+today's rules and the previous `pay_on_trust`. So its adjustments, and the total of a series, are proved
+right only if each run starts the day after the last one ended, and is given the record and the policy
+that it used. **Nothing checks those things.** After a change of rules, a correction to an earlier spell
+is priced by the new ones, so it may not match what was paid.
 
 It's proved that `first_possible_relapse` finds an absence exactly when one starts during a partial
-return and covers a working day that was worked, and that it gives the earliest.
+return and covers a working day that was worked, and that it gives the earliest. `has_missed_before`
+is proved true exactly when a working day was missed before its date.
 
-It's also proved that all four calls always end, and never panic, short of running out of memory.
+It's also proved that all six calls always end, and never panic, short of running out of memory.
 
-The proofs stop at those four functions, and rely on the claims of Stet's `time` module for the
-calendar. The rules about two ledgers are the `pub proof fn`s in src/ledger.stet, src/outlook.stet
-and src/payrun.stet, and their lemmas are in src/proofs/.
+The proofs stop at those six functions, and rely on the claims of Stet's `time` module for the
+calendar. The rules about two ledgers are the `pub proof fn`s in src/ledger.stet, src/outlook.stet,
+src/payrun.stet and src/change.stet, and their lemmas are in src/proofs/.
 
 These are checked at run time, as a file is read or a value is built: dates don't end before they
 start, sickness isn't before the date of hire, no absence is a possible relapse, a week has a day in
@@ -397,9 +406,14 @@ These are only tested:
   tried on generated records of two kinds: a few crowded months, and careers of many years
   with windows of 12 to 48 months and phased returns of 4 to 26 weeks.
 - Pay runs agree with a separate model, on generated series of runs whose record is corrected between
-  them. Over such a series each single day gets what one run would give it. Without trust, a
-  certificate gets the next run to pay just the awaited days whose deadline it meets. With it, each day
-  is ahead at every cut-off by just what's awaited for it.
+  them, and whose `pay_on_trust` changes. Over such a series each single day gets what one run would
+  give it. Without trust, a certificate gets the next run to pay just the awaited days whose deadline it
+  meets. With it, each day is ahead at every cut-off by just what's awaited for it.
+- That the open spells agree with that model and with `outlook_on`, that nothing after the cut-off opens
+  or closes one, and that the order of bands changes no run.
 - That rates and `pay_on_trust` make no difference to `assess` or `outlook_on`.
-- That another project can add the library and call it.
-- The command: reading the files, refusing bad ones, what's printed, and the exit codes.
+- That taking a relapse's dates out of every partial return gives each of its working days a level.
+- That another project can add the library and call it, and that the example above refuses a misspelled
+  field in either file.
+- The command: reading the files, refusing bad ones, refusing a run that needs `--previous`, what's
+  printed, and the exit codes.

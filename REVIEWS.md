@@ -1,4 +1,5 @@
 # Reviews
+The bugs below have since been dealt with, as have gaps 1, 2, 7 and 8. README.md says what holds today.
 
 ## 2027-01-07, at 5246f6f
 One bug was found. Below, Ann is samples/ann-with-rates.json, and dates are in 2027.
