@@ -1,76 +1,69 @@
 # Notes
 
-## Open questions
-None.
-
 ## Rules that always hold
 1. Every working day that I miss gets exactly one pay level, and no other day gets one.
 2. Absences that are close enough together are one spell, and others never are.
 3. I serve waiting days once in a spell, at its start, however often I go back to work.
-4. A spell keeps the allowance it began with: what my service earned on its first day, less what I
-   used in the rolling window before it. I get all of that, full pay first, and no more.
+4. A spell keeps the allowance it began with, even past a service anniversary: what my service earned
+   on its first day, less what I used in the rolling window before it. I get all of that, full pay
+   first, and no more.
 5. A late certificate restores only days that it covers, and only within the time limit. It changes
    no other day.
-6. What I'm told that another absence would get is what it gets when it happens, if my record
-   shows no work during it.
+6. An absence gets what its outlook said, if my record shows no work during it. If no further
+   certificate comes, the first day withheld is the one that the outlook named, and if it named none,
+   no day is withheld.
 7. If I enter an absence that starts during a partial return, either every working day in it gets a
    pay level or the record is refused.
-8. If the absence that an outlook describes happens and no further certificate comes, the first day
-   withheld is the one that the outlook named. If it named none, no day is withheld.
-9. No day is paid twice or lost. If pay runs follow each other without a gap from my date of hire, each
-   given the record and the policy that the last one used, their totals add up to that of one run over
-   the whole time on the latest record and policy. `pay_on_trust` may change between them, and rule 15
-   covers any other change of policy.
+8. No day is paid twice or lost, if pay runs follow each other without a gap from my date of hire, and
+   each is given the record and the policy that the last one used. However my record and
+   `pay_on_trust` change, their totals add up to that of one run over the whole time on the latest
+   record and policy.
+9. While my record stays the same, no change of policy but `pay_on_trust` alters the pay for a spell
+   that began before it, if each run is given the record and the policy that the last one used.
 10. Sickness, rates and certificate arrivals after a run's cut-off never change that run.
-11. My rates make no difference to `days` or `outlook`.
+11. Neither my rates nor `pay_on_trust` make any difference to `days` or `outlook`.
 12. A rate is never guessed. A run that needs one that a record lacks is refused.
-13. A day is paid on trust only if a certificate could still restore it, and for just what it would
-    then be worth.
-14. `pay_on_trust` makes no difference to `days` or `outlook`. If it's false or left out, nothing is
-    paid on trust, and a report mentions it only for earlier days that the previous policy paid so.
-15. While my record stays the same, no change of policy but `pay_on_trust` alters the pay for a spell
-    that began before it, if each run is given the policy and the record that the last one used.
+13. A day is paid on trust only if the policy says so and a certificate could still restore it, and for
+    just what it would then be worth. If the policy doesn't say so, a report mentions trust only for
+    earlier days that the previous policy paid that way.
 
 ## Other rules
-- A day that's withheld for want of a certificate uses allowance, even if no certificate ever comes.
-- Allowance neither recovers nor rises during a spell, even on a service anniversary.
-- The certificate limit runs from each missed day, so a very late certificate still restores the last
-  days that it covers.
-- A partial return is made of whole days. A day with any work on it isn't a missed day.
+### Absences
 - Absences may overlap and be in any order. In a record that's accepted, only the dates that they
   cover matter.
-- Absences with no working day between them are one unbroken absence, whatever the linking gap is.
-  Self-certification starts again only after a break, and a partial return isn't one.
 - Sickness on days off counts for linking, and can begin a spell. It serves no waiting day.
-- The dates of a partial return count as sickness, with or without an absence around them. Where two
-  overlap, a day was worked if either says so. Work on a day outside the working week makes up for no
-  missed day.
+- The dates of a partial return count as sickness, with or without an absence around them, so it
+  doesn't start self-certification again.
+- A partial return is made of whole days, and a day with any work on it isn't missed. Where two overlap,
+  a day was worked if either says so. Work outside the working week makes up for no missed day.
+- An employee has one working week for the whole record, and a public holiday is a day like any other.
+- An outlook ignores sickness on or after its date.
+
+### Allowance and certificates
 - Waiting days need no certificate, and use no allowance.
-- Full-pay and half-pay days drain and recover separately. A spell never starts with less than none.
+- Full-pay and half-pay days drain and recover separately. A spell never starts with less than none,
+  and somebody who hasn't reached the lowest band has none.
 - Service is counted in whole months. If a month lacks the day of hire, as February lacks the 31st,
   that month of service is completed on the 1st of the next.
 - The rolling window starts on the same day of the month, `rolling_months` earlier, or on that month's
   last day if it's too short. A day that was used on that date still counts.
-- Somebody who hasn't reached the lowest band has no allowance.
 - Where certificates overlap, the first to arrive counts. One may cover days after it arrives, however
   long after.
-- An employee has one working week for the whole record, and a public holiday is a day like any other.
-- An outlook ignores sickness on or after its date, and supposes that the absence is full-time.
+
+### Pay runs
 - A rate may start before the date of hire. A rate of 0 is a rate, and its days count as full or half pay.
-- A pay run needs a rate for a day at full or half pay, and for an awaited day, even one before FROM.
-  An earlier paid day with a rate in only one of the two records is refused, not adjusted.
-- If both records lack a rate on the earliest such date, the refusal names EMPLOYEE's file.
+- A run needs a rate for a day at full or half pay, and for an awaited day, even one before FROM. A day
+  that was paid on trust needs its rate in the previous record. An earlier paid day with a rate in only
+  one of the two records is refused, not adjusted. If both lack a rate on the earliest such date, the
+  refusal names EMPLOYEE's file.
 - No certificate can arrive after 9999-12-31, so a run with that cut-off awaits nothing.
-- If the previous policy pays on trust, a day that the previous record awaited on the day before FROM
-  is taken to have been paid on trust. When its certificate comes, it's adjusted by 0.00. If its last
-  date is reached without one, or trust is turned off, the money is taken back, even if that makes the
-  total negative.
-- An earlier day that's newly on trust, as when an absence is entered late or trust is turned on, is
-  paid as an adjustment. One that stays on trust is adjusted only if its worth changes.
-- A day that was paid on trust needs its rate in the previous record.
+- An earlier day that's newly on trust, as when an absence is entered late, is paid as an adjustment.
+  One that stays on trust is adjusted only if its worth changes.
 - With trust, any missed day before FROM calls for `--previous`, even a waiting day or one from years
   ago. Sickness on days off alone doesn't.
 - Policies are compared as they're written. A change that couldn't affect this employee, such as to
   another band, is still refused while a spell is open.
+
+### Input that's refused
 - These are refused: sickness or an outlook before the date of hire, dates that end before they start,
   an empty `works`, a negative number, two bands or two rates that start together, and an unknown field.
