@@ -1,5 +1,5 @@
 import ./relapses { must_be_refused }
-import ./samples { ann, date, days_after, march, monday_to_friday }
+import ./samples { ann, back_on, date, days_after, march, monday_to_friday }
 import ./worlds { World }
 
 fn missed_in_march(absences: List<Span>, partial_returns: List<PartialReturn> = []) -> List<Int> {
@@ -11,10 +11,6 @@ fn missed_in_march(absences: List<Span>, partial_returns: List<PartialReturn> = 
   }
 
   employee.missed_days(march(1, 31)).map(missed => Int(missed.day))
-}
-
-fn back_on(works: Week, span: Span) -> PartialReturn {
-  PartialReturn { from: span.from, to: span.to, works }
 }
 
 test "only working days are missed, and each of them once" {

@@ -1,59 +1,66 @@
 // These tests run the real main on a simulated machine.
+import sickpay { Band }
 import server/scenarios { CommandResult, run_command, start_command, write_file }
 import ./model { clerk }
 import ./paydays { Payday, Source, history }
 import ./relapses { must_be_refused, taken_out }
-import ./samples { days_after }
+import ./samples { back_on, certificate, date, days_after, march, monday_to_friday, rate, span }
 import ./worlds { Several, World }
 
-const sample_policy: [u8] = embed "../samples/policy.json"
-const sample_on_trust: [u8] = embed "../samples/policy-on-trust.json"
-const sample_employee: [u8] = embed "../samples/ann.json"
-const sample_with_rates: [u8] = embed "../samples/ann-with-rates.json"
+const policy_json: [u8] = embed "../samples/policy.json"
+const trusting_json: [u8] = embed "../samples/policy-on-trust.json"
+const ann_json: [u8] = embed "../samples/ann-with-rates.json"
+const unpriced_ann_json: [u8] = embed "../samples/ann.json"
 
+fn decoded<T: Json + Owned>(sample: [u8]) -> T {
+  json.decode_strict<T>(sample) catch _ { panic("a sample is valid") }
+}
+
+const sample_policy = decoded<Policy>(policy_json)
+const trusting = decoded<Policy>(trusting_json)
+
+// She's the sample employee, with her rates.
+const ann = decoded<Employee>(ann_json)
+
+// He's paid 100.00 a day, and has a certificate for March and April.
+const bob = Employee {
+  hired: date("2020-01-06"),
+  works: monday_to_friday,
+  certificates: [certificate(span("2027-03-01", "2027-04-30"), "2027-03-01")],
+  daily_rates: [rate("2020-01-06", 10000)],
+}
+
+// She's off for a week, and then comes back for three days a week.
+const cat = Employee {
+  hired: date("2020-01-06"),
+  works: monday_to_friday,
+  absences: [march(1, 5)],
+  partial_returns: [back_on([:mon, :tue, :wed], march(8, 26))],
+  certificates: [certificate(march(8, 26), "2027-03-08")],
+}
+
+// He only works on Mondays.
+const mo = Employee { hired: date("2020-01-01"), works: [:mon] }
+
+// Runs the scene on a machine that has the four files in samples/, under shorter names.
 fn with_tool(scene: fn()) {
   scenarios.run(main, autostart: false, () => {
-    write_file("policy", sample_policy)
-    write_file("trusting", sample_on_trust)
-    write_file("ann", sample_employee)
-    write_file("base", sample_with_rates)
+    write_file("policy", policy_json)
+    write_file("trusting", trusting_json)
+    write_file("ann", ann_json)
+    write_file("unpriced_ann", unpriced_ann_json)
     scene()
   })
 }
 
-// Saves a record with these fields as the file "bob".
-fn write_bob(fields: Str) {
-  write_file("bob", `{"hired": "2020-01-01", "works": ["mon"], ` + fields + "}")
-}
+// Saves a policy or a record.
+fn save<T: Json>(file: Str, value: T) { write_file(file, json.encode(value)) }
 
-// The `from` and `to` fields for some days of March 2027.
-fn dates(from: Int, to: Int) -> Text {
-  "\"from\": \"2027-03-{from.zero_pad(2)}\", \"to\": \"2027-03-{to.zero_pad(2)}\""
-}
-
-// Saves the file "cat". She works Monday to Friday, or to Wednesday in a partial return, and has a
-// certificate for March 8 to 26.
-fn write_cat(absences: [(Int, Int)], partial_returns: [(Int, Int)]) {
-  away = absences.map(((from, to)) => "\{{dates(from, to)}}")
-  back =
-    partial_returns.map(((from, to)) => `{"works": ["mon", "tue", "wed"], ` + "{dates(from, to)}}")
-  write_file(
-    "cat",
-    """
-      \{"hired": "2020-01-06", "works": ["mon", "tue", "wed", "thu", "fri"],
-      "absences": [{away.join(", ")}], "partial_returns": [{back.join(", ")}],
-      "certificates": [\{{dates(8, 26)}, "received": "2027-03-08"}]}
-      """,
-  )
-}
-
-const march_rate = `{"from": "2027-03-17", "pence": 12000}`
-const first_rate = `{"from": "2025-09-01", "pence": 10001}`
-
-// The sample employee, with these rates.
-fn ann_with(rates: [Str]) -> Text {
-  sample = sample_employee.utf8() else panic("the sample is text")
-  sample.replace(`"absences"`, `"daily_rates": [` + rates.join(", ") + `], "absences"`)
+// Saves it with one field set to some JSON, which may be something that its type can't hold.
+fn save_with<T: Json>(file: Str, value: T, field: Str, field_json: Str) {
+  var fields = json.Tree.read_json(json.encode(value)) else panic("it was just encoded")
+  _ = fields.put(field, json.Tree.read_json(field_json) else panic("a test's JSON is valid"))
+  write_file(file, fields.json())
 }
 
 fn printed(lines: Str) -> CommandResult { CommandResult { stdout: "{lines}\n" } }
@@ -89,7 +96,9 @@ test "days labels each missed day" with scenarios {
     At the start of the spell             3     5     5
     Left                                  0     0     2
     """
-  with_tool(() => { expect run_command("days policy ann") == printed(expected) })
+  with_tool(() => {
+    expect run_command("days policy unpriced_ann") == printed(expected)
+  })
 }
 
 test "days prints every spell, with each number in its own place" with scenarios {
@@ -119,30 +128,32 @@ test "days prints every spell, with each number in its own place" with scenarios
     Left                                   0     3     9
     """
   with_tool(() => {
-    write_file(
-      "policy",
-      """
-        \{"waiting_days": 1, "link_gap_days": 56, "rolling_months": 48, "self_certified_days": 7,
-        "certificate_limit_days": 5, "bands": [\{"from_months": 0, "full_days": 7, "half_days": 9}]}
-        """,
-    )
-    write_bob("""
-      "absences": [\{"from": "2030-03-04", "to": "2030-03-11"},
-        \{"from": "2027-03-01", "to": "2027-03-22"}],
-      "certificates": [\{"from": "2027-03-08", "to": "2027-03-22", "received": "2027-03-08"}]
-      """)
-    expect run_command("days policy bob") == printed(expected)
+    save("policy", Policy {
+      ..sample_policy,
+      waiting_days: 1,
+      link_gap_days: 56,
+      rolling_months: 48,
+      bands: [Band { from_months: 0, full_days: 7, half_days: 9 }],
+    })
+
+    save("mo", Employee {
+      ..mo,
+      absences: [span("2030-03-04", "2030-03-11"), march(1, 22)],
+      certificates: [certificate(march(8, 22), "2027-03-08")],
+    })
+
+    expect run_command("days policy mo") == printed(expected)
   })
 }
 
 test "days says when there's nothing to list, or nothing left" with scenarios {
   with_tool(() => {
-    write_bob(`"absences": []`)
-    expect run_command("days policy bob") == printed("No absences.")
-    write_bob(`"absences": [{"from": "2027-03-06", "to": "2027-03-07"}]`)
-    expect run_command("days policy bob").stdout.contains("\nNo working days were missed.\n")
-    write_bob(`"absences": [{"from": "2027-03-01", "to": "2027-12-27"}]`)
-    expect run_command("days policy bob").stdout
+    save("mo", mo)
+    expect run_command("days policy mo") == printed("No absences.")
+    save("mo", Employee { ..mo, absences: [march(6, 7)] })
+    expect run_command("days policy mo").stdout.contains("\nNo working days were missed.\n")
+    save("mo", Employee { ..mo, absences: [span("2027-03-01", "2027-12-27")] })
+    expect run_command("days policy mo").stdout
       .contains("2027-12-27 mon  unpaid       no allowance left\n")
   })
 }
@@ -163,7 +174,7 @@ test "outlook shows what's left, and what another absence would get" with scenar
     No certificate needed
     """
   with_tool(() => {
-    expect run_command("outlook policy ann 2027-03-29") == printed(expected)
+    expect run_command("outlook policy unpriced_ann 2027-03-29") == printed(expected)
   })
 }
 
@@ -185,7 +196,7 @@ test "outlook shows the allowance recovering" with scenarios {
     Certificate needed  from 2028-03-20 mon
     """
   with_tool(() => {
-    expect run_command("outlook policy ann 2028-03-13") == printed(expected)
+    expect run_command("outlook policy unpriced_ann 2028-03-13") == printed(expected)
   })
 }
 
@@ -197,7 +208,7 @@ test "outlook doesn't ask for a certificate that's on file" with scenarios {
     Certificate needed  from 2027-03-29 mon
     """
   with_tool(() => {
-    write_cat([(1, 5)], [(8, 26)])
+    save("cat", cat)
     expect run_command("outlook policy cat 2027-03-15").stdout.ends_with("break:\n{expected}\n")
   })
 }
@@ -211,76 +222,101 @@ test "outlook doesn't ask for a certificate for a day off or a waiting day" with
     Certificate needed  from 2027-03-11 thu
     """
   with_tool(() => {
-    write_file("policy", sample_policy.replace(`certified_days": 7`, `certified_days": 0`))
-    write_file("cat", `{"hired": "2020-01-06", "works": ["mon", "tue", "wed", "thu", "fri"]}`)
-    expect run_command("outlook policy cat 2027-03-06").stdout.ends_with("break:\n{expected}\n")
+    save("policy", Policy { ..sample_policy, self_certified_days: 0 })
+    save("bob", Employee { ..bob, certificates: [] })
+    expect run_command("outlook policy bob 2027-03-06").stdout.ends_with("break:\n{expected}\n")
   })
 }
 
 test "outlook counts a later certificate, for just the days that it came in time for"
     with scenarios {
   with_tool(() => {
-    expect last_line(run_command("outlook policy ann 2027-03-15"))
+    expect last_line(run_command("outlook policy unpriced_ann 2027-03-15"))
       == "Certificate needed from 2027-03-15 mon"
-    expect last_line(run_command("outlook policy ann 2027-03-16"))
+    expect last_line(run_command("outlook policy unpriced_ann 2027-03-16"))
       == "Certificate needed from 2027-03-18 thu"
   })
 }
 
 test "outlook refuses a date that can't be right" with scenarios {
   with_tool(() => {
-    expect run_command("outlook policy ann 2025-08-31")
+    expect run_command("outlook policy unpriced_ann 2025-08-31")
       == refused("2025-08-31 is before the date of hire, 2025-09-01")
-    expect run_command("outlook policy ann 2027-02-29").exit_code == 2
+    expect run_command("outlook policy unpriced_ann 2027-02-29").exit_code == 2
   })
 }
 
 test "bad input is refused, and the message says where it is" with scenarios {
   with_tool(() => {
     expect run_command("days policy nobody") == refused("nobody: no such file or folder")
-    write_bob(`"certificate": []`)
-    expect run_command("days policy bob")
-      == refused("bob: line 1: certificate isn't allowed here. Did you mean certificates?")
-    write_bob(`"absences": [{"from": "2027-02-29", "to": "2027-03-01"}]`)
-    expect run_command("days policy bob")
-      == refused(`bob: "absences[0].from": must be a date, such as 2026-01-02`)
-    write_file("policy", sample_policy.replace(": 3,", ": -3,"))
-    expect run_command("days policy ann") == refused(`policy: "waiting_days": must be at least 0`)
+    save_with("mo", mo, "certificate", "[]")
+    expect run_command("days policy mo")
+      == refused("mo: line 1: certificate isn't allowed here. Did you mean certificates?")
+    save_with("mo", mo, "absences", `[{"from": "2027-02-29", "to": "2027-03-01"}]`)
+    expect run_command("days policy mo")
+      == refused(`mo: "absences[0].from": must be a date, such as 2026-01-02`)
+    save_with("policy", sample_policy, "waiting_days", "-3")
+    expect run_command("days policy unpriced_ann")
+      == refused(`policy: "waiting_days": must be at least 0`)
     expect run_command("days policy").exit_code == 2
   })
 }
 
-test "rates make no difference to days or outlook" with scenarios {
-  command = each("days policy ann", "outlook policy ann 2027-03-29")
+test "a record needs only a date of hire and a working week" with scenarios {
+  command = each("days policy mo", "outlook policy mo 2027-03-06")
   with_tool(() => {
-    without_rates = run_command(command)
-    write_file("ann", ann_with([march_rate, first_rate]))
-    expect run_command(command) == without_rates
+    save("mo", mo)
+    in_full = run_command(command)
+    write_file("mo", `{"hired": "2020-01-01", "works": ["mon"]}`)
+    expect in_full.exit_code == 0 and run_command(command) == in_full
+  })
+}
+
+test "rates make no difference to days or outlook" with scenarios {
+  (command, date_asked) = each(("days", ""), ("outlook", " 2027-03-29"))
+  with_tool(() => {
+    expect run_command("{command} policy ann{date_asked}")
+      == run_command("{command} policy unpriced_ann{date_asked}")
   })
 }
 
 test "every command refuses rates that can't be right" with scenarios {
   command = each(
-    "days policy ann",
-    "outlook policy ann 2027-03-29",
-    "pay policy ann 2027-03-01 2027-03-31",
-    "pay policy base 2027-03-01 2027-03-31 --previous ann",
+    "days policy edited",
+    "outlook policy edited 2027-03-29",
+    "pay policy edited 2027-03-01 2027-03-31",
+    "pay policy ann 2027-03-01 2027-03-31 --previous edited",
   )
+  clashing = [rate("2027-03-17", 12000), rate("2025-09-01", 10001), rate("2027-03-17", 13000)]
   with_tool(() => {
-    write_file("ann", ann_with([march_rate, first_rate, march_rate.replace("12000", "13000")]))
+    save_with("edited", ann, "daily_rates", json.encode(clashing))
     expect run_command(command)
-      == refused(`ann: "daily_rates": has two rates that start on the same date`)
-    write_file("ann", ann_with([march_rate.replace("12000", "-1")]))
-    expect run_command(command) == refused(`ann: "daily_rates[0].pence": must be 0 to 100000000`)
+      == refused(`edited: "daily_rates": has two rates that start on the same date`)
+    save_with("edited", ann, "daily_rates", `[{"from": "2027-03-17", "pence": -1}]`)
+    expect run_command(command) == refused(`edited: "daily_rates[0].pence": must be 0 to 100000000`)
   })
 }
 
-fn refused_as_relapse(date: Str) -> CommandResult {
+// An `Employee` can't hold a possible relapse, so these absences are put straight into the file.
+fn save_with_absences(file: Str, employee: Employee, absences: List<Span>) {
+  save_with(file, employee, "absences", json.encode(absences))
+}
+
+fn refused_as_relapse(file: Str, from: Str) -> CommandResult {
   refused(
-    "cat: the absence from {date} starts during a partial return, and covers a day that was worked."
+    "{file}: the absence from {from} starts during a partial return,"
+      + " and covers a day that was worked."
       + " For a relapse, take its dates out of every partial return."
       + " Otherwise, take the worked days out of the absence."
   )
+}
+
+// Cat, with her partial return in two pieces.
+fn cat_back_for(first: Span, second: Span) -> Employee {
+  Employee {
+    ..cat,
+    partial_returns: [first, second].map(dates => back_on([:mon, :tue, :wed], dates)),
+  }
 }
 
 test "an absence that may be a relapse is refused, by its first date" with scenarios {
@@ -289,21 +325,24 @@ test "an absence that may be a relapse is refused, by its first date" with scena
     "outlook policy cat 2027-02-01",
     "outlook policy cat 2027-04-01",
     "pay policy cat 2027-04-01 2027-04-30",
-    "pay policy base 2027-04-01 2027-04-30 --previous cat",
+    "pay policy ann 2027-04-01 2027-04-30 --previous cat",
   )
   with_tool(() => {
-    write_cat([(1, 5), (15, 19)], [(8, 26)])
-    expect run_command(command) == refused_as_relapse("2027-03-15")
-    write_cat([(1, 5), (8, 8)], [(8, 26)])
-    expect run_command(command) == refused_as_relapse("2027-03-08")
+    save_with_absences("cat", cat, [march(1, 5), march(15, 19)])
+    expect run_command(command) == refused_as_relapse("cat", "2027-03-15")
+    save_with_absences("cat", cat, [march(1, 5), march(8, 8)])
+    expect run_command(command) == refused_as_relapse("cat", "2027-03-08")
 
     // It starts in one partial return, and the days that were worked are in another.
-    write_cat([(1, 5), (11, 16)], [(8, 12), (15, 26)])
-    expect run_command(command) == refused_as_relapse("2027-03-11")
+    save_with_absences("cat", cat_back_for(march(8, 12), march(15, 26)), [
+      march(1, 5),
+      march(11, 16),
+    ])
+    expect run_command(command) == refused_as_relapse("cat", "2027-03-11")
 
     // The earliest is named, and the one from the 11th isn't at fault.
-    write_cat([(22, 23), (11, 12), (14, 15), (24, 24)], [(8, 26)])
-    expect run_command(command) == refused_as_relapse("2027-03-14")
+    save_with_absences("cat", cat, [march(22, 23), march(11, 12), march(14, 15), march(24, 24)])
+    expect run_command(command) == refused_as_relapse("cat", "2027-03-14")
   })
 }
 
@@ -316,16 +355,14 @@ test "a relapse is paid once the partial return is ended before it" with scenari
     2027-03-19 fri  full pay     certified
     """
   with_tool(() => {
-    write_cat([(1, 5), (15, 19)], [(8, 14), (22, 26)])
+    save_with_absences("cat", cat_back_for(march(8, 14), march(22, 26)), [
+      march(1, 5),
+      march(15, 19),
+    ])
     result = run_command("days policy cat")
     expect result.stdout.contains(relapse)
     expect last_line(result) == "Left 0 9 20"
   })
-}
-
-fn write_relapse(employee: Employee, relapse: Span, partial_returns: [PartialReturn]) {
-  sickness = json.encode(Sickness { works: employee.works, absences: [relapse], partial_returns })
-  write_file("cat", "\{\"hired\": \"{employee.hired}\", {sickness[1..]}")
 }
 
 test "doing as the refusal says gives a level to every working day of a relapse" (
@@ -340,14 +377,15 @@ test "doing as the refusal says gives a level to every working day of a relapse"
     .map(from => Span { from, to: days_after(from, 2 * length) })
   relapse =
     relapses.first_where(absence => must_be_refused(absence, works, partial_returns)) else return
-  working = relapse.from.through(relapse.to).filter(date => works.has(sickpay.weekday_of(date)))
+  working = relapse.from.through(relapse.to).filter(day => works.has(sickpay.weekday_of(day)))
   others =
-    clerk(world.policy(), employee).map(entry => entry.date).filter(date => not relapse.has(date))
+    clerk(world.policy(), employee).map(entry => entry.date).filter(day => not relapse.has(day))
   with_tool(() => {
-    write_relapse(employee, relapse, partial_returns)
-    expect run_command("days policy cat") == refused_as_relapse("{relapse.from}")
-    write_relapse(employee, relapse, taken_out(relapse, partial_returns))
-    listed = run_command("days policy cat").stdout
+    save_with_absences("record", employee, [relapse])
+    expect run_command("days policy record") == refused_as_relapse("record", "{relapse.from}")
+    mended = Employee { ..employee, partial_returns: taken_out(relapse, partial_returns) }
+    save_with_absences("record", mended, [relapse])
+    listed = run_command("days policy record").stdout
       .lines()
       .filter_map(line => Date.read(line.first_bytes(10)))
     expect listed == (working + others).sorted()
@@ -357,13 +395,13 @@ test "doing as the refusal says gives a level to every working day of a relapse"
 test "an absence on a partial return's other days, or from before it, changes nothing"
     with scenarios {
   with_tool(() => {
-    write_cat([(1, 5)], [(8, 26)])
-    base = run_command("days policy cat")
-    expect last_line(base) == "Left 0 12 20"
-    write_cat([(1, 5), (18, 21)], [(8, 26)])
-    expect run_command("days policy cat") == base
-    write_cat([(1, 26)], [(8, 26)])
-    expect run_command("days policy cat") == base
+    save("cat", cat)
+    planned = run_command("days policy cat")
+    expect last_line(planned) == "Left 0 12 20"
+    save_with_absences("cat", cat, [march(1, 5), march(18, 21)])
+    expect run_command("days policy cat") == planned
+    save_with_absences("cat", cat, [march(1, 26)])
+    expect run_command("days policy cat") == planned
   })
 }
 
@@ -395,8 +433,8 @@ test "pay prices the run's days, and lists those that await a certificate" with 
     """
   policy = each("policy", "untrusting")
   with_tool(() => {
-    write_file("untrusting", sample_on_trust.replace("true", "false"))
-    expect run_command("pay {policy} base 2027-03-01 2027-03-18") == printed(expected)
+    save_with("untrusting", trusting, "pay_on_trust", "false")
+    expect run_command("pay {policy} ann 2027-03-01 2027-03-18") == printed(expected)
   })
 }
 
@@ -419,9 +457,9 @@ test "pay settles the days that a certificate restored during the run" with scen
     Adjustments  2  110.01
     Total           110.01
     """
-  option = each("", " --previous base")
+  option = each("", " --previous ann")
   with_tool(() => {
-    expect run_command("pay policy base 2027-03-19 2027-03-21{option}") == printed(expected)
+    expect run_command("pay policy ann 2027-03-19 2027-03-21{option}") == printed(expected)
   })
 }
 
@@ -443,7 +481,7 @@ test "pay still awaits earlier days, until their limit" with scenarios {
     Total           0.00
     """
   with_tool(() => {
-    expect run_command("pay policy base 2027-03-19 2027-03-20") == printed(expected)
+    expect run_command("pay policy ann 2027-03-19 2027-03-20") == printed(expected)
   })
 }
 
@@ -461,9 +499,9 @@ fn empty_run(from: Str, to: Str) -> CommandResult {
 
 test "a run with nothing to list has only its title and its totals" with scenarios {
   with_tool(() => {
-    expect run_command("pay policy base 2027-03-22 2027-03-31")
+    expect run_command("pay policy ann 2027-03-22 2027-03-31")
       == empty_run("2027-03-22", "2027-03-31")
-    expect run_command("pay policy base 2020-01-01 2020-01-31")
+    expect run_command("pay policy ann 2020-01-01 2020-01-31")
       == empty_run("2020-01-01", "2020-01-31")
   })
 }
@@ -482,17 +520,11 @@ test "one run over the month pays what the three shorter ones do" with scenarios
     Total           510.05
     """
   with_tool(() => {
-    expect run_command("pay policy base 2027-03-01 2027-03-31").stdout.ends_with("{ending}\n")
+    expect run_command("pay policy ann 2027-03-01 2027-03-31").stdout.ends_with("{ending}\n")
   })
 }
 
-// Saves the file "edited", which is the base record with one change.
-fn write_edited(before: Str, after: Str) {
-  write_file("edited", ann_with([march_rate, first_rate]).replace(before, after))
-}
-
-const first_absence = `{"from": "2027-03-01", "to": "2027-03-02"},`
-const april_after_edit = "pay policy edited 2027-04-01 2027-04-30 --previous base"
+const april_after_edit = "pay policy edited 2027-04-01 2027-04-30 --previous ann"
 
 test "an absence that's entered late is settled, but only with --previous" with scenarios {
   expected = """
@@ -509,7 +541,11 @@ test "an absence that's entered late is settled, but only with --previous" with 
     Total           100.01
     """
   with_tool(() => {
-    write_edited(first_absence, first_absence + `{"from": "2027-02-26", "to": "2027-02-26"},`)
+    save("edited", Employee {
+      ..ann,
+      absences: [march(1, 2), span("2027-02-26", "2027-02-26"), march(8, 17)],
+    })
+
     expect run_command(april_after_edit) == printed(expected)
     expect run_command("pay policy edited 2027-04-01 2027-04-30")
       == empty_run("2027-04-01", "2027-04-30")
@@ -535,7 +571,7 @@ test "an absence that's removed takes back what was overpaid" with scenarios {
     Total           -90.02
     """
   with_tool(() => {
-    write_edited(first_absence, "")
+    save("edited", Employee { ..ann, absences: [march(8, 17)] })
     expect run_command(april_after_edit) == printed(expected)
   })
 }
@@ -556,7 +592,11 @@ test "a backdated rise is settled" with scenarios {
     Total           49.97
     """
   with_tool(() => {
-    write_edited(march_rate, march_rate.replace("03-17", "03-11"))
+    save("edited", Employee {
+      ..ann,
+      daily_rates: [rate("2027-03-11", 12000), rate("2025-09-01", 10001)],
+    })
+
     expect run_command(april_after_edit) == printed(expected)
   })
 }
@@ -576,33 +616,36 @@ test "a certificate that's entered late is settled" with scenarios {
     Total           110.01
     """
   with_tool(() => {
-    write_edited(`{"from": "2027-03-15", "to": "2027-03-17", "received": "2027-03-21"}`, "")
-    expect run_command("pay policy base 2027-04-01 2027-04-30 --previous edited")
+    save("edited", Employee { ..ann, certificates: [] })
+    expect run_command("pay policy ann 2027-04-01 2027-04-30 --previous edited")
       == printed(expected)
   })
 }
 
 test "pay names the earliest date that lacks a rate, and its file" with scenarios {
   with_tool(() => {
-    write_file("ann", ann_with([march_rate]))
-    expect run_command("pay policy ann 2027-03-01 2027-03-31")
-      == refused("ann: has no daily rate for 2027-03-09")
-    expect run_command("pay policy ann 2027-03-19 2027-03-31")
-      == refused("ann: has no daily rate for 2027-03-16")
-    expect run_command("pay policy ann 2027-03-22 2027-03-31")
+    save("edited", Employee { ..ann, daily_rates: [rate("2027-03-17", 12000)] })
+    expect run_command("pay policy edited 2027-03-01 2027-03-31")
+      == refused("edited: has no daily rate for 2027-03-09")
+    expect run_command("pay policy edited 2027-03-19 2027-03-31")
+      == refused("edited: has no daily rate for 2027-03-16")
+    expect run_command("pay policy edited 2027-03-22 2027-03-31")
       == empty_run("2027-03-22", "2027-03-31")
-    records =
-      each("ann 2027-04-01 2027-04-30 --previous base", "base 2027-04-01 2027-04-30 --previous ann")
-    expect run_command("pay policy {records}") == refused("ann: has no daily rate for 2027-03-09")
+    records = each(
+      "edited 2027-04-01 2027-04-30 --previous ann",
+      "ann 2027-04-01 2027-04-30 --previous edited",
+    )
+    expect run_command("pay policy {records}")
+      == refused("edited: has no daily rate for 2027-03-09")
   })
 }
 
 test "pay refuses a run that ends before it starts, and a previous record that's missing"
     with scenarios {
   with_tool(() => {
-    expect run_command("pay policy base 2027-03-31 2027-03-01")
+    expect run_command("pay policy ann 2027-03-31 2027-03-01")
       == refused("the run ends on 2027-03-01, before it starts on 2027-03-31")
-    expect run_command("pay policy base 2027-03-01 2027-03-31 --previous nobody")
+    expect run_command("pay policy ann 2027-03-01 2027-03-31 --previous nobody")
       == refused("nobody: no such file or folder")
   })
 }
@@ -635,13 +678,13 @@ test "pay shows the days on trust, and still lists them as awaited" with scenari
     Total           610.06
     """
   with_tool(() => {
-    expect run_command("pay trusting base 2027-03-01 2027-03-18") == printed(expected)
+    expect run_command("pay trusting ann 2027-03-01 2027-03-18") == printed(expected)
   })
 }
 
 // What a trusting run from March 1 prints after the 12th, which is the last self-certified day.
 fn after_the_12th(to: Str) -> CommandResult {
-  result = run_command("pay trusting base 2027-03-01 {to}")
+  result = run_command("pay trusting ann 2027-03-01 {to}")
   (_, rest) = result.stdout.cut_text("2027-03-12 fri  full pay     100.01\n")
   CommandResult { ..result, stdout: rest else result.stdout }
 }
@@ -724,7 +767,7 @@ test "the On trust line is there even if nothing is awaited" with scenarios {
       Adjustments  0    0.00
       Total           510.05
       """)
-    write_file("trusting", sample_on_trust.replace(`limit_days": 5`, `limit_days": 0`))
+    save("trusting", Policy { ..trusting, certificate_limit_days: 0 })
     expect after_the_12th("2027-03-17") == printed("""
       2027-03-15 mon  withheld       0.00
       2027-03-16 tue  withheld       0.00
@@ -743,7 +786,7 @@ test "the On trust line is there even if nothing is awaited" with scenarios {
 // With the 610.06 that was paid up to the 18th, these make the 510.05 of one run over the month.
 test "later runs settle the days that were paid on trust" with scenarios {
   with_tool(() => {
-    expect run_command("pay trusting base 2027-03-19 2027-03-21 --previous base") == printed("""
+    expect run_command("pay trusting ann 2027-03-19 2027-03-21 --previous ann") == printed("""
       Pay run from 2027-03-19 to 2027-03-21
 
       2027-03-19 fri  on trust  60.00
@@ -763,7 +806,7 @@ test "later runs settle the days that were paid on trust" with scenarios {
       Adjustments  3  -100.01
       Total            -40.01
       """)
-    expect last_line(run_command("pay trusting base 2027-03-22 2027-03-31 --previous base"))
+    expect last_line(run_command("pay trusting ann 2027-03-22 2027-03-31 --previous ann"))
       == "Total -60.00"
   })
 }
@@ -779,7 +822,7 @@ fn after_change(was: Str, now: Str, record: Str, from: Str, to: Str) -> CommandR
 test "turning trust on takes back nothing, and pays the days that are still awaited"
     with scenarios {
   with_tool(() => {
-    expect after_change("policy", "trusting", "base", "03-19", "03-31") == printed("""
+    expect after_change("policy", "trusting", "ann", "03-19", "03-31") == printed("""
       Pay run from 2027-03-19 to 2027-03-31
 
       2027-03-19 fri  withheld  0.00
@@ -795,7 +838,7 @@ test "turning trust on takes back nothing, and pays the days that are still awai
       Adjustments  2  110.01
       Total           110.01
       """)
-    expect after_change("policy", "trusting", "base", "03-19", "03-19") == printed("""
+    expect after_change("policy", "trusting", "ann", "03-19", "03-19") == printed("""
       Pay run from 2027-03-19 to 2027-03-19
 
       2027-03-19 fri  on trust  60.00
@@ -824,7 +867,7 @@ test "turning trust on takes back nothing, and pays the days that are still awai
 // With the 610.06 that was paid up to the 18th, the first of these makes 510.05.
 test "turning trust off pays no day twice, and takes back those still awaited" with scenarios {
   with_tool(() => {
-    expect after_change("trusting", "policy", "base", "03-19", "03-31") == printed("""
+    expect after_change("trusting", "policy", "ann", "03-19", "03-31") == printed("""
       Pay run from 2027-03-19 to 2027-03-31
 
       2027-03-19 fri  withheld  0.00
@@ -840,7 +883,7 @@ test "turning trust off pays no day twice, and takes back those still awaited" w
       Adjustments  3  -100.01
       Total           -100.01
       """)
-    expect after_change("trusting", "policy", "base", "03-19", "03-19") == printed("""
+    expect after_change("trusting", "policy", "ann", "03-19", "03-19") == printed("""
       Pay run from 2027-03-19 to 2027-03-19
 
       2027-03-19 fri  withheld  0.00
@@ -875,19 +918,19 @@ fn refused_as_open(began: Str) -> CommandResult {
 test "another change of policy waits until no absence would continue the spell" with scenarios {
   (was, now) = each(("fortnight", "policy"), ("policy", "fortnight"))
   with_tool(() => {
-    write_file("fortnight", sample_policy.replace(`certified_days": 7`, `certified_days": 14`))
-    expect after_change(was, now, "base", "03-19", "03-31") == refused_as_open("2027-03-01")
-    expect after_change(was, now, "base", "04-03", "04-30") == refused_as_open("2027-03-01")
-    expect after_change(was, now, "base", "04-04", "04-30") == empty_run("2027-04-04", "2027-04-30")
+    save("fortnight", Policy { ..sample_policy, self_certified_days: 14 })
+    expect after_change(was, now, "ann", "03-19", "03-31") == refused_as_open("2027-03-01")
+    expect after_change(was, now, "ann", "04-03", "04-30") == refused_as_open("2027-03-01")
+    expect after_change(was, now, "ann", "04-04", "04-30") == empty_run("2027-04-04", "2027-04-30")
   })
 }
 
 test "it also waits until neither policy awaits a certificate" with scenarios {
   (was, now) = each(("trusting", "patient"), ("patient", "trusting"))
   with_tool(() => {
-    write_file("patient", sample_on_trust.replace(`limit_days": 5`, `limit_days": 30`))
-    expect after_change(was, now, "base", "04-18", "04-30") == refused_as_open("2027-03-01")
-    expect after_change(was, now, "base", "04-19", "04-30") == printed("""
+    save("patient", Policy { ..trusting, certificate_limit_days: 30 })
+    expect after_change(was, now, "ann", "04-18", "04-30") == refused_as_open("2027-03-01")
+    expect after_change(was, now, "ann", "04-19", "04-30") == printed("""
       Pay run from 2027-04-19 to 2027-04-30
 
       Full pay     0  0.00
@@ -900,41 +943,26 @@ test "it also waits until neither policy awaits a certificate" with scenarios {
   })
 }
 
-// Saves the file "bob". He works Monday to Friday at 100.00, with a certificate for March and
-// April.
-fn write_certified_bob(sickness: Str) {
-  write_file(
-    "bob",
-    """
-      \{"hired": "2020-01-06", "works": ["mon", "tue", "wed", "thu", "fri"], {sickness},
-      "certificates": [\{"from": "2027-03-01", "to": "2027-04-30", "received": "2027-03-01"}],
-      "daily_rates": [\{"from": "2020-01-06", "pence": 10000}]}
-      """,
-  )
-}
-
-const six_weeks_off = `"absences": [{"from": "2027-03-15", "to": "2027-04-30"}]`
+const bob_off_for_weeks = Employee { ..bob, absences: [span("2027-03-15", "2027-04-30")] }
+const junior = sample_policy.bands[0]
+const senior = sample_policy.bands[1]
 
 test "new bands don't change a spell that's under way" with scenarios {
   with_tool(() => {
-    write_certified_bob(six_weeks_off)
-    write_file("cut", sample_policy.replace(`"full_days": 20`, `"full_days": 10`))
-    expect after_change("policy", "cut", "bob", "04-01", "04-30") == refused_as_open("2027-03-15")
-    expect after_change("policy", "cut", "bob", "06-01", "06-30")
+    save("bob", bob_off_for_weeks)
+    save("reduced", Policy { ..sample_policy, bands: [junior, Band { ..senior, full_days: 10 }] })
+    expect after_change("policy", "reduced", "bob", "04-01", "04-30")
+      == refused_as_open("2027-03-15")
+    expect after_change("policy", "reduced", "bob", "06-01", "06-30")
       == empty_run("2027-06-01", "2027-06-30")
   })
 }
 
 test "the order of bands is no change of policy, and nor is a false pay_on_trust" with scenarios {
-  junior = `{"from_months": 0, "full_days": 5, "half_days": 5}`
-  senior = `{"from_months": 24, "full_days": 20, "half_days": 20}`
-  reordered = sample_on_trust
-    .replace("true", "false")
-    .replace(junior + ",", "")
-    .replace(senior, "{senior}, {junior}")
+  reordered = Policy { ..sample_policy, bands: [senior, junior] }
   with_tool(() => {
-    write_certified_bob(six_weeks_off)
-    write_file("reordered", reordered)
+    save("bob", bob_off_for_weeks)
+    save_with("reordered", reordered, "pay_on_trust", "false")
     expect last_line(after_change("policy", "reordered", "bob", "04-01", "04-30"))
       == "Total 1600.00"
   })
@@ -949,19 +977,15 @@ fn refused_without_previous(from: Str) -> CommandResult {
 
 test "with trust, a run after a missed day needs --previous" with scenarios {
   with_tool(() => {
-    expect last_line(run_command("pay trusting base 2027-03-01 2027-03-31")) == "Total 510.05"
+    expect last_line(run_command("pay trusting ann 2027-03-01 2027-03-31")) == "Total 510.05"
     for from in ["2027-03-02", "2027-03-19"] {
-      expect run_command("pay trusting base {from} 2027-03-31") == refused_without_previous(from)
+      expect run_command("pay trusting ann {from} 2027-03-31") == refused_without_previous(from)
     }
 
-    write_file(
-      "well",
-      `{"hired": "2025-09-01", "works": ["mon", "tue", "wed", "thu", "fri"], "daily_rates": [`
-        + "{march_rate}, {first_rate}]}",
-    )
-    expect last_line(run_command("pay trusting base 2027-03-19 2027-03-31 --previous well"))
+    save("well", Employee { hired: ann.hired, works: ann.works, daily_rates: ann.daily_rates })
+    expect last_line(run_command("pay trusting ann 2027-03-19 2027-03-31 --previous well"))
       == "Total 510.05"
-    expect last_line(run_command("pay policy base 2027-03-19 2027-03-31")) == "Total 110.01"
+    expect last_line(run_command("pay policy ann 2027-03-19 2027-03-31")) == "Total 110.01"
   })
 }
 
@@ -972,9 +996,9 @@ test "without --previous, no run takes money back" (source: Source, seed: u32, c
   Payday { policy, employee, from, to, previous_policy, .. } = paydays[Int(choice) % paydays.size]
   was_off = clerk(policy, employee).any(entry => entry.date < from)
   with_tool(() => {
-    write_file("now", json.encode(policy))
-    write_file("was", json.encode(previous_policy))
-    write_file("record", json.encode(employee))
+    save("now", policy)
+    save("was", previous_policy)
+    save("record", employee)
     result = run_command("pay now record {from} {to} --previous-policy was")
     expect not result.stdout.contains(" -")
     if was_off and (policy.pay_on_trust or previous_policy.pay_on_trust) {
@@ -988,37 +1012,36 @@ test "without --previous, no run takes money back" (source: Source, seed: u32, c
 test "the dates are refused first, then no --previous, then an open spell, then no rate"
     with scenarios {
   with_tool(() => {
-    write_file("patient", sample_on_trust.replace(`limit_days": 5`, `limit_days": 30`))
-    expect run_command("pay policy ann 2027-03-19 2027-03-18 --previous-policy patient")
+    save("patient", Policy { ..trusting, certificate_limit_days: 30 })
+    expect run_command("pay policy unpriced_ann 2027-03-19 2027-03-18 --previous-policy patient")
       == refused("the run ends on 2027-03-18, before it starts on 2027-03-19")
-    command = "pay policy ann 2027-03-19 2027-03-31"
+    command = "pay policy unpriced_ann 2027-03-19 2027-03-31"
     expect run_command("{command} --previous-policy patient")
       == refused_without_previous("2027-03-19")
-    expect run_command("{command} --previous-policy patient --previous ann")
+    expect run_command("{command} --previous-policy patient --previous unpriced_ann")
       == refused_as_open("2027-03-01")
-    expect run_command("{command} --previous-policy trusting --previous ann")
-      == refused("ann: has no daily rate for 2027-03-15")
+    expect run_command("{command} --previous-policy trusting --previous unpriced_ann")
+      == refused("unpriced_ann: has no daily rate for 2027-03-15")
   })
 }
 
-// Bob is off from March 1 to 5, comes back in two steps, and has a relapse from the 10th to the
-// 19th.
-fn write_relapse_in_two_steps(first_ends: Int, second_starts: Int) {
-  write_certified_bob("""
-    "absences": [\{{dates(1, 5)}}, \{{dates(10, 19)}}],
-    "partial_returns": [\{{dates(8, first_ends)}, "works": ["mon", "tue"]},
-      \{{dates(second_starts, 26)}, "works": ["mon", "tue", "wed"]}]
-    """)
+// Bob, with a return in two steps.
+fn bob_back_for(first: Span, second: Span) -> Employee {
+  Employee {
+    ..bob,
+    partial_returns: [back_on([:mon, :tue], first), back_on([:mon, :tue, :wed], second)],
+  }
 }
 
 test "a relapse is to be taken out of every step of a return" with scenarios {
   command = "pay policy bob 2027-03-01 2027-03-31"
+  absences: List<Span> = [march(1, 5), march(10, 19)]
   with_tool(() => {
-    write_relapse_in_two_steps(12, 15)
+    save_with_absences("bob", bob_back_for(march(8, 12), march(15, 26)), absences)
     result = run_command(command)
     expect result.exit_code == 2 and result.stderr.contains("2027-03-10")
     expect result.stderr.contains("every partial return")
-    write_relapse_in_two_steps(9, 20)
+    save_with_absences("bob", bob_back_for(march(8, 9), march(20, 26)), absences)
     expect last_line(run_command(command)) == "Total 1200.00"
   })
 }
@@ -1027,18 +1050,18 @@ test "every command refuses a pay_on_trust that isn't true or false" with scenar
   value = each(`"yes"`, `"true"`, "1", "0", "null")
   reason = if value == "null" { "is null" } else { "must be true or false" }
   command = each(
-    "days trusting base",
-    "outlook trusting base 2027-03-29",
-    "pay trusting base 2027-03-01 2027-03-18",
+    "days trusting ann",
+    "outlook trusting ann 2027-03-29",
+    "pay trusting ann 2027-03-01 2027-03-18",
   )
   with_tool(() => {
-    write_file("trusting", sample_on_trust.replace("true", value))
+    save_with("trusting", trusting, "pay_on_trust", value)
     expect run_command(command) == refused(`trusting: "pay_on_trust": ` + reason)
   })
 }
 
 test "pay_on_trust makes no difference to days or outlook" with scenarios {
-  command = each("days policy base", "outlook policy base 2027-03-29")
+  command = each("days policy ann", "outlook policy ann 2027-03-29")
   with_tool(() => {
     expect run_command(command.replace("policy", "trusting")) == run_command(command)
   })
@@ -1046,19 +1069,19 @@ test "pay_on_trust makes no difference to days or outlook" with scenarios {
 
 test "damaged input gets an answer or a refusal" (position: u16, new_byte: u8?, is_policy: Bool)
     with scenarios {
-  var input = copy if is_policy { sample_policy } else { sample_employee }
+  var input = copy if is_policy { policy_json } else { unpriced_ann_json }
   index = Int(position) % input.size
   if new_byte is some(byte) { input[index] = byte } else { input.truncate(index) }
   with_tool(() => {
-    write_file(if is_policy { "policy" } else { "ann" }, input)
-    result = run_command("days policy ann")
+    write_file(if is_policy { "policy" } else { "unpriced_ann" }, input)
+    result = run_command("days policy unpriced_ann")
     expect (result.exit_code, result.stdout.is_empty()) is (0, false) | (2, true)
   })
 }
 
 test "a reader that goes away ends the tool with 141" with scenarios {
   with_tool(() => {
-    process = start_command("days policy ann")
+    process = start_command("days policy unpriced_ann")
     process.close_output()
     expect process.wait_for_exit(1m) == 141
   })

@@ -1,9 +1,10 @@
 // Short ways to write the values that tests need. March 1, 2027 is a Monday.
 import time { Date }
 import ./calendar { Span, Week }
-import ./employee { Employee }
+import ./employee { Employee, PartialReturn }
 import ./evidence { Certificate }
 import ./policy { Band, Policy }
+import ./rates { DailyRate, Pence }
 
 pub const monday_to_friday: Week = [:mon, :tue, :wed, :thu, :fri]
 
@@ -35,6 +36,12 @@ pub fn march(from: Int, to: Int) -> Span {
 pub fn certificate(covers: Span, received: Str) -> Certificate {
   Certificate { from: covers.from, to: covers.to, received: date(received) }
 }
+
+pub fn back_on(works: Week, span: Span) -> PartialReturn {
+  PartialReturn { from: span.from, to: span.to, works }
+}
+
+pub fn rate(from: Str, pence: Pence) -> DailyRate { DailyRate { from: date(from), pence } }
 
 // Under the standard policy, she has 4 days of full pay and 3 of half pay until March 10, 2028.
 pub fn ann(absences: List<Span>) -> Employee {
