@@ -1,8 +1,10 @@
 // The `pay` command, on a record and a policy that don't change.
 import sickpay { Employee }
 import server/scenarios { run_command }
-import ../testing/tool { ann, empty_run, printed, refused, save, save_with, trusting, with_tool }
-import ../samples { rate }
+import ../testing/tool {
+  ann, bob, empty_run, last_line, printed, refused, save, save_with, trusting, with_tool,
+}
+import ../samples { certificate, march, rate, span }
 
 test "pay prices the run's days, and lists those that await a certificate" with scenarios {
   expected = """
@@ -108,6 +110,30 @@ test "one run over the month pays what the three shorter ones do" with scenarios
     """
   with_tool(() => {
     expect run_command("pay policy ann 2027-03-01 2027-03-31").stdout.ends_with("{ending}\n")
+  })
+}
+
+test "a public holiday that's left out of an absence is a return to work" with scenarios {
+  command = "pay policy bob 2027-03-01 2027-04-30"
+  uncertified = Employee { ..bob, certificates: [] }
+  with_tool(() => {
+    save("bob", Employee { ..uncertified, absences: [span("2027-03-19", "2027-04-05")] })
+    expect last_line(run_command(command)) == "Total 200.00"
+    save("bob", Employee {
+      ..uncertified,
+      absences: [march(19, 25), span("2027-03-30", "2027-04-05")],
+    })
+
+    expect last_line(run_command(command)) == "Total 700.00"
+  })
+}
+
+test "a certificate counts however long before its days it was received" with scenarios {
+  with_tool(() => {
+    save("edited", Employee { ..ann, certificates: [certificate(march(15, 17), "2026-03-21")] })
+    result = run_command("pay policy edited 2027-03-01 2027-03-31")
+    expect result.stdout.contains("\n2027-03-15 mon  full pay     100.01\n")
+    expect last_line(result) == "Total 610.06"
   })
 }
 

@@ -5,7 +5,7 @@ import ../testing/tool {
   bob, empty_run, last_line, printed, refused, refused_without_previous, sample_policy, save,
   save_with, trusting, with_tool,
 }
-import ../samples { span }
+import ../samples { march, span }
 
 const junior = sample_policy.bands[0]
 const senior = sample_policy.bands[1]
@@ -154,6 +154,40 @@ test "new bands don't change a spell that's under way" with scenarios {
   })
 }
 
+test "a change to a band that isn't the employee's waits too" with scenarios {
+  with_tool(() => {
+    save("bob", bob_off_for_weeks)
+    save("raised", Policy { ..sample_policy, bands: [Band { ..junior, full_days: 6 }, senior] })
+    expect run_command("pay raised bob 2027-04-01 2027-04-30 --previous-policy policy")
+      == refused_as_open("2027-03-15")
+  })
+}
+
+test "new rules pay a new spell, and adjust no day of an earlier one" with scenarios {
+  expected = """
+    Pay run from 2027-06-01 to 2027-06-30
+
+    2027-06-07 mon  full pay  100.00
+    2027-06-08 tue  full pay  100.00
+    2027-06-09 wed  full pay  100.00
+    2027-06-10 thu  full pay  100.00
+    2027-06-11 fri  full pay  100.00
+
+    Full pay     5  500.00
+    Half pay     0    0.00
+    On trust     0    0.00
+    Not paid     0    0.00
+    Adjustments  0    0.00
+    Total           500.00
+    """
+  with_tool(() => {
+    save("bob", Employee { ..bob, absences: [march(15, 19), span("2027-06-07", "2027-06-11")] })
+    expect last_line(run_command("pay policy bob 2027-03-01 2027-03-31")) == "Total 200.00"
+    save("generous", Policy { ..sample_policy, waiting_days: 0, pay_on_trust: true })
+    expect after_change("policy", "generous", "bob", "06-01", "06-30") == printed(expected)
+  })
+}
+
 test "the order of bands is no change of policy, and nor is a false pay_on_trust" with scenarios {
   reordered = Policy { ..sample_policy, bands: [senior, junior] }
   with_tool(() => {
@@ -161,6 +195,16 @@ test "the order of bands is no change of policy, and nor is a false pay_on_trust
     save_with("reordered", reordered, "pay_on_trust", "false")
     expect last_line(after_change("policy", "reordered", "bob", "04-01", "04-30"))
       == "Total 1600.00"
+  })
+}
+
+test "a previous policy that's missing or misspelled is refused, by its name" with scenarios {
+  command = "pay policy ann 2027-04-01 2027-04-30 --previous-policy former"
+  with_tool(() => {
+    expect run_command(command) == refused("former: no such file or folder")
+    save_with("former", sample_policy, "pay_on_trsut", "true")
+    expect run_command(command)
+      == refused("former: line 1: pay_on_trsut isn't allowed here. Did you mean pay_on_trust?")
   })
 }
 

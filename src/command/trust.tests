@@ -2,10 +2,11 @@
 import sickpay { Employee, Policy }
 import server/scenarios { CommandResult, run_command }
 import ../testing/tool {
-  ann, last_line, printed, refused_without_previous, save, trusting, with_tool,
+  ann, bob, last_line, printed, refused_without_previous, save, trusting, with_tool,
 }
 import ../model { clerk }
 import ../paydays { Payday, Source, history }
+import ../samples { march }
 
 // What a trusting run from March 1 prints after the 12th, which is the last self-certified day.
 fn after_the_12th(to: Str) -> CommandResult {
@@ -179,6 +180,15 @@ test "with trust, a run after a missed day needs --previous" with scenarios {
     expect last_line(run_command("pay trusting ann 2027-03-19 2027-03-31 --previous well"))
       == "Total 510.05"
     expect last_line(run_command("pay policy ann 2027-03-19 2027-03-31")) == "Total 110.01"
+  })
+}
+
+test "sickness on days off alone doesn't call for --previous" with scenarios {
+  with_tool(() => {
+    save("bob", Employee { ..bob, absences: [march(6, 12)] })
+    expect last_line(run_command("pay trusting bob 2027-03-08 2027-03-31")) == "Total 200.00"
+    expect run_command("pay trusting bob 2027-03-09 2027-03-31")
+      == refused_without_previous("2027-03-09")
   })
 }
 
