@@ -2,10 +2,7 @@
 # Uses the library from a project of its own, as somebody's payroll program would.
 set -eu
 
-library=$(cd "$(dirname "$0")/.." && pwd)
-stet new payroll tool empty
-cd payroll
-stet add "$library" employer/sickpay
+. "$(dirname "$0")/other-project.inc"
 
 cat > src/main.stet <<'END'
 import time { Date }

@@ -2,10 +2,7 @@
 # Reads the two files from another project, with the code that README.md shows.
 set -eu
 
-library=$(cd "$(dirname "$0")/.." && pwd)
-stet new payroll tool empty
-cd payroll
-stet add "$library" employer/sickpay
+. "$(dirname "$0")/other-project.inc"
 sed 's/^limits src\/main.stet$/&\n  may read policy.json, ann.json/' package.stet > limited
 mv limited package.stet
 awk '/^```/ { is_code = ($0 == "```stet"); next } is_code' "$library/README.md" > src/example.stet
