@@ -6,9 +6,16 @@ set -eu
 
 cat > src/main.stet <<'END'
 import time { Date }
-import employer/sickpay { Band, Certificate, DailyRate, Employee, NotYetHired, OpenSpell, PartialReturn, Policy, Span }
+import employer/sickpay { Band, Certificate, DailyRate, Employee, NotYetHired, OpenSpell, PartialReturn, PayRun, Policy, Span }
 
 fn march(day: Int) -> Date { Date.read("2027-03-{day.zero_pad(2)}") else panic("it's in March") }
+
+// A caller can name the public methods of the library's types, even those for proofs, and their labels.
+pub spec fn names_methods(policy: Policy, one: Employee, two: Employee, run: PayRun) -> Bool {
+  one.agrees_before(two, cut: 0)
+    and one.knew_the_same(two.with_certificates_before(cut: 0), cut: 0)
+    and run.is_answer(policy.with_trust(true), one, two, was_trusting: false)
+}
 
 fn main() {
   policy = Policy {
