@@ -92,16 +92,14 @@ pub fn pay_run(
   claim never panics
   claim terminates
   claim if succeeds {
-    payrun.pay_run(policy, employee, from, to, previous, policy.pay_on_trust) returns run
-      and result == run
+    payrun.price_run(policy, employee, from, to, previous, policy) returns run and result == run
   }
 
   claim if fails refusal {
-    payrun.pay_run(policy, employee, from, to, previous, policy.pay_on_trust) fails same
-      and refusal == same
+    payrun.price_run(policy, employee, from, to, previous, policy) fails same and refusal == same
   }
 
-  payrun.pay_run(policy, employee, from, to, previous, policy.pay_on_trust)
+  payrun.price_run(policy, employee, from, to, previous, policy)
 }
 
 // Like `pay_run`, where the last run used `previous_policy`. A change of `pay_on_trust` is adjusted

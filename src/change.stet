@@ -53,8 +53,7 @@ fn first_open_spell(policy: Policy, employee: Employee, from: Date) -> Date? {
 
 fn earlier(one: Date?, two: Date?) -> Date? { min(one else return two, two else return one) }
 
-// Both records are priced by the rules of `policy`. With no spell open, no day before `from` can
-// change unless the record does, so it doesn't matter which rules it was paid by.
+// Refuses new rules while a spell is open, and otherwise prices the run.
 pub fn pay_run(
   policy: Policy,
   employee: Employee,
@@ -79,14 +78,13 @@ pub fn pay_run(
   }
 
   // Any other run ends as one with no new rules does.
-  spec was_trusting = previous_policy.pay_on_trust
+  spec as_paid = policy.with_trust(previous_policy.pay_on_trust)
   claim if succeeds {
-    payrun.pay_run(policy, employee, from, to, previous, was_trusting) returns run and result == run
+    payrun.price_run(policy, employee, from, to, previous, as_paid) returns run and result == run
   }
 
   claim if fails PayRefusal(refusal) {
-    payrun.pay_run(policy, employee, from, to, previous, was_trusting) fails same
-      and refusal == same
+    payrun.price_run(policy, employee, from, to, previous, as_paid) fails same and refusal == same
   }
 
   if from <= to and not policy.has_rules_of(previous_policy) {
@@ -99,7 +97,11 @@ pub fn pay_run(
     if earlier(under_new, under_old) is some(began) { fail OpenSpell { began } }
   }
 
-  payrun.pay_run(policy, employee, from, to, previous, previous_policy.pay_on_trust)
+  // Earlier days are taken to have been paid by today's rules, since the old ones would have every
+  // earlier spell adjusted to the new. With no spell open, no such day can change unless the record
+  // does, so only the last run's `pay_on_trust` matters.
+  paid_by = policy.with_trust(previous_policy.pay_on_trust)
+  payrun.price_run(policy, employee, from, to, previous, paid_by)
 }
 
 // Says that the run pays, adjusts or awaits some day of `span`.
@@ -119,13 +121,14 @@ pub proof fn new_rules_alter_no_earlier_spell(
   first: Span,
   later: Span,
   either: Policy,
-  was_trusting: Bool,
+  paid_by: Policy,
 ) {
   require not policy.has_rules_of(previous_policy), later.from >= first.from
   require either.has_rules_of(policy) or either.has_rules_of(previous_policy)
+  require paid_by.has_rules_of(either)
 
   claim if pay_run(policy, employee, first.from, first.to, employee, previous_policy) returns _
-      and payrun.pay_run(either, employee, later.from, later.to, employee, was_trusting) returns run
+      and payrun.price_run(either, employee, later.from, later.to, employee, paid_by) returns run
       and ledger.assess(either, employee) returns spells {
     every spell in spells {
       if spell.span.from < first.from { not lists_a_day_of(run, spell.span) }
@@ -133,13 +136,11 @@ pub proof fn new_rules_alter_no_earlier_spell(
   }
 
   if pay_run(policy, employee, first.from, first.to, employee, previous_policy) returns _
-      and payrun.pay_run(
-        either, employee, later.from, later.to, employee, was_trusting,
-      ) returns run {
+      and payrun.price_run(either, employee, later.from, later.to, employee, paid_by) returns run {
     rules = if either.has_rules_of(policy) { policy } else { previous_policy }
     known = Statement(rules, employee, first.from.day_number())
     prove first_open_spell(rules, employee, first.from) is none
     earlier_spells_are_over(rules, either, employee, known, first.from)
-    lists_nothing_earlier(rules, either, employee, known, first.from, later, was_trusting, run)
+    lists_nothing_earlier(rules, either, employee, known, first.from, later, paid_by, run)
   }
 }

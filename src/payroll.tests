@@ -8,14 +8,14 @@ import ./ledger { Level, assess }
 import ./model { Entry, clerk }
 import ./outlook { outlook_on }
 import ./paydays { Payday, Source, history }
-import ./payrun { Outcome, PayRefusal, PayRun, Record, pay_run }
+import ./payrun { Outcome, PayRefusal, PayRun, Record, price_run }
 import ./policy { Policy }
 import ./rates { DailyRate }
 import ./samples { days_after }
 
 fn run_of(payday: Payday) -> PayRun {
   Payday { policy, employee, from, to, previous, previous_policy } = payday
-  pay_run(policy, employee, from, to, previous, previous_policy.pay_on_trust)
+  price_run(policy, employee, from, to, previous, previous_policy)
 }
 
 fn entries_by(policy: Policy, employee: Employee, cut_off: Date) -> Map<Date, Entry> {
@@ -160,7 +160,7 @@ fn restored_by(payday: Payday, received: Date) -> List<(Date, Int)> {
   sent = Certificate { from: payday.employee.hired, to: payday.to, received }
   employee = Employee { ..payday.employee, certificates: on_file + [sent] }
   wary = payday.policy.with_trust(false)
-  next = pay_run(wary, employee, days_after(payday.to, 1), received, payday.employee, false)
+  next = price_run(wary, employee, days_after(payday.to, 1), received, payday.employee, wary)
   next.adjustments.map(day => (day.date, day.pence))
 }
 

@@ -62,15 +62,13 @@ pub fn Terms.new(
   from: Date,
   to: Date,
   previous: Employee,
-  was_trusting: Bool,
+  previous_policy: Policy,
 ) -> Terms {
-  // The claims of `pay_run` rest on these.
+  // The claims of `price_run` rest on these.
   spec by_last_run = previous.certificates.filter(sent => sent.received < from)
   spec by_cut_off = employee.certificates.filter(sent => sent.received <= to)
-  claim result.before.spells == ledger.assess(policy.with_trust(was_trusting), Employee {
-    ..previous,
-    certificates: by_last_run,
-  })
+  claim result.before.spells
+    == ledger.assess(previous_policy, Employee { ..previous, certificates: by_last_run })
 
   claim result.after.spells
     == ledger.assess(policy, Employee { ..employee, certificates: by_cut_off })
@@ -80,9 +78,9 @@ pub fn Terms.new(
   }
 
   claim result.from == from and result.to == to
-  claim result.before.limit == policy.certificate_limit_days
+  claim result.before.limit == previous_policy.certificate_limit_days
     and result.after.limit == policy.certificate_limit_days
-  claim result.before.pays_on_trust == was_trusting
+  claim result.before.pays_on_trust == previous_policy.pay_on_trust
     and result.after.pays_on_trust == policy.pay_on_trust
 
   proof filter_same(
@@ -96,7 +94,7 @@ pub fn Terms.new(
     sent => sent.received.day_number() < to.day_number() + 1,
   )
   Terms {
-    before: Statement(policy.with_trust(was_trusting), previous, from.day_number()),
+    before: Statement(previous_policy, previous, from.day_number()),
     after: Statement(policy, employee, to.day_number() + 1),
     from,
     to,
@@ -367,17 +365,18 @@ fn Terms.settle(self, first: Date) -> PayRun {
 }
 
 // `to` is the cut-off, so only the certificates that were received by then count. The days before
-// `from` are taken to have been paid as `previous` had them when the last run ended, and on trust
-// if that run `was_trusting` and they were awaited then.
-pub fn pay_run(
+// `from` are taken to have been paid as `previous` and `previous_policy` had them when the last run
+// ended. So any difference between the policies is adjusted for, and it's up to `change.pay_run` to
+// keep new rules from reaching earlier spells.
+pub fn price_run(
   policy: Policy,
   employee: Employee,
   from: Date,
   to: Date,
   previous: Employee,
-  was_trusting: Bool,
+  previous_policy: Policy,
 ) -> PayRun {
-  spec terms = Terms(policy, employee, from, to, previous, was_trusting)
+  spec terms = Terms(policy, employee, from, to, previous, previous_policy)
 
   // It's refused only for its dates, or for the earliest rate that it needs and lacks.
   claim (fails :ends_before_start) == (to < from)
@@ -403,9 +402,25 @@ pub fn pay_run(
 
   if to < from { fail PayRefusal.ends_before_start }
   first = min(from, min(employee.hired, previous.hired))
-  Terms(policy, employee, from, to, previous, was_trusting).settle(first)
+  Terms(policy, employee, from, to, previous, previous_policy).settle(first)
 }
 
+// Says that `run` is what `price_run` returns for its dates.
+pub spec fn is_run_of(
+  run: PayRun,
+  policy: Policy,
+  employee: Employee,
+  previous: Employee,
+  previous_policy: Policy,
+) -> Bool {
+  price_run(policy, employee, run.from, run.to, previous, previous_policy) returns _
+    and if price_run(policy, employee, run.from, run.to, previous, previous_policy) returns answer {
+      answer == run
+    }
+}
+
+// The same, where the last run's policy differed at most in `pay_on_trust`. Nothing here uses this,
+// but it's a method of a public type, so a caller's claims may.
 pub spec fn PayRun.is_answer(
   self,
   policy: Policy,
@@ -413,51 +428,42 @@ pub spec fn PayRun.is_answer(
   previous: Employee,
   was_trusting: Bool,
 ) -> Bool {
-  pay_run(policy, employee, @from, @to, previous, was_trusting) returns _
-    and if pay_run(policy, employee, @from, @to, previous, was_trusting) returns answer {
-      answer == self
-    }
+  is_run_of(self, policy, employee, previous, policy.with_trust(was_trusting))
 }
 
 // Says that each run starts on the day after the last one ended, and is given the record and the
-// setting of `pay_on_trust` that it used. `records[0]` and `trust[0]` are the first run's previous
-// ones.
-pub spec fn follow_each_other(
-  policy: Policy,
-  trust: [Bool],
-  records: [Employee],
-  runs: [PayRun],
-) -> Bool {
+// policy that it used. `records[0]` and `policies[0]` are the first run's previous ones.
+pub spec fn follow_each_other(policies: [Policy], records: [Employee], runs: [PayRun]) -> Bool {
   records.size == runs.size + 1
-    and trust.size == runs.size + 1
+    and policies.size == runs.size + 1
     and (every at in 1..runs.size {
       runs[at].from.day_number() == runs[at - 1].to.day_number() + 1
     })
     and every at, run in runs {
-      run.is_answer(policy.with_trust(trust[at + 1]), records[at + 1], records[at], trust[at])
+      is_run_of(run, policies[at + 1], records[at + 1], records[at], policies[at])
     }
 }
 
-// However the record and `pay_on_trust` change between them, runs from the date of hire add up to
-// one run over the whole time, on the latest record and setting.
+// However the record and the policy change between them, runs from the date of hire add up to one
+// run over the whole time, on the latest record and policy. For the library's callers that covers
+// changes of `pay_on_trust`, which is all that `change.pay_run` passes on of the previous policy.
 pub proof fn no_day_is_paid_twice_or_lost(
-  policy: Policy,
-  trust: [Bool],
+  policies: [Policy],
   records: [Employee],
   runs: [PayRun],
   start: Date,
 ) {
-  require runs.size > 0, follow_each_other(policy, trust, records, runs)
+  require runs.size > 0, follow_each_other(policies, records, runs)
   require runs[0].from <= records[0].hired, start <= records[runs.size].hired
 
   spec latest = records[runs.size]
-  spec today = policy.with_trust(trust[runs.size])
+  spec today = policies[runs.size]
   spec end = runs[runs.size - 1].to
-  claim if pay_run(today, latest, start, end, latest, today.pay_on_trust) returns whole {
+  claim if price_run(today, latest, start, end, latest, today) returns whole {
     runs.sum(run => run.total_pence) == whole.total_pence
   }
 
-  totals_telescope(policy, trust, records, runs, runs.size)
+  totals_telescope(policies, records, runs, runs.size)
   nothing_is_owed_before_hire(today, latest, start)
 }
 
@@ -499,7 +505,7 @@ pub proof fn only_what_a_certificate_would_earn_is_trusted(
   }
 }
 
-// How a call of `pay_run` ends, as a value that a claim can compare.
+// How a call of `price_run` ends, as a value that a claim can compare.
 pub type Outcome = answered(PayRun) | refused(PayRefusal)
 
 pub fn outcome(
@@ -508,9 +514,9 @@ pub fn outcome(
   from: Date,
   to: Date,
   previous: Employee,
-  was_trusting: Bool,
+  previous_policy: Policy,
 ) -> Outcome {
-  :answered(pay_run(policy, employee, from, to, previous, was_trusting) catch e {
+  :answered(price_run(policy, employee, from, to, previous, previous_policy) catch e {
     return :refused(e)
   })
 }
@@ -525,23 +531,23 @@ pub proof fn the_future_changes_no_run(
   to: Date,
   previous: Employee,
   later_previous: Employee,
-  was_trusting: Bool,
+  previous_policy: Policy,
 ) {
   require employee.knew_the_same(later, to.day_number() + 1)
   require previous.knew_the_same(later_previous, to.day_number() + 1)
 
-  claim if outcome(policy, employee, from, to, previous, was_trusting) returns first
-      and outcome(policy, later, from, to, later_previous, was_trusting) returns second {
+  claim if outcome(policy, employee, from, to, previous, previous_policy) returns first
+      and outcome(policy, later, from, to, later_previous, previous_policy) returns second {
     first == second
   }
 
-  if outcome(policy, employee, from, to, previous, was_trusting) returns first
-      and outcome(policy, later, from, to, later_previous, was_trusting) returns second
+  if outcome(policy, employee, from, to, previous, previous_policy) returns first
+      and outcome(policy, later, from, to, later_previous, previous_policy) returns second
       and from <= to {
-    one = Terms(policy, employee, from, to, previous, was_trusting)
-    two = Terms(policy, later, from, to, later_previous, was_trusting)
+    one = Terms(policy, employee, from, to, previous, previous_policy)
+    two = Terms(policy, later, from, to, later_previous, previous_policy)
     statements_agree(
-      policy.with_trust(was_trusting),
+      previous_policy,
       previous,
       later_previous,
       from.day_number(),

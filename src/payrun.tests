@@ -8,7 +8,7 @@ fn ann_at(daily_rates: List<DailyRate>) -> Employee {
 }
 
 fn run_over(period: Span, employee: Employee, policy: Policy = standard) -> PayRun {
-  pay_run(policy, employee, period.from, period.to, employee, policy.pay_on_trust)
+  price_run(policy, employee, period.from, period.to, employee, policy)
 }
 
 fn amounts(run: PayRun) -> List<Int> { run.days.map(day => Int(day.pence)) }
@@ -33,13 +33,13 @@ test "a run includes both of its ends, and may start before the date of hire" {
 
 test "a run can't end before it starts" {
   from = date("2027-03-09")
-  expect pay_run(
+  expect price_run(
     standard,
     ann([]),
     from,
     date("2027-03-08"),
     ann([]),
-    false,
+    standard,
   ) fails :ends_before_start
 }
 
@@ -73,7 +73,7 @@ test "a day that's restored is paid by the run in which its certificate came, an
 }
 
 fn april_run(employee: Employee, previous: Employee) -> PayRun {
-  pay_run(standard, employee, date("2027-04-01"), date("2027-04-30"), previous, false)
+  price_run(standard, employee, date("2027-04-01"), date("2027-04-30"), previous, standard)
 }
 
 test "a new rate adjusts only the days whose worth it changes" {
@@ -180,7 +180,7 @@ test "pay on trust is taken back by the run that reaches its last date, and by n
 
 // The 10th and the 11th are awaited when this run begins, and only the 11th at its cut-off.
 fn trusting_run(employee: Employee, previous: Employee) -> PayRun {
-  pay_run(trusting, employee, date("2027-03-15"), date("2027-03-15"), previous, true)
+  price_run(trusting, employee, date("2027-03-15"), date("2027-03-15"), previous, trusting)
 }
 
 test "a correction settles the days on trust too" {

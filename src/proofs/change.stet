@@ -70,31 +70,31 @@ proof fn lists_nothing_earlier(
   known: Statement,
   from: Date,
   later: Span,
-  was_trusting: Bool,
+  paid_by: Policy,
   run: PayRun,
 ) {
   require same.has_rules_of(policy), is_statement_of(known, policy, employee)
   require known.cut == from.day_number(), has_none_open(policy, employee, known, from)
   require from <= later.from, run.from == later.from, run.to == later.to
-  require run.is_answer(same, employee, employee, was_trusting)
+  require paid_by.has_rules_of(same), payrun.is_run_of(run, same, employee, employee, paid_by)
   claim every day in run.days { day.date >= from }
   claim every day in run.adjustments { day.date >= from }
   claim every day in run.awaited { day.date >= from }
 
-  terms = payrun.Terms(same, employee, later.from, later.to, employee, was_trusting)
+  terms = payrun.Terms(same, employee, later.from, later.to, employee, paid_by)
   prove terms.are_listed_in(run)
   prove every date: Date { not known.awaits(date) } by {
     nothing_is_awaited(policy, employee, known, from, date)
   }
 
-  prove is_statement_of(terms.before, same.with_trust(was_trusting), employee)
+  prove is_statement_of(terms.before, paid_by, employee)
   prove is_statement_of(terms.after, same, employee)
-  prove same.with_trust(was_trusting).has_rules_of(policy)
+  prove paid_by.has_rules_of(policy)
   prove every day in run.days { day.date >= from } by { prove terms.has_day(day) }
   prove every day in run.adjustments { day.date >= from } by {
     prove terms.has_adjustment(day)
     if day.date < from {
-      level_is_final(policy, same.with_trust(was_trusting), employee, known, terms.before, day.date)
+      level_is_final(policy, paid_by, employee, known, terms.before, day.date)
       level_is_final(policy, same, employee, known, terms.after, day.date)
     }
   }

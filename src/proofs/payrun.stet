@@ -51,47 +51,41 @@ proof fn adds_its_total(
   policy: Policy,
   employee: Employee,
   previous: Employee,
-  was_trusting: Bool,
+  previous_policy: Policy,
   run: PayRun,
   paid: Int,
 ) {
-  require run.is_answer(policy, employee, previous, was_trusting)
-  require is_owed(policy.with_trust(was_trusting), previous, run.from.day_number(), paid)
+  require is_run_of(run, policy, employee, previous, previous_policy)
+  require is_owed(previous_policy, previous, run.from.day_number(), paid)
   claim is_owed(policy, employee, run.to.day_number() + 1, paid + run.total_pence)
 }
 
 // What one run leaves as owed is what the next one takes as paid.
-proof fn totals_telescope(
-  policy: Policy,
-  trust: [Bool],
-  records: [Employee],
-  runs: [PayRun],
-  count: Int,
-) {
-  require 0 < count <= runs.size, follow_each_other(policy, trust, records, runs)
+proof fn totals_telescope(policies: [Policy], records: [Employee], runs: [PayRun], count: Int) {
+  require 0 < count <= runs.size, follow_each_other(policies, records, runs)
   require runs[0].from <= records[0].hired
   decreases count
 
   spec run = runs[count - 1]
   claim is_owed(
-    policy.with_trust(trust[count]),
+    policies[count],
     records[count],
     run.to.day_number() + 1,
     runs[..count].sum(done => done.total_pence),
   )
 
   if count == 1 {
-    nothing_is_owed_before_hire(policy.with_trust(trust[0]), records[0], run.from)
+    nothing_is_owed_before_hire(policies[0], records[0], run.from)
   } else {
-    totals_telescope(policy, trust, records, runs, count - 1)
+    totals_telescope(policies, records, runs, count - 1)
   }
 
   paid = runs[..count - 1].sum(done => done.total_pence)
   adds_its_total(
-    policy.with_trust(trust[count]),
+    policies[count],
     records[count],
     records[count - 1],
-    trust[count - 1],
+    policies[count - 1],
     run,
     paid,
   )
