@@ -51,7 +51,16 @@ fn first_open_spell(policy: Policy, employee: Employee, from: Date) -> Date? {
   )?.span.from
 }
 
-fn earlier(one: Date?, two: Date?) -> Date? { min(one else return two, two else return one) }
+// Returns none only if all of them are none.
+fn earliest(dates: [Date?]) -> Date? {
+  claim every date in dates {
+    if date is some(other) { result is some(first) and first <= other }
+  }
+
+  claim if result is not none { dates.has(result) }
+
+  dates.filter_map(date => date).min()
+}
 
 // Refuses new rules while a spell is open, and otherwise prices the run.
 pub fn pay_run(
@@ -88,13 +97,13 @@ pub fn pay_run(
   }
 
   if from <= to and not policy.has_rules_of(previous_policy) {
-    under_new =
-      earlier(first_open_spell(policy, employee, from), first_open_spell(policy, previous, from))
-    under_old = earlier(
+    earliest_open = earliest([
+      first_open_spell(policy, employee, from),
+      first_open_spell(policy, previous, from),
       first_open_spell(previous_policy, employee, from),
       first_open_spell(previous_policy, previous, from),
-    )
-    if earlier(under_new, under_old) is some(began) { fail OpenSpell { began } }
+    ])
+    if earliest_open is some(began) { fail OpenSpell { began } }
   }
 
   // Earlier days are taken to have been paid by today's rules, since the old ones would have every
