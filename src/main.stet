@@ -64,46 +64,57 @@ fn load_employee(file: cli.File) -> Employee {
   }
 }
 
-fn pay(
-  policy: Policy,
-  employee_file: cli.File,
-  from: Date,
-  to: Date,
-  options: PayOptions,
-) -> PayRun {
+// What the files that `pay` is given hold.
+data PayFiles { policy: Policy, employee: Employee, previous: Employee?, previous_policy: Policy }
+
+fn load_pay_files(policy_file: cli.File, employee_file: cli.File, options: PayOptions) -> PayFiles {
+  policy = load_policy(policy_file)
   employee = load_employee(employee_file)
   previous = options.previous.map(file => load_employee(file))
   previous_policy = options.previous_policy.map(file => load_policy(file)) else policy
+  PayFiles { policy, employee, previous, previous_policy }
+}
 
-  // An absence that was entered late would be taken to have been paid on trust. A run that ends
-  // before it starts is refused for that instead.
-  has_trust = policy.pay_on_trust or previous_policy.pay_on_trust
-  if previous is none and has_trust and from <= to and sickpay.has_missed_before(employee, from) {
-    fail BadInput {
-      message: "a policy pays on trust, and a working day was missed before {from}."
-        + " Give --previous the record that the last run used.",
+// Without the previous record, an absence that was entered late would be taken to have been paid on
+// trust.
+fn PayFiles.needs_previous(self, from: Date) -> Bool {
+  @previous is none
+    and (@policy.pay_on_trust or @previous_policy.pay_on_trust)
+    and sickpay.has_missed_before(@employee, from)
+}
+
+// Why the command refuses a run. The library can't tell that it `needs_previous`.
+type Refusal = needs_previous | open_spell(OpenSpell) | not_priced(PayRefusal)
+
+fn PayFiles.run(self, from: Date, to: Date) -> PayRun fails Refusal {
+  // A run that ends before it starts is refused for that instead.
+  if from <= to and @needs_previous(from) { fail Refusal.needs_previous }
+  previous = @previous else @employee
+  pay_run_with_previous_policy(@policy, @employee, from, to, previous, @previous_policy) catch e {
+    match e {
+      OpenSpell(open) => fail Refusal.open_spell(open)
+      PayRefusal(refusal) => fail Refusal.not_priced(refusal)
     }
   }
+}
 
-  pay_run_with_previous_policy(
-    policy,
-    employee,
-    from,
-    to,
-    previous else employee,
-    previous_policy,
-  ) catch e {
-    message = match e {
-      PayRefusal(:ends_before_start) => "the run ends on {to}, before it starts on {from}"
-      OpenSpell { began } => "the policy has changed, and the spell from {began} is still open."
-        + " Keep the old policy for this employee for now."
-      PayRefusal(:no_rate(date, record)) => {
-        file = if record == :previous { options.previous else employee_file } else { employee_file }
-        "{file.text()}: has no daily rate for {date}"
-      }
+fn Refusal.message(
+  self,
+  from: Date,
+  to: Date,
+  employee_file: cli.File,
+  options: PayOptions,
+) -> Text {
+  match self {
+    :not_priced(:ends_before_start) => "the run ends on {to}, before it starts on {from}"
+    :needs_previous => "a policy pays on trust, and a working day was missed before {from}."
+      + " Give --previous the record that the last run used."
+    :open_spell(open) => "the policy has changed, and the spell from {open.began} is still open."
+      + " Keep the old policy for this employee for now."
+    :not_priced(:no_rate(date, record)) => {
+      file = if record == :previous { options.previous else employee_file } else { employee_file }
+      "{file.text()}: has no daily rate for {date}"
     }
-
-    fail BadInput { message }
   }
 }
 
@@ -122,7 +133,12 @@ fn answer(options: Options) -> Text {
       report.outlook_text(found)
     }
     :pay(policy_file, employee_file, from, to, pay_options) => {
-      report.pay_run_text(pay(load_policy(policy_file), employee_file, from, to, pay_options))
+      files = load_pay_files(policy_file, employee_file, pay_options)
+      run = files.run(from, to) catch e {
+        fail BadInput { message: e.message(from, to, employee_file, pay_options) }
+      }
+
+      report.pay_run_text(run)
     }
   }
 }
