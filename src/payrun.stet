@@ -194,41 +194,45 @@ pub spec fn PayRun.adds_up(self) -> Bool {
     and @total_pence == @days.sum(day => day.pence) + @adjusted.pence
 }
 
-fn Terms.price(self, record: Record, date: Date, level: Level?) -> Pence {
-  found = if record == :current { @after.price(date, level) } else { @before.price(date, level) }
-  found else fail PayRefusal.no_rate(date, record)
+// A rate is never guessed, so an amount that the record has no rate for refuses the run.
+fn required(pence: Pence?, date: Date, record: Record) -> Pence {
+  pence else fail PayRefusal.no_rate(date, record)
 }
 
 fn Terms.priced_on(self, date: Date) -> PricedDay? {
   if date < @from { return none }
-  level = try @after.level_on(date)
-  trusted = @after.trusted_level(date)
-  pence = @price(:current, date, trusted else level)
-  PricedDay { date, level, pence, is_on_trust: trusted is not none }
+  now = @after.standing_on(date)
+  level = try now.level
+  PricedDay {
+    date,
+    level,
+    pence: required(now.pence, date, :current),
+    is_on_trust: now.is_on_trust,
+  }
 }
 
 fn Terms.adjustment_on(self, date: Date) -> Adjustment? {
   if date >= @from { return none }
-  was = @before.level_on(date)
-  now = @after.level_on(date)
-  trusted_before = @before.trusted_level(date)
-  trusted_now = @after.trusted_level(date)
-  paid = trusted_before else was
-  owed = trusted_now else now
-  was_on_trust = trusted_before is not none
-  is_on_trust = trusted_now is not none
+  was = @before.standing_on(date)
+  now = @after.standing_on(date)
 
   // This also passes over a day that's paid alike and has a rate in neither record, so old history
   // needs no rates.
-  is_alike = was == now and was_on_trust == is_on_trust
-  if is_alike and @before.price(date, paid) == @after.price(date, owed) { return none }
-  pence = @price(:current, date, owed) - @price(:previous, date, paid)
-  Adjustment { date, was, now, pence, was_on_trust, is_on_trust }
+  if was == now { return none }
+  Adjustment {
+    date,
+    was: was.level,
+    now: now.level,
+    pence: required(now.pence, date, :current) - required(was.pence, date, :previous),
+    was_on_trust: was.is_on_trust,
+    is_on_trust: now.is_on_trust,
+  }
 }
 
 fn Terms.awaited_on(self, date: Date) -> AwaitedDay? {
   prospect = try @after.prospect_on(date)
-  AwaitedDay { date, deadline: prospect.deadline, pence: @price(:current, date, prospect.level) }
+  pence = required(@after.price(date, prospect.level), date, :current)
+  AwaitedDay { date, deadline: prospect.deadline, pence }
 }
 
 // What one date adds to each of a run's lists.

@@ -124,14 +124,6 @@ pub spec fn Statement.paid_level(self, date: Date) -> Level? {
   if @trusts(date) { @restored_level(date) } else { @level_on(date) }
 }
 
-// Returns the level that a day is paid at on trust, or none if it isn't paid on trust.
-pub fn Statement.trusted_level(self, date: Date) -> Level? {
-  claim (result is not none) == @trusts(date)
-  claim if result is some(level) { level == @restored_level(date) }
-
-  if @pays_on_trust { @prospect_on(date)?.level } else { none }
-}
-
 pub spec fn is_paid(level: Level?) -> Bool { level == :full or level == :half }
 
 // A day with no rate counts as nothing here. A run that needs its rate is refused.
@@ -158,4 +150,19 @@ pub fn Statement.price(self, date: Date, level: Level?) -> Pence? {
 
   if level == :full { return @rate_on(date) }
   if level == :half { (try @rate_on(date)).ceil_div(2) } else { 0 }
+}
+
+// How a statement has one day. It has no `level` if it wasn't missed, and no `pence` if its worth
+// takes a rate that the record lacks.
+pub data Standing { level: Level?, is_on_trust: Bool, pence: Pence? }
+
+// A day that's on trust keeps its own level, but is priced at the one that a certificate would give
+// it.
+pub fn Statement.standing_on(self, date: Date) -> Standing {
+  claim result.level == @level_on(date) and result.is_on_trust == @trusts(date)
+  claim result.pence == @price(date, @paid_level(date))
+
+  level = @level_on(date)
+  trusted = if @pays_on_trust { @prospect_on(date)?.level } else { none }
+  Standing { level, is_on_trust: trusted is not none, pence: @price(date, trusted else level) }
 }
