@@ -1,12 +1,11 @@
 // Checks changes of policy on generated series of runs.
 import random { Rng }
 import ./calendar { last_date }
-import ./model { clerk }
 import ./outlook { outlook_on }
-import ./paydays { Payday, Source, history }
-import ./payroll { with_another_future }
 import ./policy { Band, Count }
-import ./samples { ann, date, days_after, march, span, standard }
+import ./testing/generators/paydays { Payday, Source, history, with_another_future }
+import ./testing/models/ledger_clerk { clerk }
+import ./testing/values { ann, date, days_after, march, span, standard }
 
 fn other_than(edit rng: Rng, count: Count) -> Count {
   if count > 0 and rng.chance(0.5) { rng.below(count) } else { count + rng.between(1, 14) }

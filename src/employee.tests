@@ -1,6 +1,6 @@
-import ./relapses { must_be_refused }
-import ./samples { ann, back_on, date, days_after, march, monday_to_friday }
-import ./worlds { World }
+import ./testing/generators/worlds { World }
+import ./testing/models/relapse_clerk { must_be_refused }
+import ./testing/values { ann, back_on, date, days_after, march, monday_to_friday }
 
 fn missed_in_march(absences: List<Span>, partial_returns: List<PartialReturn> = []) -> List<Int> {
   employee = Employee {

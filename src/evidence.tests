@@ -1,4 +1,4 @@
-import ./samples { certificate, march, standard }
+import ./testing/values { certificate, march, standard }
 
 const strict = Policy { ..standard, self_certified_days: 3, certificate_limit_days: 5 }
 

@@ -1,5 +1,12 @@
+// Worked examples come first. Then generated records are checked against a clerk who goes through
+// the calendar a day at a time, and against the harms that the rules are there to prevent.
+import random
 import ./employee { PartialReturn }
-import ./samples { ann, certificate, date, march, monday_to_friday, span, standard }
+import ./testing/generators/careers { Career, draw_certificate }
+import ./testing/generators/worlds { Note, World }
+import ./testing/models/ledger_clerk { clerk, months_before }
+import ./testing/models/relapse_clerk { clarified }
+import ./testing/values { ann, certificate, date, march, monday_to_friday, span, standard }
 
 table letter(level: Level) -> Str {
   :waiting     => "w"
@@ -108,4 +115,83 @@ test "self-certification starts again after a return to work, but not after a we
 test "a partial return doesn't start self-certification again" {
   phased = PartialReturn { from: date("2027-03-04"), to: date("2027-03-05"), works: [:thu] }
   expect levels(Employee { ..ann([march(1, 3)]), partial_returns: [phased] }, strict) == "wwF?"
+}
+
+fn all_days(policy: Policy, employee: Employee) -> List<Day> {
+  assess(policy, employee).flat_map(spell => spell.days)
+}
+
+fn agrees_with_clerk(policy: Policy, employee: Employee) {
+  spells = assess(policy, employee)
+  expect spells.flat_map(spell => spell.days.map(day => (day.date, spell.span.from, day.level)))
+    == clerk(policy, employee).map(entry => (entry.date, entry.spell_began, entry.level))
+}
+
+test "the ledger agrees with a clerk" (world: World) {
+  agrees_with_clerk(world.policy(), world.employee())
+}
+
+test "the ledger agrees with a clerk over a career" (seed: u32) {
+  career = Career(seed)
+  agrees_with_clerk(career.policy, career.employee)
+}
+
+fn restores_only_what_it_covers(policy: Policy, employee: Employee, added: Certificate) {
+  before = all_days(policy, employee)
+  after = all_days(policy, Employee { ..employee, certificates: employee.certificates + [added] })
+  expect after.map(day => (day.date, day.due)) == before.map(day => (day.date, day.due))
+  for at, day in before {
+    is_restored = day.level == :uncertified
+      and added.from <= day.date <= added.to
+      and time.days_between(day.date, added.received) <= policy.certificate_limit_days
+    expect after[at].level.name == if is_restored { day.due.name } else { day.level.name }
+  }
+}
+
+test "another certificate changes only the days that it covers in time" (world: World, note: Note) {
+  restores_only_what_it_covers(world.policy(), world.employee(), note.certificate())
+}
+
+test "another certificate changes no other day of a career" (seed: u32, choice: u32) {
+  career = Career(seed)
+  var rng = random.new(choice)
+  sick = career.draw_sickness(edit rng)
+  restores_only_what_it_covers(career.policy, career.employee, draw_certificate(edit rng, sick))
+}
+
+fn never_overpays(policy: Policy, employee: Employee) {
+  days = all_days(policy, employee)
+  for spell in assess(policy, employee) {
+    for day in spell.days.filter(day => day.level is :full | :half) {
+      since = months_before(day.date, policy.rolling_months)
+      paid = days.count(other => other.level == day.level and since <= other.date <= day.date)
+      earned = spell.opening.earned
+      expect paid <= if day.level == :full { earned.full_days } else { earned.half_days }
+    }
+  }
+}
+
+test "no rolling window holds more paid days than the allowance" (world: World) {
+  never_overpays(world.policy(), world.employee())
+}
+
+test "no rolling window of a career holds more paid days than the allowance" (seed: u32) {
+  career = Career(seed)
+  never_overpays(career.policy, career.employee)
+}
+
+fn pays_the_same_day_by_day(policy: Policy, whole: Employee) {
+  dates = whole.absences.flat_map(absence => absence.from.through(absence.to))
+  days = dates.reversed().map(date => Span { from: date, to: date })
+  daily = Employee { ..whole, absences: clarified(whole.works, days, whole.partial_returns) }
+  expect assess(policy, daily) == assess(policy, whole)
+}
+
+test "pay doesn't depend on how absences are written down" (world: World) {
+  pays_the_same_day_by_day(world.policy(), world.employee())
+}
+
+test "a career's pay doesn't depend on how absences are written down" (seed: u32) {
+  career = Career(seed)
+  pays_the_same_day_by_day(career.policy, career.employee)
 }

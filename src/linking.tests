@@ -1,4 +1,4 @@
-import ./samples { march, monday_to_friday, span }
+import ./testing/values { march, monday_to_friday, span }
 
 test "absences link across exactly the gap, and not a day more" {
   expect join([march(1, 2), march(10, 11)], 7, monday_to_friday) == [march(1, 11)]

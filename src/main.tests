@@ -1,10 +1,10 @@
 // How the command reads its files, and how it ends. Its other tests are in command/, by subject.
 import server/scenarios { run_command, start_command, write_file }
-import ./samples { rate }
 import ./testing/tool {
   ann, mo, policy_json, refused, sample_policy, save, save_with, trusting, unpriced_ann_json,
   with_tool,
 }
+import ./testing/values { rate }
 
 // `main` is private, so the tests in other files reach it through this.
 pub fn with_main(scene: fn()) { scenarios.run(main, autostart: false, () => scene()) }

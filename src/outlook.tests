@@ -1,10 +1,10 @@
 import random
 import ./calendar { Span }
-import ./careers { Career }
 import ./employee { PartialReturn, first_possible_relapse }
 import ./evidence { Certificate }
-import ./samples { ann, certificate, date, days_after, march, standard }
-import ./worlds { Offset, World, day_at }
+import ./testing/generators/careers { Career }
+import ./testing/generators/worlds { Offset, World, day_at }
+import ./testing/values { ann, certificate, date, days_after, march, standard }
 
 fn stage(from: Str, due: Due) -> Stage { Stage { from: date(from), due } }
 

@@ -1,6 +1,6 @@
 import ./calendar { Span }
 import ./rates { DailyRate }
-import ./samples { ann, certificate, date, march, rate, span, standard }
+import ./testing/values { ann, certificate, date, march, rate, span, standard }
 
 // She waits on March 1 and 2, has full pay to the 8th, half pay to the 11th, and none on the 12th.
 fn ann_at(daily_rates: List<DailyRate>) -> Employee {

@@ -1,4 +1,4 @@
-import ./samples { date, standard }
+import ./testing/values { date, standard }
 
 test "a band starts on the month that it names" {
   expect standard.allowance_after(2) == Allowance { full_days: 0, half_days: 0 }

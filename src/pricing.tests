@@ -2,9 +2,9 @@
 // the harms that the rules are there to prevent.
 import ./ledger { assess }
 import ./outlook { outlook_on }
-import ./paydays { Payday, Source, history }
-import ./payroll { clerks_lists, run_of, with_another_future }
-import ./samples { days_after }
+import ./testing/generators/paydays { Payday, Source, history, with_another_future }
+import ./testing/models/pay_clerk { clerks_lists, run_of }
+import ./testing/values { days_after }
 
 fn outcome_of(payday: Payday) -> Outcome {
   :answered(run_of(payday) catch e { return :refused(e) })

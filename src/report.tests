@@ -1,7 +1,7 @@
 // Checks that what's printed is what the library worked out, on generated records.
 import sickpay { assess, outlook_on, pay_run_with_previous_policy }
-import ./paydays { Payday, Source, history }
-import ./worlds { Offset, World, day_at }
+import ./testing/generators/paydays { Payday, Source, history }
+import ./testing/generators/worlds { Offset, World, day_at }
 
 // The lines that aren't blank, without their padding.
 fn unpadded(text: Str) -> List<Text> {

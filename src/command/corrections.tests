@@ -2,7 +2,7 @@
 import sickpay { Employee }
 import server/scenarios { run_command }
 import ../testing/tool { ann, bob, empty_run, last_line, printed, save, with_tool }
-import ../samples { date, march, rate, span }
+import ../testing/values { date, march, rate, span }
 
 const april_after_edit = "pay policy edited 2027-04-01 2027-04-30 --previous ann"
 

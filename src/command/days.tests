@@ -2,7 +2,7 @@
 import sickpay { Band, Employee, Policy }
 import server/scenarios { run_command }
 import ../testing/tool { mo, printed, sample_policy, save, with_tool }
-import ../samples { certificate, march, span }
+import ../testing/values { certificate, march, span }
 
 test "days labels each missed day" with scenarios {
   expected = """

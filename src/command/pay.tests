@@ -4,7 +4,7 @@ import server/scenarios { run_command }
 import ../testing/tool {
   ann, bob, empty_run, last_line, printed, refused, save, save_with, trusting, with_tool,
 }
-import ../samples { certificate, march, rate, span }
+import ../testing/values { certificate, march, rate, span }
 
 test "pay prices the run's days, and lists those that await a certificate" with scenarios {
   expected = """

@@ -5,7 +5,7 @@ import ../testing/tool {
   bob, empty_run, last_line, printed, refused, refused_without_previous, sample_policy, save,
   save_with, trusting, with_tool,
 }
-import ../samples { march, span }
+import ../testing/values { march, span }
 
 const junior = sample_policy.bands[0]
 const senior = sample_policy.bands[1]

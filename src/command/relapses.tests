@@ -3,11 +3,11 @@ import json
 import sickpay { Employee, Span }
 import time { Date }
 import server/scenarios { CommandResult, run_command }
+import ../testing/generators/worlds { Several, World }
+import ../testing/models/ledger_clerk { clerk }
+import ../testing/models/relapse_clerk { must_be_refused, taken_out }
 import ../testing/tool { bob, cat, last_line, refused, save, save_with, with_tool }
-import ../model { clerk }
-import ../relapses { must_be_refused, taken_out }
-import ../samples { back_on, days_after, march }
-import ../worlds { Several, World }
+import ../testing/values { back_on, days_after, march }
 
 // An `Employee` can't hold a possible relapse, so these absences are put straight into the file.
 fn save_with_absences(file: Str, employee: Employee, absences: List<Span>) {

@@ -1,12 +1,12 @@
 // The `pay` command, with a policy that pays on trust.
 import sickpay { Employee, Policy }
 import server/scenarios { CommandResult, run_command }
+import ../testing/generators/paydays { Payday, Source, history }
+import ../testing/models/ledger_clerk { clerk }
 import ../testing/tool {
   ann, bob, last_line, printed, refused_without_previous, save, trusting, with_tool,
 }
-import ../model { clerk }
-import ../paydays { Payday, Source, history }
-import ../samples { march }
+import ../testing/values { march }
 
 // What a trusting run from March 1 prints after the 12th, which is the last self-certified day.
 fn after_the_12th(to: Str) -> CommandResult {

@@ -4,7 +4,7 @@ import json { Json }
 import sickpay { Employee, Policy }
 import server/scenarios { CommandResult, write_file }
 import ../main { with_main }
-import ../samples { back_on, certificate, date, march, monday_to_friday, rate, span }
+import ./values { back_on, certificate, date, march, monday_to_friday, rate, span }
 
 pub const policy_json: [u8] = embed "../../samples/policy.json"
 const trusting_json: [u8] = embed "../../samples/policy-on-trust.json"

@@ -1,15 +1,12 @@
-// A clerk who prices the calendar a day at a time.
+// A slow model of a pay run: a clerk who prices the calendar a day at a time.
 import time { Date }
-import ./calendar { Span }
-import ./employee { Employee }
-import ./evidence { Certificate }
-import ./ledger { Level }
-import ./model { Entry, clerk }
-import ./paydays { Payday }
-import ./payrun { PayRefusal, PayRun, Record, price_run }
-import ./policy { Policy }
-import ./rates { DailyRate }
-import ./samples { days_after }
+import ../../employee { Employee }
+import ../../ledger { Level }
+import ../../payrun { PayRefusal, PayRun, Record, price_run }
+import ../../policy { Policy }
+import ../generators/paydays { Payday }
+import ../values { days_after }
+import ./ledger_clerk { Entry, clerk }
 
 pub fn run_of(payday: Payday) -> PayRun {
   Payday { policy, employee, from, to, previous, previous_policy } = payday
@@ -77,23 +74,4 @@ pub fn clerks_lists(payday: Payday) -> Lists {
   }
 
   lists
-}
-
-// The same record up to the cut-off, with other sickness, rates and certificates after it.
-pub fn with_another_future(employee: Employee, cut_off: Date) -> Employee {
-  next = days_after(cut_off, 1)
-  past = employee.before(next)
-  for_everything = Certificate {
-    from: employee.hired,
-    to: max(employee.hired, next),
-    received: next,
-  }
-
-  Employee {
-    ..past,
-    absences: past.absences + [Span { from: next, to: days_after(next, 9) }],
-    certificates: past.certificates.filter(sent => sent.received < next) + [for_everything],
-    daily_rates: past.daily_rates.filter(rate => rate.from < next)
-      + [DailyRate { from: next, pence: 77 }],
-  }
 }

@@ -1,9 +1,9 @@
-// Finds the absences that may be relapses a day at a time, with none of the library's functions,
-// and enters them as a clerk is told to.
+// A slow model of relapses: a clerk who finds them a day at a time, and enters them as the refusal
+// says to.
 import time { Date }
-import ./calendar { Span, Week }
-import ./employee { PartialReturn }
-import ./samples { days_after }
+import ../../calendar { Span, Week }
+import ../../employee { PartialReturn }
+import ../values { days_after }
 
 fn falls_in(week: Week, date: Date) -> Bool { week.any(day => Int(day) + 1 == date.weekday()) }
 

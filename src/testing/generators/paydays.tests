@@ -2,14 +2,14 @@
 // and `pay_on_trust` is turned on and off.
 import random { Rng }
 import time { Date }
-import ./calendar { Span }
+import ../../calendar { Span }
+import ../../employee { Employee }
+import ../../evidence { Certificate }
+import ../../policy { Policy }
+import ../../rates { DailyRate, Pence }
+import ../models/relapse_clerk { clarified }
+import ../values { days_after }
 import ./careers { Career, draw_certificate }
-import ./employee { Employee }
-import ./evidence { Certificate }
-import ./policy { Policy }
-import ./rates { DailyRate, Pence }
-import ./relapses { clarified }
-import ./samples { days_after }
 import ./worlds { World }
 
 // What a clerk gives one run.
@@ -95,5 +95,24 @@ fn correct(edit rng: Rng, edit employee: Employee) {
     ..employee,
     works,
     absences: clarified(works, absences, employee.partial_returns),
+  }
+}
+
+// The same record up to the cut-off, with other sickness, rates and certificates after it.
+pub fn with_another_future(employee: Employee, cut_off: Date) -> Employee {
+  next = days_after(cut_off, 1)
+  past = employee.before(next)
+  for_everything = Certificate {
+    from: employee.hired,
+    to: max(employee.hired, next),
+    received: next,
+  }
+
+  Employee {
+    ..past,
+    absences: past.absences + [Span { from: next, to: days_after(next, 9) }],
+    certificates: past.certificates.filter(sent => sent.received < next) + [for_everything],
+    daily_rates: past.daily_rates.filter(rate => rate.from < next)
+      + [DailyRate { from: next, pence: 77 }],
   }
 }

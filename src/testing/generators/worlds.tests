@@ -1,12 +1,12 @@
 // Generated policies and records. They're crowded into a few months, so that absences link, overlap
 // and drain each other's allowance.
 import time { Date }
-import ./calendar { Span, Week }
-import ./employee { Employee, PartialReturn }
-import ./evidence { Certificate }
-import ./policy { Band, Policy }
-import ./relapses { clarified }
-import ./samples { date, days_after }
+import ../../calendar { Span, Week }
+import ../../employee { Employee, PartialReturn }
+import ../../evidence { Certificate }
+import ../../policy { Band, Policy }
+import ../models/relapse_clerk { clarified }
+import ../values { date, days_after }
 
 pub type Offset = Int where 0 <= it <= 150
 pub type Few = Int where 0 <= it <= 3

@@ -4,12 +4,12 @@
 // They're drawn from a seed, since a test's own generated numbers lean toward small ones.
 import random { Rng }
 import time { Date }
-import ./calendar { Span, Week, Weekday }
-import ./employee { Employee, PartialReturn }
-import ./evidence { Certificate }
-import ./policy { Band, Policy }
-import ./relapses { clarified }
-import ./samples { date, days_after }
+import ../../calendar { Span, Week, Weekday }
+import ../../employee { Employee, PartialReturn }
+import ../../evidence { Certificate }
+import ../../policy { Band, Policy }
+import ../models/relapse_clerk { clarified }
+import ../values { date, days_after }
 
 pub data Career { policy: Policy, employee: Employee }
 

@@ -1,10 +1,10 @@
 // Short ways to write the values that tests need. March 1, 2027 is a Monday.
 import time { Date }
-import ./calendar { Span, Week }
-import ./employee { Employee, PartialReturn }
-import ./evidence { Certificate }
-import ./policy { Band, Policy }
-import ./rates { DailyRate, Pence }
+import ../calendar { Span, Week }
+import ../employee { Employee, PartialReturn }
+import ../evidence { Certificate }
+import ../policy { Band, Policy }
+import ../rates { DailyRate, Pence }
 
 pub const monday_to_friday: Week = [:mon, :tue, :wed, :thu, :fri]
 
