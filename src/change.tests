@@ -5,6 +5,7 @@ import ./outlook { outlook_on }
 import ./policy { Band, Count }
 import ./testing/generators/paydays { Payday, Source, history, with_another_future }
 import ./testing/models/ledger_clerk { clerk }
+import ./testing/runs { add_pence, run_of }
 import ./testing/values { ann, date, days_after, march, span, standard }
 
 fn other_than(edit rng: Rng, count: Count) -> Count {
@@ -47,9 +48,7 @@ test "a spell is paid by the rules that it began under" (source: Source, seed: u
       changed = from
     }
 
-    paid = run else pay_run(used, employee, from, to, employee, used)
-    for day in paid.days { received.get_or_insert(day.date, 0) += day.pence }
-    for day in paid.adjustments { received.get_or_insert(day.date, 0) += day.pence }
+    add_pence(edit received, run else pay_run(used, employee, from, to, employee, used))
   }
 
   earlier =
@@ -72,8 +71,7 @@ fn open_by_hand(policy: Policy, employee: Employee, from: Date) -> List<Date> {
 }
 
 fn refused_for(payday: Payday) -> Date? {
-  Payday { policy, employee, from, to, previous, previous_policy } = payday
-  _ = pay_run(policy, employee, from, to, previous, previous_policy) catch e {
+  _ = run_of(payday) catch e {
     return if e is OpenSpell { began } { began } else { none }
   }
 
@@ -113,10 +111,8 @@ test "what comes after the cut-off opens or closes no spell" (
 
 test "the order of bands changes no run" (source: Source, seed: u32) {
   for payday in history(source, seed, true) {
-    Payday { policy, employee, from, to, previous, previous_policy } = payday
-    reordered = Policy { ..policy, bands: policy.bands.reversed() }
-    expect pay_run(reordered, employee, from, to, previous, previous_policy)
-      == pay_run(policy, employee, from, to, previous, previous_policy)
+    reordered = Policy { ..payday.policy, bands: payday.policy.bands.reversed() }
+    expect run_of(Payday { ..payday, policy: reordered }) == run_of(payday)
   }
 }
 

@@ -3,11 +3,12 @@
 import ./ledger { assess }
 import ./outlook { outlook_on }
 import ./testing/generators/paydays { Payday, Source, history, with_another_future }
-import ./testing/models/pay_clerk { clerks_lists, run_of }
+import ./testing/models/pay_clerk { clerks_lists }
+import ./testing/runs { add_pence, run_of }
 import ./testing/values { days_after }
 
 fn outcome_of(payday: Payday) -> Outcome {
-  :answered(run_of(payday) catch e { return :refused(e) })
+  :answered(run_of(payday) catch PayRefusal(e) { return :refused(e) })
 }
 
 test "a run agrees with a clerk" (source: Source, seed: u32, is_priced: Bool) {
@@ -34,8 +35,7 @@ test "over a series of runs, each day gets what one run would give it" (source: 
   var received = Map<Date, Int>(), total = 0
   for payday in paydays {
     run = run_of(payday)
-    for day in run.days { received.get_or_insert(day.date, 0) += day.pence }
-    for day in run.adjustments { received.get_or_insert(day.date, 0) += day.pence }
+    add_pence(edit received, run)
     total += run.total_pence
   }
 
@@ -92,11 +92,8 @@ test "trust advances just what's awaited, and only until it's settled" (source: 
   for payday in paydays {
     trusting = run_of(with_trust_throughout(payday, true))
     wary = run_of(with_trust_throughout(payday, false))
-    for (run, sign) in [(trusting, 1), (wary, -1)] {
-      for day in run.days { advanced.get_or_insert(day.date, 0) += sign * day.pence }
-      for day in run.adjustments { advanced.get_or_insert(day.date, 0) += sign * day.pence }
-    }
-
+    add_pence(edit advanced, trusting)
+    add_pence(edit advanced, wary, sign: -1)
     advanced.retain((_, pence) => pence != 0)
     expect advanced
       == Map.of(wary.awaited.filter(day => day.pence != 0), day => (day.date, Int(day.pence)))

@@ -1,7 +1,8 @@
 // Checks that what's printed is what the library worked out, on generated records.
-import sickpay { assess, outlook_on, pay_run_with_previous_policy }
+import sickpay { assess, outlook_on }
 import ./testing/generators/paydays { Payday, Source, history }
 import ./testing/generators/worlds { Offset, World, day_at }
+import ./testing/runs { run_of }
 
 // The lines that aren't blank, without their padding.
 fn unpadded(text: Str) -> List<Text> {
@@ -93,8 +94,8 @@ fn worded(level: Level?, is_on_trust: Bool) -> Str {
 
 test "all of a pay run is printed, and nothing else" (source: Source, seed: u32) {
   for payday in history(source, seed, true) {
-    Payday { policy, employee, from, to, previous, previous_policy } = payday
-    run = pay_run_with_previous_policy(policy, employee, from, to, previous, previous_policy)
+    Payday { policy, from, to, .. } = payday
+    run = run_of(payday)
     var expected: List<Text> = ["Pay run from {from} to {to}"]
     expected += run.days.map(
       day => "{dated(day.date)} {worded(day.level, day.is_on_trust)} {money(day.pence)}"

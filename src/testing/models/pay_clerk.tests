@@ -2,16 +2,11 @@
 import time { Date }
 import ../../employee { Employee }
 import ../../ledger { Level }
-import ../../payrun { PayRefusal, PayRun, Record, price_run }
+import ../../payrun { PayRefusal, Record }
 import ../../policy { Policy }
 import ../generators/paydays { Payday }
 import ../values { days_after }
 import ./ledger_clerk { Entry, clerk }
-
-pub fn run_of(payday: Payday) -> PayRun {
-  Payday { policy, employee, from, to, previous, previous_policy } = payday
-  price_run(policy, employee, from, to, previous, previous_policy)
-}
 
 fn entries_by(policy: Policy, employee: Employee, cut_off: Date) -> Map<Date, Entry> {
   certificates = employee.certificates.filter(sent => sent.received <= cut_off)
