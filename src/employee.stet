@@ -245,7 +245,9 @@ pub fn Employee.missed_days(self, span: Span) -> List<Date> {
   span.from.through(span.to).filter(date => @has_missed(date))
 }
 
-// The record with only the certificates that were received before the day whose number is `cut`.
+// The record with only the certificates that were received before the day whose number is `cut`,
+// which is the day after a cut-off. Here and in the other public methods it keeps that name, since
+// callers can pass it by label.
 pub fn Employee.with_certificates_before(self, cut: Int) -> Employee {
   claim result == Employee { ..self, certificates: result.certificates }
   claim every sent: Certificate {

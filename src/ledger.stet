@@ -74,7 +74,7 @@ pub spec fn opens_rightly(
 }
 
 // What a spell would begin with on `start`, which is after all of the `earlier` ones.
-pub fn open(policy: Policy, hired: Date, earlier: [Spell], start: Date) -> Opening {
+pub fn opening_on(policy: Policy, hired: Date, earlier: [Spell], start: Date) -> Opening {
   proved require fits_calendar(earlier)
   claim opens_rightly(policy, hired, earlier, start, result)
 
@@ -144,7 +144,8 @@ pub spec fn has_true_evidence(policy: Policy, employee: Employee, day: Day) -> B
   )
 }
 
-fn pay(
+// Gives a pay level to each day that was missed in `span`, drawing on what the spell opens with.
+fn assess_spell(
   policy: Policy,
   employee: Employee,
   unbroken: [Span],
@@ -259,8 +260,8 @@ pub fn assess(policy: Policy, employee: Employee) -> List<Spell> {
   for at, span in spans {
     invariant spells.size == at and every i, spell in spells { spell.span == spans[i] }
 
-    opening = open(policy, employee.hired, spells, span.from)
-    spells.push(pay(policy, employee, unbroken, span, opening))
+    opening = opening_on(policy, employee.hired, spells, span.from)
+    spells.push(assess_spell(policy, employee, unbroken, span, opening))
   }
 
   prove spells.map(spell => spell.span) == spans
@@ -326,7 +327,7 @@ pub proof fn the_past_is_settled(policy: Policy, one: Employee, two: Employee, t
       }
     }
   } by {
-    Pair { policy, one, a, two, b, cut: through.day_number() + 1 }.same_day(at, nth)
+    Pair { policy, one, a, two, b, end: through.day_number() + 1 }.same_day(at, nth)
   }
 }
 
@@ -368,7 +369,7 @@ pub proof fn a_certificate_changes_no_other_day(
     a: before,
     two: sent,
     b: after,
-    cut: last_date.day_number() + 1,
+    end: last_date.day_number() + 1,
   }
 
   pair.same_throughout()
@@ -377,7 +378,7 @@ pub proof fn a_certificate_changes_no_other_day(
       is_changed_rightly(policy, added, day, after[at].days[nth].level)
     }
   } by {
-    employee.certifies_alike(sent, pair.cut, day.date, policy.self_certified_days)
+    employee.certifies_alike(sent, pair.end, day.date, policy.self_certified_days)
     covered_with(
       employee.certificates, sent.certificates, added, day.date, policy.certificate_limit_days,
     )
@@ -403,7 +404,7 @@ pub proof fn the_rules_decide_what_is_due(
     and every at, spell in a { b[at].span == spell.span and draws_alike(spell, b[at]) }
 
   same_rules_same_ledger(same, policy, sent, b)
-  Pair { policy, one: employee, a, two: sent, b, cut: last_date.day_number() + 1 }.same_throughout()
+  Pair { policy, one: employee, a, two: sent, b, end: last_date.day_number() + 1 }.same_throughout()
 }
 
 // Says that `level` is what the day should get once the certificate has arrived.

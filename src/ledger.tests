@@ -78,7 +78,7 @@ test "the higher band starts on the anniversary" {
 
 test "a month that lacks the day of hire is completed on the 1st of the next" {
   months = ["2027-02-28", "2027-03-01", "2027-03-30", "2027-03-31"].map(
-    start => open(standard, date("2027-01-31"), [], date(start)).service_months
+    start => opening_on(standard, date("2027-01-31"), [], date(start)).service_months
   )
   expect months == [0, 1, 1, 2]
 }

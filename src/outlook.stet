@@ -118,7 +118,7 @@ pub fn outlook_on(policy: Policy, employee: Employee, date: Date) -> Outlook {
   linked = spells.last_where(
     spell => linking.links(spell.span.to, date, policy.link_gap_days, employee.works)
   )
-  opening = linked?.opening else ledger.open(policy, employee.hired, spells, date)
+  opening = linked?.opening else ledger.opening_on(policy, employee.hired, spells, date)
   left = linked?.left else opening.balance
 
   unbroken = so_far.unbroken_absences()

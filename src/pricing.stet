@@ -4,7 +4,7 @@ part of payrun
 // What a run goes by: `before` is what had been paid when it began, and `after` is what's owed at
 // its cut-off.
 pub data Terms { before: Statement, after: Statement, from: Date, to: Date }
-  where before.cut == from.day_number() and after.cut == to.day_number() + 1
+  where before.as_of == from.day_number() and after.as_of == to.day_number() + 1
 
 pub fn Terms.new(
   policy: Policy,

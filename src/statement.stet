@@ -9,8 +9,9 @@ import ./rates { DailyRate, Pence, is_rate_on }
 pub type Statement {
   pub readonly spells: List<Spell>,
   pub readonly rates: List<DailyRate>,
-  // the number of the first day whose certificates don't count, which can be after the last date
-  pub readonly cut: Int,
+  // the number of the day after the cut-off, which can be after the last date. Certificates that
+  // came on or after it don't count.
+  pub readonly as_of: Int,
   pub readonly limit: Count,  // the policy's time limit for a certificate
   pub readonly pays_on_trust: Bool,
 }
@@ -32,20 +33,20 @@ spec fn is_in_order(spells: [Spell]) -> Bool {
     }
 }
 
-pub fn Statement.new(policy: Policy, employee: Employee, cut: Int) -> Statement {
-  claim result.spells == ledger.assess(policy, employee.with_certificates_before(cut))
+pub fn Statement.new(policy: Policy, employee: Employee, as_of: Int) -> Statement {
+  claim result.spells == ledger.assess(policy, employee.with_certificates_before(as_of))
   claim every date: Date {
     (result.day_on(date) is not none) == employee.has_missed(date)
   }
 
   claim every date: Date { is_rate_on(employee.daily_rates, date, result.rate_on(date)) }
-  claim result.cut == cut and result.limit == policy.certificate_limit_days
+  claim result.as_of == as_of and result.limit == policy.certificate_limit_days
   claim result.pays_on_trust == policy.pay_on_trust
 
   Statement {
-    spells: ledger.assess(policy, employee.with_certificates_before(cut)),
+    spells: ledger.assess(policy, employee.with_certificates_before(as_of)),
     rates: employee.daily_rates.sorted_by(rate => rate.from),
-    cut,
+    as_of,
     limit: policy.certificate_limit_days,
     pays_on_trust: policy.pay_on_trust,
   }
@@ -91,7 +92,7 @@ pub spec fn Statement.deadline(self, date: Date) -> Int {
 }
 
 pub spec fn Statement.awaits(self, date: Date) -> Bool {
-  @level_on(date) == :uncertified and date.day_number() < @cut <= @deadline(date)
+  @level_on(date) == :uncertified and date.day_number() < @as_of <= @deadline(date)
 }
 
 pub spec fn Statement.restored_level(self, date: Date) -> Level {
@@ -113,7 +114,7 @@ pub fn Statement.prospect_on(self, date: Date) -> Prospect? {
 
   // No certificate can be received after the last date.
   deadline = date.plus_days(@limit) else last_date
-  if not (date.day_number() < @cut <= deadline.day_number()) { return none }
+  if not (date.day_number() < @as_of <= deadline.day_number()) { return none }
   Prospect { level: if day.due == :full { :full } else { :half }, deadline }
 }
 

@@ -48,10 +48,10 @@ pub proof fn only_what_a_certificate_would_earn_is_trusted(
   sent: Employee,
   added: Certificate,
 ) {
-  spec cut = cut_off.day_number() + 1
-  spec owed = Statement(policy, employee, cut)
+  spec next_day = cut_off.day_number() + 1
+  spec owed = Statement(policy, employee, next_day)
   spec is_sent = added.from <= date <= added.to
-    and added.received.day_number() == cut
+    and added.received.day_number() == next_day
     and sent == Employee { ..employee, certificates: sent.certificates }
     and every other: Certificate {
       sent.certificates.has(other)
@@ -70,7 +70,7 @@ pub proof fn only_what_a_certificate_would_earn_is_trusted(
   }
 
   if owed.trusts(date) and is_sent {
-    counted = employee.with_certificates_before(cut)
+    counted = employee.with_certificates_before(next_day)
     withheld_day_is_restored(policy, counted, owed, date, sent, added)
   }
 }

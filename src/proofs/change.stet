@@ -5,11 +5,12 @@ spec fn has_none_open(policy: Policy, employee: Employee, known: Statement, from
   every spell in known.spells { not is_open(policy, employee, known, from, spell) }
 }
 
-// Says that the statement is that of the record, with the certificates that came before its cut.
+// Says that the statement is that of the record, with the certificates that came before its
+// `as_of`.
 spec fn is_statement_of(statement: Statement, policy: Policy, employee: Employee) -> Bool {
-  first_date.day_number() <= statement.cut <= last_date.day_number() + 1
-    and Statement(policy, employee, statement.cut) returns _
-    and if Statement(policy, employee, statement.cut) returns made { made == statement }
+  first_date.day_number() <= statement.as_of <= last_date.day_number() + 1
+    and Statement(policy, employee, statement.as_of) returns _
+    and if Statement(policy, employee, statement.as_of) returns made { made == statement }
 }
 
 proof fn nothing_is_awaited(
@@ -24,14 +25,15 @@ proof fn nothing_is_awaited(
 }
 
 // Later certificates add no cover for a day whose limit had passed.
-proof fn no_new_cover(then: Employee, now: Employee, cut: Int, date: Date, limit: Int) {
+proof fn no_new_cover(then: Employee, now: Employee, as_of: Int, date: Date, limit: Int) {
   require every sent: Certificate {
-    then.certificates.has(sent) == (now.certificates.has(sent) and sent.received.day_number() < cut)
+    then.certificates.has(sent)
+      == (now.certificates.has(sent) and sent.received.day_number() < as_of)
   }
 
   claim if is_covered(then.certificates, date, limit) { is_covered(now.certificates, date, limit) }
   claim if is_covered(now.certificates, date, limit)
-      and min(date.day_number() + limit, last_date.day_number()) < cut {
+      and min(date.day_number() + limit, last_date.day_number()) < as_of {
     is_covered(then.certificates, date, limit)
   }
 }
@@ -47,18 +49,18 @@ proof fn level_is_final(
 ) {
   require same.has_rules_of(policy)
   require is_statement_of(known, policy, employee), is_statement_of(later, same, employee)
-  require date.day_number() < known.cut <= later.cut, not known.awaits(date)
+  require date.day_number() < known.as_of <= later.as_of, not known.awaits(date)
   claim later.level_on(date) == known.level_on(date) and not later.awaits(date)
   claim later.rate_on(date) == known.rate_on(date)
 
-  then = employee.with_certificates_before(known.cut)
-  now = employee.with_certificates_before(later.cut)
+  then = employee.with_certificates_before(known.as_of)
+  now = employee.with_certificates_before(later.as_of)
   ledger.the_rules_decide_what_is_due(policy, same, then, now)
   if known.day_on(date) is some(day) and later.day_on(date) is some(other) {
     prove day.due == other.due
     prove ledger.has_right_level(policy, then, day) and ledger.has_right_level(same, now, other)
-    then.certifies_alike(now, known.cut, date, policy.self_certified_days)
-    no_new_cover(then, now, known.cut, date, policy.certificate_limit_days)
+    then.certifies_alike(now, known.as_of, date, policy.self_certified_days)
+    no_new_cover(then, now, known.as_of, date, policy.certificate_limit_days)
     prove day.level == other.level
   }
 }
@@ -74,7 +76,7 @@ proof fn lists_nothing_earlier(
   run: PayRun,
 ) {
   require same.has_rules_of(policy), is_statement_of(known, policy, employee)
-  require known.cut == from.day_number(), has_none_open(policy, employee, known, from)
+  require known.as_of == from.day_number(), has_none_open(policy, employee, known, from)
   require from <= later.from, run.from == later.from, run.to == later.to
   require paid_by.has_rules_of(same), payrun.is_run_of(run, same, employee, employee, paid_by)
   claim every day in run.days { day.date >= from }
@@ -123,7 +125,7 @@ proof fn earlier_spells_are_over(
   ledger.the_rules_decide_what_is_due(
     policy,
     same,
-    employee.with_certificates_before(known.cut),
+    employee.with_certificates_before(known.as_of),
     employee,
   )
 }

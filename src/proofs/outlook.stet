@@ -70,10 +70,10 @@ proof fn spell_is_foretold(
         a: spells,
         two: later,
         b: then,
-        cut: outlook.date.day_number(),
+        end: outlook.date.day_number(),
       }
 
-      prove so_far.agrees_before(later, pair.cut)
+      prove so_far.agrees_before(later, pair.end)
       prove every at, spell in then {
         if spell.span.has(outlook.date) { outlook.describes(spell) }
       } by {

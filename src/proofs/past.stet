@@ -1,7 +1,7 @@
 // Why two records that agree before some day have the same ledger up to it.
 part of ledger
 
-// Two records, and their ledgers `a` and `b`. `cut` is the number of the first day on which they
+// Two records, and their ledgers `a` and `b`. `end` is the number of the first day on which they
 // may differ, which can be after the last date.
 pub spec data Pair {
   policy: Policy,
@@ -9,26 +9,26 @@ pub spec data Pair {
   a: [Spell],
   two: Employee,
   b: [Spell],
-  cut: Int,
+  end: Int,
 }
 
 pub spec fn Pair.agrees(self) -> Bool {
-  is_ledger(@policy, @one, @a) and is_ledger(@policy, @two, @b) and @one.agrees_before(@two, @cut)
+  is_ledger(@policy, @one, @a) and is_ledger(@policy, @two, @b) and @one.agrees_before(@two, @end)
 }
 
 pub spec fn Pair.swapped(self) -> Pair { Pair { ..self, one: @two, a: @b, two: @one, b: @a } }
 
-// Two rising lists with the same dates before the cut have them in the same places.
-proof fn same_place(xs: [Date], ys: [Date], cut: Int, at: Int) {
-  require rises(xs), rises(ys), 0 <= at < xs.size, xs[at].day_number() < cut
+// Two rising lists with the same dates before `end` have them in the same places.
+proof fn same_place(xs: [Date], ys: [Date], end: Int, at: Int) {
+  require rises(xs), rises(ys), 0 <= at < xs.size, xs[at].day_number() < end
   require every date: Date {
-    if date.day_number() < cut { xs.has(date) == ys.has(date) }
+    if date.day_number() < end { xs.has(date) == ys.has(date) }
   }
 
   decreases at
   claim at < ys.size and ys[at] == xs[at]
 
-  if at > 0 { same_place(xs, ys, cut, at - 1) }
+  if at > 0 { same_place(xs, ys, end, at - 1) }
 }
 
 spec fn rises(dates: [Date]) -> Bool {
@@ -39,13 +39,13 @@ spec fn rises(dates: [Date]) -> Bool {
 
 // Each spell starts in the same place in both ledgers.
 proof fn Pair.same_start(self, at: Int) {
-  require @agrees(), 0 <= at < @a.size, @a[at].span.from.day_number() < @cut
+  require @agrees(), 0 <= at < @a.size, @a[at].span.from.day_number() < @end
   claim at < @b.size and @b[at].span.from == @a[at].span.from
 
   xs = @a.map(spell => spell.span.from)
   ys = @b.map(spell => spell.span.from)
   prove every date: Date {
-    if date.day_number() < @cut { xs.has(date) == ys.has(date) }
+    if date.day_number() < @end { xs.has(date) == ys.has(date) }
   } by {
     // Whether a spell starts on a date depends only on the sickness up to that date.
     starts_where_unlinked(@policy, @one, @a, date)
@@ -55,7 +55,7 @@ proof fn Pair.same_start(self, at: Int) {
   }
 
   in_order(@policy, @one, @a)
-  same_place(xs, ys, @cut, at)
+  same_place(xs, ys, @end, at)
 }
 
 proof fn in_order(policy: Policy, employee: Employee, spells: [Spell]) {
@@ -92,7 +92,7 @@ proof fn is_in_last_begun(
 proof fn Pair.same_spell(self, at: Int, date: Date) {
   require @agrees(),
     0 <= at < @a.size,
-    date.day_number() < @cut,
+    date.day_number() < @end,
     @one.is_sick_on(date),
     @a[at].span.has(date)
   claim at < @b.size and @b[at].span.has(date)
@@ -115,7 +115,7 @@ proof fn Pair.same_date(self, at: Int, nth: Int) {
   require @agrees(),
     0 <= at < @a.size,
     0 <= nth < @a[at].days.size,
-    @a[at].days[nth].date.day_number() < @cut
+    @a[at].days[nth].date.day_number() < @end
   claim at < @b.size and nth < @b[at].days.size and @b[at].days[nth].date == @a[at].days[nth].date
 
   @same_start(at)
@@ -124,13 +124,13 @@ proof fn Pair.same_date(self, at: Int, nth: Int) {
   xs = @a[at].days.map(day => day.date)
   ys = @b[at].days.map(day => day.date)
   prove every date: Date {
-    if date.day_number() < @cut { xs.has(date) == ys.has(date) }
+    if date.day_number() < @end { xs.has(date) == ys.has(date) }
   } by {
     if xs.has(date) { @same_spell(at, date) }
     if ys.has(date) { @swapped().same_spell(at, date) }
   }
 
-  same_place(xs, ys, @cut, nth)
+  same_place(xs, ys, @end, nth)
 }
 
 proof fn same_use(a: [Spell], b: [Spell], due: Due, since: Date) {
@@ -162,10 +162,10 @@ proof fn opens_alike(
   same_use(a, b, :half, first.window_start)
 }
 
-// A spell that's over before the cut in both ledgers is the same in both.
+// A spell that's over before `end` in both ledgers is the same in both.
 proof fn Pair.same_draws(self, at: Int) {
   require @agrees(), 0 <= at < @a.size, at < @b.size, @a[at].opening == @b[at].opening
-  require @a[at].span.to.day_number() < @cut, @b[at].span.to.day_number() < @cut
+  require @a[at].span.to.day_number() < @end, @b[at].span.to.day_number() < @end
   claim draws_alike(@a[at], @b[at])
 
   prove every nth in 0..@a[at].days.size {
@@ -179,11 +179,11 @@ proof fn Pair.same_draws(self, at: Int) {
   prove drains_in_order(@a[at]) and drains_in_order(@b[at])
 }
 
-// The first `count` spells are over before the cut, so both ledgers have used the same by then.
+// The first `count` spells are over before `end`, so both ledgers have used the same by then.
 proof fn Pair.same_history(self, count: Int) {
   require @agrees(), 0 <= count <= @a.size, count <= @b.size
   require every at in 0..count {
-    @a[at].span.to.day_number() < @cut and @b[at].span.to.day_number() < @cut
+    @a[at].span.to.day_number() < @end and @b[at].span.to.day_number() < @end
   }
 
   decreases count
@@ -207,7 +207,7 @@ proof fn Pair.same_history(self, count: Int) {
 }
 
 proof fn Pair.same_opening(self, at: Int) {
-  require @agrees(), 0 <= at < @a.size, @a[at].span.from.day_number() < @cut
+  require @agrees(), 0 <= at < @a.size, @a[at].span.from.day_number() < @end
   claim at < @b.size and @b[at].span.from == @a[at].span.from and @b[at].opening == @a[at].opening
 
   @same_start(at)
@@ -225,7 +225,7 @@ proof fn Pair.same_opening(self, at: Int) {
 
 proof fn Pair.same_day(self, at: Int, nth: Int) {
   require @agrees(), @one.has_certificates_of(@two)
-  require 0 <= at < @a.size, 0 <= nth < @a[at].days.size, @a[at].days[nth].date.day_number() < @cut
+  require 0 <= at < @a.size, 0 <= nth < @a[at].days.size, @a[at].days[nth].date.day_number() < @end
   claim at < @b.size
     and nth < @b[at].days.size
     and is_paid_alike(@a[at].days[nth], @b[at].days[nth])
@@ -234,15 +234,15 @@ proof fn Pair.same_day(self, at: Int, nth: Int) {
   @same_date(at, nth)
   @same_opening(at)
   prove drains_in_order(@a[at]) and drains_in_order(@b[at])
-  @one.certifies_alike(@two, @cut, day.date, @policy.self_certified_days)
+  @one.certifies_alike(@two, @end, day.date, @policy.self_certified_days)
   prove is_covered(@one.certificates, day.date, @policy.certificate_limit_days)
     == is_covered(@two.certificates, day.date, @policy.certificate_limit_days)
   prove has_right_level(@policy, @one, day) and has_right_level(@policy, @two, @b[at].days[nth])
 }
 
-// With the cut after the last date, the ledgers differ at most in what certificates decide.
+// With `end` after the last date, the ledgers differ at most in what certificates decide.
 proof fn Pair.same_throughout(self) {
-  require @agrees(), @cut > last_date.day_number()
+  require @agrees(), @end > last_date.day_number()
   claim @a.size == @b.size and every at, spell in @a {
     @b[at].span == spell.span
       and @b[at].opening == spell.opening
@@ -299,7 +299,7 @@ proof fn covered_with(
 // The first record stops before `date`, and the second has sickness on that day, in its spell `at`.
 pub spec fn Pair.resumes(self, date: Date, at: Int) -> Bool {
   @agrees()
-    and @cut == date.day_number()
+    and @end == date.day_number()
     and (every day: Date {
       if day >= date { not @one.is_sick_on(day) }
     })

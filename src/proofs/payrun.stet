@@ -136,9 +136,9 @@ spec fn agree_on(a: Statement, b: Statement, date: Date) -> Bool {
     and a.rate_on(date) == b.rate_on(date)
 }
 
-spec fn agree_before(a: Statement, b: Statement, cut: Int) -> Bool {
+spec fn agree_before(a: Statement, b: Statement, as_of: Int) -> Bool {
   a.limit == b.limit and a.pays_on_trust == b.pays_on_trust and every date: Date {
-    if date.day_number() < cut { agree_on(a, b, date) }
+    if date.day_number() < as_of { agree_on(a, b, date) }
   }
 }
 
@@ -173,20 +173,21 @@ proof fn statements_agree(
   policy: Policy,
   one: Employee,
   two: Employee,
-  cut: Int,
+  as_of: Int,
   a: Statement,
   b: Statement,
 ) {
-  require first_date.day_number() <= cut <= last_date.day_number() + 1, one.knew_the_same(two, cut)
-  require Statement(policy, one, cut) returns _, Statement(policy, two, cut) returns _
-  require a == Statement(policy, one, cut), b == Statement(policy, two, cut)
-  claim agree_before(a, b, cut)
+  require first_date.day_number() <= as_of <= last_date.day_number() + 1,
+    one.knew_the_same(two, as_of)
+  require Statement(policy, one, as_of) returns _, Statement(policy, two, as_of) returns _
+  require a == Statement(policy, one, as_of), b == Statement(policy, two, as_of)
+  claim agree_before(a, b, as_of)
 
-  first = one.with_certificates_before(cut)
-  second = two.with_certificates_before(cut)
-  prove first.agrees_before(second, cut) and first.has_certificates_of(second)
+  first = one.with_certificates_before(as_of)
+  second = two.with_certificates_before(as_of)
+  prove first.agrees_before(second, as_of) and first.has_certificates_of(second)
   prove every date: Date {
-    if date.day_number() < cut { agree_on(a, b, date) }
+    if date.day_number() < as_of { agree_on(a, b, date) }
   } by {
     same_day(policy, first, second, a, b, date)
     same_rate(one.daily_rates, two.daily_rates, date, a.rate_on(date), b.rate_on(date))
@@ -202,7 +203,7 @@ spec fn list_alike(one: Terms, two: Terms) -> Bool {
     and every day: AwaitedDay { one.has_awaited(day) == two.has_awaited(day) }
 }
 
-proof fn same_rules(one: Terms, two: Terms) {
+proof fn same_lines_and_refusals(one: Terms, two: Terms) {
   require one.from == two.from, one.to == two.to, one.from <= one.to
   require agree_before(one.before, two.before, one.from.day_number())
   require agree_before(one.after, two.after, one.to.day_number() + 1)
@@ -242,6 +243,6 @@ proof fn same_outcome(one: Terms, two: Terms, first: Outcome, second: Outcome) {
   require leads_to(one, first), leads_to(two, second)
   claim first == second
 
-  same_rules(one, two)
+  same_lines_and_refusals(one, two)
   if first is :answered(a) and second is :answered(b) { same_run(one, two, a, b) }
 }

@@ -3,7 +3,7 @@ part of ledger
 
 proof fn paid_at_most_due(
   days: [Day],
-  rate: Due,
+  due: Due,
   level: Level,
   opened: Date,
   since: Date,
@@ -11,17 +11,17 @@ proof fn paid_at_most_due(
 ) {
   require opened <= since,
     every day in days {
-      if day.level == level { day.due == rate }
+      if day.level == level { day.due == due }
     }
 
   decreases days.size
   claim paid_between(days, level, since, until)
-    <= days.count(day => day.due == rate and day.date >= opened)
-  claim paid_between(days, level, since, until) <= days.count(day => day.due == rate)
+    <= days.count(day => day.due == due and day.date >= opened)
+  claim paid_between(days, level, since, until) <= days.count(day => day.due == due)
   claim if every day in days { day.date > until } { paid_between(days, level, since, until) == 0 }
 
   if days.size > 0 {
-    paid_at_most_due(days[..days.size - 1], rate, level, opened, since, until)
+    paid_at_most_due(days[..days.size - 1], due, level, opened, since, until)
   }
 }
 
