@@ -6,7 +6,7 @@ import ./policy { Band, Count }
 import ./testing/generators/paydays { Payday, Source, history, with_another_future }
 import ./testing/models/ledger_clerk { clerk }
 import ./testing/runs { add_pence, run_of }
-import ./testing/values { ann, date, days_after, march, span, standard }
+import ./testing/values { date, days_after, dee, march, span, standard }
 
 fn other_than(edit rng: Rng, count: Count) -> Count {
   if count > 0 and rng.chance(0.5) { rng.below(count) } else { count + rng.between(1, 14) }
@@ -130,21 +130,21 @@ fn april_under(policy: Policy, employee: Employee, previous: Employee) -> Payday
 const no_waiting = Policy { ..standard, waiting_days: 0 }
 
 test "a spell in just one record is open, even with no working day, but not one that's to come" {
-  weekend = ann([march(27, 28)])
-  expect refused_for(april_under(no_waiting, weekend, ann([]))) == date("2027-03-27")
-  expect refused_for(april_under(no_waiting, ann([]), weekend)) == date("2027-03-27")
-  to_come = ann([span("2027-04-01", "2027-04-09")])
+  weekend = dee([march(27, 28)])
+  expect refused_for(april_under(no_waiting, weekend, dee([]))) == date("2027-03-27")
+  expect refused_for(april_under(no_waiting, dee([]), weekend)) == date("2027-03-27")
+  to_come = dee([span("2027-04-01", "2027-04-09")])
   expect refused_for(april_under(no_waiting, to_come, to_come)) is none
 }
 
 test "a spell that awaits a certificate is open, even if another has begun since" {
   patient = Policy { ..standard, self_certified_days: 0, certificate_limit_days: 30 }
-  employee = ann([march(29, 30), march(1, 3)])
+  employee = dee([march(29, 30), march(1, 3)])
   expect refused_for(april_under(patient, employee, employee)) == date("2027-03-01")
 }
 
 test "a run that ends before it starts is refused for that, even if a spell is open" {
-  employee = ann([march(1, 31)])
+  employee = dee([march(1, 31)])
   expect pay_run(
     no_waiting,
     employee,

@@ -1,6 +1,6 @@
 import ./testing/generators/worlds { World }
 import ./testing/models/relapse_clerk { must_be_refused }
-import ./testing/values { ann, back_on, date, days_after, march, monday_to_friday }
+import ./testing/values { back_on, date, days_after, dee, march, monday_to_friday }
 
 fn missed_in_march(absences: List<Span>, partial_returns: List<PartialReturn> = []) -> List<Int> {
   employee = Employee {
@@ -37,7 +37,7 @@ test "the days worked in a long partial return count up to its last week" {
   monday = date("2027-03-01")
   phased = Span { from: monday, to: days_after(monday, 7 * weeks - 1) }
   sick = Span { from: days_after(monday, -1), to: days_after(phased.to, 7) }
-  employee = Employee { ..ann([sick]), partial_returns: [back_on([:mon, :thu], phased)] }
+  employee = Employee { ..dee([sick]), partial_returns: [back_on([:mon, :thu], phased)] }
   expect employee.missed_days(sick).size == 3 * weeks + 5
 }
 
@@ -59,7 +59,7 @@ test "a possible relapse covers a day of the working week that was worked" {
 }
 
 test "the possible relapse that's named is the first that a clerk would find" (world: World) {
-  absences = world.absences.map(run => run.span())
+  absences = world.absences.map(stretch => stretch.span())
   partial_returns = world.employee().partial_returns
   refused = absences.filter(absence => must_be_refused(absence, world.works, partial_returns))
   expect first_possible_relapse(world.works, absences, partial_returns)

@@ -1,16 +1,18 @@
-import ./testing/values { certificate, march, standard }
-
-const strict = Policy { ..standard, self_certified_days: 3, certificate_limit_days: 5 }
+import ./testing/values { certificate, march, no_self_certifying, three_days_self_certified }
 
 // The evidence for a day in an absence that lasts all of March 2027.
-fn on(day: Int, certificates: List<Certificate>, policy: Policy = strict) -> Evidence {
+fn on(
+  day: Int,
+  certificates: List<Certificate>,
+  policy: Policy = three_days_self_certified,
+) -> Evidence {
   evidence_for(policy, [march(1, 31)], certificates, march(day, day).from)
 }
 
 test "the first days of an absence need no certificate" {
   expect on(3, []) == :self_certified
   expect on(4, []) == :missing
-  expect on(1, [], Policy { ..strict, self_certified_days: 0 }) == :missing
+  expect on(1, [], no_self_certifying) == :missing
 }
 
 test "a late certificate reaches back exactly as far as the limit" {
@@ -19,7 +21,8 @@ test "a late certificate reaches back exactly as far as the limit" {
   expect on(10, late) == :restored
   expect on(14, late) == :restored
   expect on(15, late) == :certified
-  expect on(14, late, Policy { ..strict, certificate_limit_days: 0 }) == :too_late
+  expect on(14, late, Policy { ..three_days_self_certified, certificate_limit_days: 0 })
+    == :too_late
 }
 
 test "a certificate does nothing for the days on either side of it" {

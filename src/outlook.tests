@@ -4,12 +4,12 @@ import ./employee { PartialReturn, first_possible_relapse }
 import ./evidence { Certificate }
 import ./testing/generators/careers { Career }
 import ./testing/generators/worlds { Offset, World, day_at }
-import ./testing/values { ann, certificate, date, days_after, march, standard }
+import ./testing/values { certificate, date, days_after, dee, march, no_self_certifying, standard }
 
 fn stage(from: Str, due: Due) -> Stage { Stage { from: date(from), due } }
 
 test "the last day that links continues the spell, and the next begins a new one" {
-  away = ann([march(1, 3)])
+  away = dee([march(1, 3)])
   linked = outlook_on(standard, away, date("2027-03-11"))
   expect linked.continues_spell_from == date("2027-03-01")
   expect linked.left == Balance { waiting_days: 0, full_days: 3, half_days: 3 }
@@ -23,14 +23,14 @@ test "the last day that links continues the spell, and the next begins a new one
 }
 
 test "sickness on or after the date isn't counted" {
-  midway = outlook_on(standard, ann([march(1, 12), march(29, 31)]), date("2027-03-05"))
-  expect midway == outlook_on(standard, ann([march(1, 4)]), date("2027-03-05"))
+  midway = outlook_on(standard, dee([march(1, 12), march(29, 31)]), date("2027-03-05"))
+  expect midway == outlook_on(standard, dee([march(1, 4)]), date("2027-03-05"))
   expect midway.left == Balance { waiting_days: 0, full_days: 2, half_days: 3 }
 }
 
 test "self-certification runs from the start of an absence that hasn't been broken" {
   week = Policy { ..standard, self_certified_days: 7 }
-  away = ann([march(3, 5)])
+  away = dee([march(3, 5)])
   expect outlook_on(week, away, date("2027-03-08")).certificate_needed_from == date("2027-03-10")
   expect outlook_on(week, away, date("2027-03-09")).certificate_needed_from == date("2027-03-16")
 }
@@ -38,15 +38,14 @@ test "self-certification runs from the start of an absence that hasn't been brok
 test "once self-certification has run out, a certificate is needed while there's pay left" {
   week = Policy { ..standard, self_certified_days: 7 }
   monday = date("2027-03-22")
-  expect outlook_on(week, ann([march(10, 19)]), monday).certificate_needed_from == monday
-  expect outlook_on(week, ann([march(3, 19)]), monday).certificate_needed_from is none
+  expect outlook_on(week, dee([march(10, 19)]), monday).certificate_needed_from == monday
+  expect outlook_on(week, dee([march(3, 19)]), monday).certificate_needed_from is none
 }
 
 // An absence from March 1 waits for two days, and is due pay from the 3rd to the 11th.
 fn needed_from(certificates: List<Certificate>) -> Date? {
-  always_needed = Policy { ..standard, self_certified_days: 0 }
-  on_file = Employee { ..ann([]), certificates }
-  outlook_on(always_needed, on_file, date("2027-03-01")).certificate_needed_from
+  on_file = Employee { ..dee([]), certificates }
+  outlook_on(no_self_certifying, on_file, date("2027-03-01")).certificate_needed_from
 }
 
 test "the certificate date passes over waiting days, days off and certificates on file" {
@@ -71,7 +70,7 @@ test "a relapse gets its outlook only if the partial return is ended before it" 
     works: [:mon, :tue, :wed],
   }
 
-  planned = Employee { ..ann([march(1, 2)]), partial_returns: [phased] }
+  planned = Employee { ..dee([march(1, 2)]), partial_returns: [phased] }
   expect outlook_on(standard, planned, date("2027-03-08")).stages[..2]
     == [stage("2027-03-08", :full), stage("2027-03-10", :half)]
 
@@ -90,19 +89,19 @@ test "a relapse gets its outlook only if the partial return is ended before it" 
 }
 
 test "there's no outlook before the date of hire" {
-  expect outlook_on(standard, ann([]), date("2026-03-09")) fails NotYetHired { .. }
-  expect outlook_on(standard, ann([]), date("2026-03-10")).left.full_days == 0
+  expect outlook_on(standard, dee([]), date("2026-03-09")) fails NotYetHired { .. }
+  expect outlook_on(standard, dee([]), date("2026-03-10")).left.full_days == 0
 }
 
 test "the ends of the calendar" {
-  last = outlook_on(standard, ann([]), date("9999-12-29"))
+  last = outlook_on(standard, dee([]), date("9999-12-29"))
   expect last.stages == [stage("9999-12-29", :waiting), stage("9999-12-31", :full)]
   expect last.certificate_needed_from is none
   two_days = Policy { ..standard, self_certified_days: 2 }
-  expect outlook_on(two_days, ann([]), last.date).certificate_needed_from == date("9999-12-31")
+  expect outlook_on(two_days, dee([]), last.date).certificate_needed_from == date("9999-12-31")
 
   first = date("0000-01-01")
-  oldest = Employee { ..ann([]), hired: first, absences: [Span { from: first, to: first }] }
+  oldest = Employee { ..dee([]), hired: first, absences: [Span { from: first, to: first }] }
   expect outlook_on(standard, oldest, first).continues_spell_from is none
 }
 

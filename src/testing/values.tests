@@ -8,6 +8,7 @@ import ../rates { DailyRate, Pence }
 
 pub const monday_to_friday: Week = [:mon, :tue, :wed, :thu, :fri]
 
+// The library's tests use this policy, and Dee below. The command's use those in samples/.
 pub const standard = Policy {
   waiting_days: 2,
   link_gap_days: 7,
@@ -19,6 +20,9 @@ pub const standard = Policy {
     Band { from_months: 24, full_days: 10, half_days: 10 },
   ],
 }
+
+pub const no_self_certifying = Policy { ..standard, self_certified_days: 0 }
+pub const three_days_self_certified = Policy { ..standard, self_certified_days: 3 }
 
 pub fn date(text: Str) -> Date { Date.read(text) else panic("a test's date is valid") }
 
@@ -44,6 +48,6 @@ pub fn back_on(works: Week, span: Span) -> PartialReturn {
 pub fn rate(from: Str, pence: Pence) -> DailyRate { DailyRate { from: date(from), pence } }
 
 // Under the standard policy, she has 4 days of full pay and 3 of half pay until March 10, 2028.
-pub fn ann(absences: List<Span>) -> Employee {
+pub fn dee(absences: List<Span>) -> Employee {
   Employee { hired: date("2026-03-10"), works: monday_to_friday, absences }
 }

@@ -12,16 +12,17 @@ pub type Offset = Int where 0 <= it <= 150
 pub type Few = Int where 0 <= it <= 3
 pub type Several = Int where 0 <= it <= 12
 
-// The dates run from the end of 2027 across a leap day.
+// The dates stretch from the end of 2027 across a leap day.
 pub fn day_at(offset: Int) -> Date { days_after(date("2027-12-29"), offset) }
 
-pub data Run { start: Offset, extra_days: Several }
+// Some consecutive dates.
+pub data Stretch { start: Offset, extra_days: Several }
 
-pub fn Run.span(self) -> Span {
+pub fn Stretch.span(self) -> Span {
   Span { from: day_at(@start), to: day_at(@start + @extra_days) }
 }
 
-pub data Note { covers: Run, delay: Several }
+pub data Note { covers: Stretch, delay: Several }
 
 pub fn Note.certificate(self) -> Certificate {
   span = @covers.span()
@@ -38,8 +39,8 @@ pub data World {
   first_band_months: Few,
   days_before: Several,
   works: Week,
-  absences: List<Run>,
-  partial_returns: List<(Run, Week)>,
+  absences: List<Stretch>,
+  partial_returns: List<(Stretch, Week)>,
   notes: List<Note>,
 }
 
@@ -60,16 +61,16 @@ pub fn World.policy(self) -> Policy {
 }
 
 pub fn World.employee(self) -> Employee {
-  partial_returns = @partial_returns.map(((run, works)) => PartialReturn {
-    from: run.span().from,
-    to: run.span().to,
+  partial_returns = @partial_returns.map(((stretch, works)) => PartialReturn {
+    from: stretch.span().from,
+    to: stretch.span().to,
     works,
   })
 
   Employee {
     hired: day_at(-@days_before * 7),
     works: @works,
-    absences: clarified(@works, @absences.map(run => run.span()), partial_returns),
+    absences: clarified(@works, @absences.map(stretch => stretch.span()), partial_returns),
     partial_returns,
     certificates: @notes.map(note => note.certificate()),
   }

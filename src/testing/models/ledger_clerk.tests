@@ -5,8 +5,8 @@ import ../../ledger { Level }
 import ../../policy { Policy }
 import ../values { days_after }
 
-// `rate` is what the day would get if it were certified.
-pub data Entry { date: Date, spell_began: Date, rate: Level, level: Level }
+// `due` is the level that the day would get if it were certified.
+pub data Entry { date: Date, spell_began: Date, due: Level, level: Level }
 
 fn months_served(hired: Date, date: Date) -> Int {
   (date.year - hired.year) * 12 + date.month - hired.month - Int(date.day < hired.day)
@@ -42,8 +42,8 @@ pub fn clerk(policy: Policy, employee: Employee) -> List<Entry> {
       }
 
       since = months_before(date, policy.rolling_months)
-      full -= entries.count(entry => entry.rate == :full and entry.date >= since)
-      half -= entries.count(entry => entry.rate == :half and entry.date >= since)
+      full -= entries.count(entry => entry.due == :full and entry.date >= since)
+      half -= entries.count(entry => entry.due == :half and entry.date >= since)
     }
 
     last_sick = offset
@@ -51,19 +51,19 @@ pub fn clerk(policy: Policy, employee: Employee) -> List<Entry> {
     worked = partials.any(partial => partial.works.any(day => Int(day) + 1 == date.weekday()))
     if worked or not is_shift { continue }
 
-    rates = entries.filter(entry => entry.spell_began == spell_began).map(entry => entry.rate)
-    var rate = Level.exhausted
-    if rates.count(had => had == :half) < half { rate = :half }
-    if rates.count(had => had == :full) < full { rate = :full }
-    if rates.size < policy.waiting_days { rate = :waiting }
+    dues = entries.filter(entry => entry.spell_began == spell_began).map(entry => entry.due)
+    var due = Level.exhausted
+    if dues.count(had => had == :half) < half { due = :half }
+    if dues.count(had => had == :full) < full { due = :full }
+    if dues.size < policy.waiting_days { due = :waiting }
 
     is_backed = offset - absence_began < policy.self_certified_days
       or employee.certificates.any(
         note => note.from <= date <= note.to
           and note.received <= days_after(date, policy.certificate_limit_days)
       )
-    level = if rate is :full | :half and not is_backed { Level.uncertified } else { rate }
-    entries.push(Entry { date, spell_began, rate, level })
+    level = if due is :full | :half and not is_backed { Level.uncertified } else { due }
+    entries.push(Entry { date, spell_began, due, level })
   }
 
   entries

@@ -33,7 +33,7 @@ fn standing(policy: Policy, found: Entry?, cut_off: Date) -> (Label, Level?) {
   is_on_trust = policy.pay_on_trust
     and entry.level == :uncertified
     and time.days_between(entry.date, cut_off) < policy.certificate_limit_days
-  ((entry.level, is_on_trust), if is_on_trust { entry.rate } else { entry.level })
+  ((entry.level, is_on_trust), if is_on_trust { entry.due } else { entry.level })
 }
 
 pub data Lists {
@@ -54,7 +54,7 @@ pub fn clerks_lists(payday: Payday) -> Lists {
     if owed.get(date) is some(entry) {
       deadline = days_after(date, policy.certificate_limit_days)
       if entry.level == :uncertified and deadline > to {
-        lists.awaited.push((date, deadline, worth(employee, :current, date, entry.rate)))
+        lists.awaited.push((date, deadline, worth(employee, :current, date, entry.due)))
       }
 
       if date >= from {
