@@ -56,6 +56,13 @@ pub spec fn working_days(week: Week, start: Date, end: Int) -> Int {
   working_days(week, start, end - 1) + Int(is_worked)
 }
 
+// Says that the dates are in order, and that none is there twice.
+pub spec fn rises(dates: [Date]) -> Bool {
+  every i, later in dates {
+    every earlier in dates[..i] { earlier < later }
+  }
+}
+
 // A run of calendar days, which includes both ends.
 pub data Span { from: Date, to: Date } where from <= to, "ends before it starts"
 

@@ -3,7 +3,7 @@ part laws/ledger, proofs/ledger, proofs/past, proofs/window
 
 import time { Date }
 import ./balance { Balance, Due, due_after, remains }
-import ./calendar { Span, date_count, first_date, is_working_day, last_date }
+import ./calendar { Span, date_count, first_date, is_working_day, last_date, rises }
 import ./employee { Employee }
 import ./evidence { Certificate, Evidence, evidence_for, is_covered, is_early_in, is_true_of }
 import ./linking

@@ -3,7 +3,7 @@ part laws/outlook, proofs/outlook
 
 import time { Date }
 import ./balance { Balance, Due, due_after, remains }
-import ./calendar { Span, Week, is_working_day, last_date, working_days }
+import ./calendar { Span, Week, is_working_day, last_date, rises, working_days }
 import ./employee { Employee }
 import ./evidence { covered_through, is_covered }
 import ./ledger { Day, Opening, Pair, Spell, days_before, is_ledger }

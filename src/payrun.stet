@@ -2,7 +2,7 @@
 part pricing, specs/payrun, laws/payrun, proofs/payrun
 
 import time { Date }
-import ./calendar { date_count, first_date, last_date }
+import ./calendar { date_count, first_date, last_date, rises }
 import ./employee { Employee }
 import ./evidence { Certificate }
 import ./ledger { Level }

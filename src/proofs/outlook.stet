@@ -217,14 +217,8 @@ proof fn listed_before(employee: Employee, spell: Spell, absence: Span, date: Da
   }
 }
 
-spec fn is_in_order(days: [Day]) -> Bool {
-  every i, later in days {
-    every earlier in days[..i] { earlier.date < later.date }
-  }
-}
-
 proof fn one_more_day(days: [Day], eve: Date, date: Date) {
-  require is_in_order(days), date.day_number() == eve.day_number() + 1
+  require rises(days.map(day => day.date)), date.day_number() == eve.day_number() + 1
   decreases days.size
   claim days_before(days, date) == days_before(days, eve) + Int(days.any(day => day.date == eve))
 

@@ -31,12 +31,6 @@ proof fn same_place(xs: [Date], ys: [Date], end: Int, at: Int) {
   if at > 0 { same_place(xs, ys, end, at - 1) }
 }
 
-spec fn rises(dates: [Date]) -> Bool {
-  every i, later in dates {
-    every earlier in dates[..i] { earlier < later }
-  }
-}
-
 // Each spell starts in the same place in both ledgers.
 proof fn Pair.same_start(self, at: Int) {
   require @agrees(), 0 <= at < @a.size, @a[at].span.from.day_number() < @end

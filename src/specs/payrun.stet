@@ -60,12 +60,6 @@ pub spec fn Terms.has_rates_before(self, end: Int) -> Bool {
   }
 }
 
-pub spec fn rises(dates: [Date]) -> Bool {
-  every i, later in dates {
-    every earlier in dates[..i] { earlier < later }
-  }
-}
-
 // Says that each list has just the days that belong in it, once each and in date order.
 pub spec fn Terms.are_listed_in(self, run: PayRun) -> Bool {
   run.from == @from
