@@ -1,5 +1,5 @@
 #!/bin/sh
-# Reads the two files from another project, with the code that README.md shows.
+# Reads the two files from another project, with the library code that README.md shows.
 set -eu
 
 . "$(dirname "$0")/other-project.inc"
